@@ -1,4 +1,6 @@
 // Logging in and out. Nobody signs up: an admin adds each operator.
+import json { Json }
+import server/account
 import server/http { Anyone, NoLimit, Request, Response, SignedIn }
 import server/members
 import server/verbs { Verbs }
@@ -6,7 +8,10 @@ import ./state { database }
 
 pub fn add_routes(edit router: http.Router<Text>) {
   router.write("POST /logout", log_out)
-  router.with(members.slow, group => group.write("POST /login", log_in))
+  router.with(members.slow, group => {
+    group.write("POST /login", log_in)
+    group.write("POST /password", change_password)
+  })
 }
 
 // server/members limits guesses itself.
@@ -16,4 +21,12 @@ fn log_in(_: Anyone<NoLimit>, request: Request) -> Response {
 
 fn log_out(caller: SignedIn<Text>, request: Request) -> Response {
   members.log_out(request, caller, database)
+}
+
+data PasswordChange is Json { password: account.Password, new_password: account.Password }
+
+fn change_password(caller: SignedIn<Text>, request: Request, change: PasswordChange) -> Response {
+  members.new_password(request, caller, change.password, change.new_password, database, (_, _) => {
+    http.empty(204)
+  })
 }

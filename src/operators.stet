@@ -1,17 +1,30 @@
 // The routes for the people who watch the tunnels.
+import error
 import json { Json }
-import server/http { Request, SignedIn }
+import smtp
+import server/http { Created, Reply, Request, Response, SignedIn, Staff }
 import server/members
 import server/verbs { Verbs }
-import ./state { Operator, database }
+import ./state { Operator, admin_role, database }
 
-pub fn add_routes(edit router: http.Router<Text>) { router.read("GET /operators", list) }
+pub fn add_routes(edit router: http.Router<Text>) {
+  router.read("GET /operators", list)
+  router.with(members.slow, group => group.write("POST /operators", add))
+  router.write("PUT /operators/:id/duty", set_duty)
+  router.write("DELETE /operators/:id", remove)
+}
 
 // Adds the admin whom the settings name, unless an earlier start did.
 pub fn add_admin() {
   members.add_admin_from_env_with("ADMIN_EMAIL", "ADMIN_PASSWORD", database, (draft, admin) => {
-    draft.state.operators.insert(admin.id, Operator { email: admin.name })
+    draft.state.operators.insert(admin.id, new_operator(admin.name))
   })
+}
+
+// The check is the mailer's own, so that every operator can be sent an alert.
+fn new_operator(email: Str) -> Operator {
+  error.check(smtp.Address.parse(email) is not none, "that isn't an email address", "bad_email")
+  Operator { email }
 }
 
 data OperatorReply is Json { id: Text, email: Text, on_duty: Bool }
@@ -25,5 +38,39 @@ fn list(_: SignedIn<Text>, request: Request) -> OperatorsReply {
   database.read(request, state => {
     rows = state.operators.all().to_list()
     OperatorsReply { operators: rows.map(((id, operator)) => reply_for(id, operator)) }
+  })
+}
+
+data NewOperator is Json { email: Text, password: Text }
+
+fn add(admin: Staff<Text>, request: Request, new: NewOperator) -> Response {
+  operator = new_operator(new.email)
+  hash = members.hash_password(new.password, database)
+  database.write(request, admin, (state, tx) => {
+    member = members.add_account(edit tx, operator.email, hash, database)
+    state.operators.insert(member.id, operator)
+    Created(reply_for(member.id, operator)).respond()
+  })
+}
+
+data Duty is Json { on_duty: Bool }
+
+fn set_duty(caller: SignedIn<Text>, request: Request, id: Str, duty: Duty) -> Response {
+  database.write(request, caller, (state, tx) => {
+    if id != tx.user_id and tx.role < admin_role { fail error.forbidden() }
+    var operator = error.found(state.operators.get(id))
+    operator.is_on_duty = duty.on_duty
+    state.operators.put(id, operator)
+    http.json_of(200, reply_for(id, operator))
+  })
+}
+
+// An admin can't remove an admin, so there's always an operator to alert.
+fn remove(admin: Staff<Text>, request: Request, id: Str) -> Response {
+  database.write(request, admin, (state, tx) => {
+    if not state.operators.has(id) { fail error.not_found() }
+    members.remove_account(edit tx, id, members.as_staff(admin), database)
+    state.operators.remove(id)
+    http.empty(204)
   })
 }

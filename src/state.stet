@@ -25,5 +25,10 @@ pub State is saved_state.Stored {
     })
 
     tx.guard_rule("only an admin changes another operator", may_change_operators)
+    tx.guard_rule(
+      "there are at most 1,000 operators",
+      operators.size() <= 1_000,
+      message: "There are too many operators.",
+    )
   }
 }
