@@ -12,10 +12,12 @@ import server/saved_state
 import ./accounts
 import ./operators
 import ./state { admin_role, database }
+import ./tunnels
 
 fn add_routes(edit router: http.Router<Text>) {
   accounts.add_routes(edit router)
   operators.add_routes(edit router)
+  tunnels.add_routes(edit router)
   router.health("/healthz", () => true)
 }
 

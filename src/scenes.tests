@@ -26,3 +26,9 @@ pub fn Person.set_duty(self, on_duty: Bool) {
   body = json.object().put("on_duty", on_duty).finish()
   expect @client.put("/operators/{@id}/duty", body).status() == 200
 }
+
+// Adds a tunnel from Oslo to Bergen, and returns its id.
+pub fn add_tunnel(admin: TestClient, name: Str) -> Text {
+  body = json.object().put("name", name).put("site_a", "Oslo").put("site_b", "Bergen")
+  admin.post("/tunnels", body.finish()).text_at("id")
+}

@@ -1,10 +1,27 @@
 // The stored data, and the rules that every change to it has to pass.
 import server/saved_state { Tx }
 import server/store
+import ./watch { Watch }
 
 pub data Operator { email: Text, is_on_duty: Bool = false }
 
+// A name goes in an email's subject, so it can't have a line break.
+pub type Label = Text
+  where not it.is_blank()
+      and it.char_count() <= 100
+      and not it.char_list().any(c => c.is_unsafe_to_print()),
+    "has to be one line of up to 100 characters"
+
+pub data Tunnel { name: Label, site_a: Label, site_b: Label, watch: Watch = Watch.new() }
+
+pub data TunnelIndexes { name: store.Index<Text> }
+
+pub TunnelIndexes is store.Indexes<Text, Tunnel> {
+  fn add_keys(edit self, _id: Text, tunnel: Tunnel) { @name.add_unique(tunnel.name) }
+}
+
 pub type State {
+  pub tunnels: store.Table<Text, Tunnel, store.InMemory, TunnelIndexes> = store.Table(),
   pub operators: store.Table<Text, Operator> = store.Table(),  // by member id
 }
 
@@ -18,7 +35,18 @@ pub State is saved_state.Stored {
   keeps_members = true
 
   fn rules(before: State, after: State, edit tx: Tx) {
-    State { operators } = after  // A new table won't compile until it's listed here.
+    State { tunnels, operators } = after  // A new table won't compile until it's listed here.
+
+    may_add_or_remove = tunnels.all_changes(before.tunnels, (_, was, is_now) => {
+      tx.role >= admin_role or (was is not none and is_now is not none)
+    })
+
+    tx.guard_rule("only an admin adds or removes a tunnel", may_add_or_remove)
+    tx.guard_rule(
+      "there are at most 10,000 tunnels",
+      tunnels.size() <= 10_000,
+      message: "There are too many tunnels.",
+    )
 
     may_change_operators = operators.all_changes(before.operators, (id, _, _) => {
       tx.role >= admin_role or id == tx.user_id

@@ -1,0 +1,81 @@
+// The routes that register tunnels and show what their ends have reported.
+import error
+import json { Json }
+import server/http { Created, Reply, Request, Response, SignedIn, Staff }
+import server/verbs { Verbs }
+import ./merge { Report }
+import ./state { Label, Tunnel, database }
+
+pub fn add_routes(edit router: http.Router<Text>) {
+  router.read("GET /tunnels", list)
+  router.read("GET /tunnels/:id", show)
+  router.write("POST /tunnels", add)
+  router.write("DELETE /tunnels/:id", remove)
+}
+
+data EndReply { site: Text, report: Report? }
+data DisagreementReply { since: Moment, grace_ends: Moment, alerted: Bool }
+
+data TunnelReply {
+  id: Text,
+  name: Text,
+  a: EndReply,
+  b: EndReply,
+  disagreement: DisagreementReply?,
+}
+
+data TunnelsReply { tunnels: List<TunnelReply>, next: Text? }
+EndReply is Json { writes_null = true }
+TunnelReply is Json { writes_null = true }
+TunnelsReply is Json { writes_null = true }
+
+fn reply_for(id: Str, tunnel: Tunnel) -> TunnelReply {
+  TunnelReply {
+    id,
+    name: tunnel.name,
+    a: EndReply { site: tunnel.site_a, report: tunnel.watch.a },
+    b: EndReply { site: tunnel.site_b, report: tunnel.watch.b },
+    disagreement: tunnel.watch.episode.map(episode => DisagreementReply {
+      since: episode.since,
+      grace_ends: episode.grace_ends,
+      alerted: episode.is_alerted,
+    }),
+  }
+}
+
+type PageSize = Int where 1 <= it <= 1_000
+data Wanted is http.Query { from: Text = "", limit: PageSize = 200 }
+
+fn list(_: SignedIn<Text>, request: Request, wanted: Wanted) -> TunnelsReply {
+  database.read(request, state => {
+    page = state.tunnels.all().page(wanted.from, wanted.limit, (id, row) => reply_for(id, row))
+    TunnelsReply { tunnels: page.items, next: page.next }
+  })
+}
+
+fn show(_: SignedIn<Text>, id: Str) -> TunnelReply {
+  reply_for(id, error.found(database.state().tunnels.get(id)))
+}
+
+data NewTunnel is Json { name: Label, site_a: Label, site_b: Label }
+
+fn add(admin: Staff<Text>, request: Request, new: NewTunnel) -> Response {
+  database.write(request, admin, (state, tx) => {
+    id = tx.new_id()
+    tunnel = Tunnel { name: new.name, site_a: new.site_a, site_b: new.site_b }
+    if state.tunnels.has_conflict(id, tunnel) {
+      fail error.conflict("another tunnel has that name", code: "taken")
+    }
+
+    state.tunnels.insert(id, tunnel)
+    Created(reply_for(id, tunnel)).respond()
+  })
+}
+
+fn remove(admin: Staff<Text>, request: Request, id: Str) -> Response {
+  database.write(request, admin, (state, _) => {
+    if not state.tunnels.has(id) { fail error.not_found() }
+    state.tunnels.remove(id)
+    http.empty(204)
+  })
+}
