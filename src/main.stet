@@ -10,6 +10,8 @@ import server/http
 import server/members
 import server/saved_state
 import ./accounts
+import ./endpoints
+import ./episodes { Grace }
 import ./operators
 import ./state { admin_role, database }
 import ./tunnels
@@ -18,6 +20,7 @@ fn add_routes(edit router: http.Router<Text>) {
   accounts.add_routes(edit router)
   operators.add_routes(edit router)
   tunnels.add_routes(edit router)
+  endpoints.add_routes(edit router)
   router.health("/healthz", () => true)
 }
 
@@ -34,6 +37,7 @@ fn main() {
   system.private_file_modes()  // so that this machine's other users can't read what it saves
   host = settings.host("HOST") else "127.0.0.1"
   port = settings.port("PORT") else 8080
+  grace = Grace { period: settings.duration("GRACE_PERIOD") else 5m }
   http_config = http.Config { max_body: 65_536, staff_role: admin_role, logged_params: ["id"] }
 
   // Check the settings first, since opening the data may upgrade it, and that can't be undone.
@@ -41,15 +45,17 @@ fn main() {
   with saved_state.Store = database.open(store_options) {
     operators.add_admin()
     cores.each(config.core_count(port), _ => {
-      http.serve(
-        host,
-        port,
-        http_config,
-        sign_in,
-        http.coded_errors,
-        add_routes,
-        store: database.upkeep(),
-      )
+      with settings.Given = settings.give(grace) {
+        http.serve(
+          host,
+          port,
+          http_config,
+          sign_in,
+          http.coded_errors,
+          add_routes,
+          store: database.upkeep(),
+        )
+      }
     })
   }
 }

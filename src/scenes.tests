@@ -1,10 +1,10 @@
 // Helpers for the tests that run the real server on a simulated network, disk and clock.
 import json
-import server/scenarios { TestClient, anonymous, as_user }
+import server/scenarios { Reply, TestClient, anonymous, as_user }
 import ./main
 
 pub fn with_server(scene: fn()) {
-  settings = ["ADMIN_EMAIL=admin@example.com", "ADMIN_PASSWORD=admin password"]
+  settings = ["ADMIN_EMAIL=admin@example.com", "ADMIN_PASSWORD=admin password", "GRACE_PERIOD=60s"]
   scenarios.run(main.main, settings: settings, scene)
 }
 
@@ -31,4 +31,24 @@ pub fn Person.set_duty(self, on_duty: Bool) {
 pub fn add_tunnel(admin: TestClient, name: Str) -> Text {
   body = json.object().put("name", name).put("site_a", "Oslo").put("site_b", "Bergen")
   admin.post("/tunnels", body.finish()).text_at("id")
+}
+
+// Issues a key for one end, and returns a client that sends it.
+pub fn key_for(admin: TestClient, id: Str, side: Str) -> TestClient {
+  key = admin.post("/tunnels/{id}/ends/{side}/key", "").text_at("key")
+  as_user("end {side}").with_header("authorization", "Bearer {key}")
+}
+
+pub fn report(end: TestClient, event: Str, generation: Int) -> Reply {
+  end.post("/reports", json.object().put("event", event).put("generation", generation).finish())
+}
+
+pub data Ends { id: Text, a: TestClient, b: TestClient }
+
+// Adds a tunnel whose ends are both established on generation 5.
+pub fn established_tunnel(admin: TestClient, name: Str) -> Ends {
+  id = add_tunnel(admin, name)
+  (a, b) = (key_for(admin, id, "a"), key_for(admin, id, "b"))
+  for end in [a, b] { expect report(end, "established", 5).status() == 200 }
+  Ends { id, a, b }
 }

@@ -1,6 +1,7 @@
 // The stored data, and the rules that every change to it has to pass.
 import server/saved_state { Tx }
 import server/store
+import ./merge { Report }
 import ./watch { Watch }
 
 pub data Operator { email: Text, is_on_duty: Bool = false }
@@ -48,6 +49,14 @@ pub State is saved_state.Stored {
       message: "There are too many tunnels.",
     )
 
+    never_goes_back = tunnels.all_changes(before.tunnels, (_, was, is_now) => {
+      (some(earlier), some(later)) = (was, is_now) else return true
+      is_no_older(later.watch.a, earlier.watch.a) and is_no_older(later.watch.b, earlier.watch.b)
+    })
+
+    kept_generations = tx.keeps_rule("an end's generation never goes down", never_goes_back)
+    proved require kept_generations
+
     may_change_operators = operators.all_changes(before.operators, (id, _, _) => {
       tx.role >= admin_role or id == tx.user_id
     })
@@ -59,4 +68,9 @@ pub State is saved_state.Stored {
       message: "There are too many operators.",
     )
   }
+}
+
+fn is_no_older(later: Report?, earlier: Report?) -> Bool {
+  last = earlier else return true
+  later is some(report) and report.generation >= last.generation
 }

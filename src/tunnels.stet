@@ -3,6 +3,7 @@ import error
 import json { Json }
 import server/http { Created, Reply, Request, Response, SignedIn, Staff }
 import server/verbs { Verbs }
+import ./endpoints
 import ./merge { Report }
 import ./state { Label, Tunnel, database }
 
@@ -73,8 +74,9 @@ fn add(admin: Staff<Text>, request: Request, new: NewTunnel) -> Response {
 }
 
 fn remove(admin: Staff<Text>, request: Request, id: Str) -> Response {
-  database.write(request, admin, (state, _) => {
+  database.write(request, admin, (state, tx) => {
     if not state.tunnels.has(id) { fail error.not_found() }
+    endpoints.revoke_keys(edit tx, id)
     state.tunnels.remove(id)
     http.empty(204)
   })

@@ -1,9 +1,11 @@
 // One tunnel's life: the last report of each end, and any disagreement between them. This decides
 // when an alert or a resolution is due, and uses no clock, store or mail.
+import json { Json }
 import server/store
 import ./merge { Report, ends_agree }
 
 pub type Side = a | b
+pub Side is Json
 
 // An unbroken stretch of disagreement, however the reports change during it.
 pub data Episode { since: Moment, grace_ends: Moment, is_alerted: Bool = false }

@@ -1,0 +1,83 @@
+// Each end of a tunnel has one API key, and posts its reports with it. The key alone says which end
+// is reporting, so a report can't name another.
+import error
+import json { Json }
+import settings
+import server/account
+import server/api_keys
+import server/auth
+import server/http { Created, Reply, Request, Response, SignedIn, Staff }
+import server/members
+import server/saved_state { Tx }
+import server/verbs { Verbs }
+import ./episodes { Grace }
+import ./merge { Report }
+import ./state { database }
+import ./watch { Side }
+
+pub fn add_routes(edit router: http.Router<Text>) {
+  router.with(members.slow, group => group.write("POST /tunnels/:id/ends/:side/key", issue_key))
+  router.write("DELETE /tunnels/:id/ends/:side/key", revoke_key)
+
+  // A report counts even if its sender hangs up on a busy server.
+  for_keys = http.Options { caller_kinds: ["team_key"], slow: :finish }
+  router.with(for_keys, group => group.write("POST /reports", post_report))
+}
+
+// To server/api_keys, each end is a team.
+data End { tunnel_id: Text, side: Side }
+
+fn End.team(self) -> Text { "{@tunnel_id}/{@side.name}" }
+
+fn End.from_team(team: Str) -> End? {
+  (tunnel_id, side) = team.cut_last('/')
+  End { tunnel_id, side: try Side.from_name(try side) }
+}
+
+// Call this in the change that removes the tunnel.
+pub fn revoke_keys(edit tx: Tx, tunnel_id: Str) {
+  for side in Side.all {
+    api_keys.revoke_team_keys(edit tx, End { tunnel_id, side }.team())
+  }
+}
+
+data KeyReply is Json { tunnel: Text, side: Side }
+
+// The new key replaces the end's old one. It outlasts the session that asks for it, so ten minutes
+// after logging in, the admin has to send their password too.
+fn issue_key(admin: Staff<Text>, request: Request, id: Str, side: Side) -> Response {
+  caller = http.caller_of_staff(admin)
+  password = account.password_if_sent(request)
+  members.confirm_caller(request, caller, password, database, grace: 10m)
+  token = auth.new_prefixed_token("tunnel_")
+  response = database.write(request, admin, (state, tx) => {
+    if not state.tunnels.has(id) { fail error.not_found() }
+    team = End { tunnel_id: id, side }.team()
+    api_keys.revoke_team_keys(edit tx, team)
+    _ = api_keys.add(edit tx, caller, team, token, rights: :team(team))
+    Created(KeyReply { tunnel: id, side }).respond()
+  })
+
+  response.with_token("key", token)
+}
+
+fn revoke_key(admin: Staff<Text>, request: Request, id: Str, side: Side) -> Response {
+  database.write(request, admin, (state, tx) => {
+    if not state.tunnels.has(id) { fail error.not_found() }
+    api_keys.revoke_team_keys(edit tx, End { tunnel_id: id, side }.team())
+    http.empty(204)
+  })
+}
+
+data ReportReply is Json { applied: Bool }
+
+// A stale report gets 200 too, since sending it again wouldn't help.
+fn post_report(key: SignedIn<Text>, request: Request, report: Report) -> Response {
+  grace = settings.Given<Grace>.get().period
+  database.write(request, key, (state, tx) => {
+    team = api_keys.team_of(tx.members, key) else fail error.new(401)
+    end = End.from_team(team) else panic("every key is issued for an end")
+    applied = episodes.record_report(edit state, edit tx, end.tunnel_id, end.side, report, grace)
+    http.json_of(200, ReportReply { applied })
+  })
+}

@@ -1,0 +1,99 @@
+import tasks
+import server/scenarios { anonymous, day, power_loss, start, wait }
+import ./scenes {
+  add_operator, add_tunnel, established_tunnel, key_for, log_in, report, with_server,
+}
+
+with scenarios
+
+test "a key reports for its own end of its own tunnel, and the report is kept" {
+  with_server(() => {
+    admin = log_in("admin")
+    (north, south) = (established_tunnel(admin, "north"), established_tunnel(admin, "south"))
+    expect report(north.b, "closed", 5).json_at("applied") == "true"
+    power_loss()
+    start([])
+
+    shown = admin.get("/tunnels/{north.id}")
+    expect shown.json_at("a.report") == `{"event":"established","generation":5}`
+    expect shown.json_at("b.report") == `{"event":"closed","generation":5}`
+    expect shown.is_time_near("disagreement.grace_ends", 60s)
+    expect admin.get("/tunnels/{south.id}").text_at("b.report.event") == "established"
+  })
+}
+
+test "a report with a lower generation is acknowledged, and changes nothing" {
+  with_server(() => {
+    admin = log_in("admin")
+    north = established_tunnel(admin, "north")
+    before = admin.get("/tunnels/{north.id}").body
+    expect report(north.a, "closed", 4).json_at("applied") == "false"
+    expect admin.get("/tunnels/{north.id}").body == before
+  })
+}
+
+test "of reports that race, each end keeps its highest generation" {
+  with_server(() => {
+    admin = log_in("admin")
+    north = established_tunnel(admin, "north")
+    _ = simulate(only: [], () => tasks.map_index(6, i => {
+      report(if i % 2 == 0 { north.a } else { north.b }, "established", 6 + i / 2).status()
+    }))
+
+    shown = admin.get("/tunnels/{north.id}")
+    expect shown.int_at("a.report.generation") == 8 and shown.int_at("b.report.generation") == 8
+    expect shown.json_at("disagreement") == "null"
+  })
+}
+
+test "a malformed report is refused" {
+  with_server(() => {
+    north = established_tunnel(log_in("admin"), "north")
+    expect report(north.a, "established", -1).status() == 400
+    expect report(north.a, "exploded", 6).status() == 400
+    expect north.a.post("/reports", `{"event":"closed"}`).status() == 400
+    expect north.a.post("/reports", `{"event":"closed","generation":6,"side":"b"}`).status() == 400
+  })
+}
+
+test "only a key reports, and a key does nothing else" {
+  with_server(() => {
+    admin = log_in("admin")
+    north = established_tunnel(admin, "north")
+    for client in [admin, anonymous()] { expect report(client, "closed", 5).status() == 401 }
+    expect north.a.get("/tunnels/{north.id}").status() == 401
+    expect north.a.post("/tunnels/{north.id}/ends/b/key", "").status() == 401
+  })
+}
+
+test "a key stops working once it's replaced or revoked, or its tunnel is removed" {
+  with_server(() => {
+    admin = log_in("admin")
+    north = established_tunnel(admin, "north")
+    new_a = key_for(admin, north.id, "a")
+    expect report(north.a, "closed", 5).status() == 401
+    expect report(new_a, "closed", 5).status() == 200
+
+    expect admin.delete("/tunnels/{north.id}/ends/a/key").status() == 204
+    expect report(new_a, "closed", 5).status() == 401
+    expect report(north.b, "closed", 5).status() == 200
+
+    expect admin.delete("/tunnels/{north.id}").status() == 204
+    expect report(north.b, "closed", 5).status() == 401
+  })
+}
+
+test "only an admin issues a key, and an old session needs the password" {
+  with_server(() => {
+    admin = log_in("admin")
+    id = add_tunnel(admin, "north")
+    path = "/tunnels/{id}/ends/a/key"
+    expect add_operator(admin, "ann").client.post(path, "").status() == 403
+    expect admin.post("/tunnels/{id}/ends/c/key", "").status() == 404
+    expect admin.post("/tunnels/other/ends/a/key", "").status() == 404
+
+    wait(day)
+    expect admin.post(path, "").status() == 403
+    expect admin.post(path, `{"password":"admin password"}`).status() == 201
+  })
+}
