@@ -1,10 +1,27 @@
-// The changes that open and end a stored tunnel's disagreements.
+// The changes that open, alert and end a stored tunnel's disagreements. Each email goes into the
+// outbox in the change that causes it, so a crash can't lose one or add a second.
+import error
+import server/http
+import server/jobs
 import server/saved_state { Tx }
 import ./merge { Report }
-import ./state { State }
+import ./outbox
+import ./state { Email, Operator, State, Tunnel, database }
 import ./watch { Side }
 
 pub data Grace { period: Duration }
+
+pub fn add_timer(edit router: http.Router<Text>) {
+  router.background(() => {
+    jobs.when_due(database, state => state.tunnels.times(it => it.alerts), end_grace_period)
+  })
+}
+
+fn end_grace_period(edit state: State, edit tx: Tx, id: Str) {
+  var tunnel = state.tunnels.get(id) else panic("a row that's due is there")
+  alert_if_due(edit state, edit tx, id, edit tunnel)
+  state.tunnels.put(id, tunnel)
+}
 
 // Returns false if the report is stale, and then changes nothing.
 pub fn record_report(
@@ -15,10 +32,72 @@ pub fn record_report(
   report: Report,
   grace: Duration,
 ) -> Bool {
+  spec is_lower = (old state).tunnels.row(id)?.watch.end(side) is some(last)
+    and report.generation < last.generation
+  claim result == not is_lower
+  claim if is_lower { identical(state, old state) }
+
   var tunnel = state.tunnels.get(id) else panic("a tunnel's keys are revoked as it's removed")
   if tunnel.watch.is_stale(side, report) { return false }
-  _ = tunnel.watch.raise_alert_if_due(tx.now)
-  _ = tunnel.watch.apply(side, report, tx.now, grace)
+
+  // The timer may be late, as it is just after a restart.
+  alert_if_due(edit state, edit tx, id, edit tunnel)
+  episode = tunnel.watch.episode
+  if tunnel.watch.apply(side, report, tx.now, grace) and episode is some(ended) {
+    resolve(edit state, edit tx, id, Email {
+      news: :agreed,
+      at: tx.now,
+      since: ended.since,
+      tunnel,
+    })
+  }
+
   state.tunnels.put(id, tunnel)
   true
+}
+
+// Removing a tunnel ends its disagreement, so whoever was alerted is told.
+pub fn remove_tunnel(edit state: State, edit tx: Tx, id: Str) {
+  var tunnel = error.found(state.tunnels.get(id))
+  alert_if_due(edit state, edit tx, id, edit tunnel)
+  if tunnel.watch.episode is some(ended) and ended.is_alerted {
+    resolve(edit state, edit tx, id, Email {
+      news: :removed,
+      at: tx.now,
+      since: ended.since,
+      tunnel,
+    })
+  }
+
+  state.tunnels.remove(id)
+}
+
+fn alert_if_due(edit state: State, edit tx: Tx, id: Str, edit tunnel: Tunnel) {
+  episode = tunnel.watch.episode else return
+  if not tunnel.watch.raise_alert_if_due(tx.now) { return }
+  recipients = whom_to_alert(state.operators.all().to_list())
+  email = Email { news: :alert, at: tx.now, since: episode.since, tunnel }
+  for operator_id in recipients { outbox.add(edit state, edit tx, operator_id, id, email) }
+  state.alerted.put(id, recipients)
+}
+
+// A resolution goes to those who got the alert, even if their shift has ended.
+fn resolve(edit state: State, edit tx: Tx, id: Str, email: Email) {
+  var recipients = state.alerted.get(id) else panic("every alert saves its recipients")
+  recipients.retain(operator_id => state.operators.has(operator_id))
+  if recipients.is_empty() { recipients = whom_to_alert(state.operators.all().to_list()) }
+  for operator_id in recipients { outbox.add(edit state, edit tx, operator_id, id, email) }
+  state.alerted.remove(id)
+}
+
+fn whom_to_alert(operators: [(Text, Operator)]) -> List<Text> {
+  claim every row in operators {
+    if row.1.is_on_duty { result.has(row.0) }
+  }
+
+  // The harm: a gap in the roster doesn't make an alert vanish.
+  claim result.is_empty() == operators.is_empty()
+
+  on_duty = operators.filter(row => row.1.is_on_duty).map(row => row.0)
+  if on_duty.is_empty() { operators.map(row => row.0) } else { on_duty }
 }

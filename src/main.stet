@@ -21,6 +21,7 @@ fn add_routes(edit router: http.Router<Text>) {
   operators.add_routes(edit router)
   tunnels.add_routes(edit router)
   endpoints.add_routes(edit router)
+  episodes.add_timer(edit router)
   router.health("/healthz", () => true)
 }
 

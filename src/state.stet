@@ -15,15 +15,29 @@ pub type Label = Text
 
 pub data Tunnel { name: Label, site_a: Label, site_b: Label, watch: Watch = Watch.new() }
 
-pub data TunnelIndexes { name: store.Index<Text> }
+pub data TunnelIndexes { name: store.Index<Text>, alerts: store.Due }
 
 pub TunnelIndexes is store.Indexes<Text, Tunnel> {
-  fn add_keys(edit self, _id: Text, tunnel: Tunnel) { @name.add_unique(tunnel.name) }
+  fn add_keys(edit self, _id: Text, tunnel: Tunnel) {
+    @name.add_unique(tunnel.name)
+    @alerts.add(tunnel.watch.alert_time())
+  }
 }
+
+// An alert, or one of the two ways in which an alerted disagreement is resolved.
+pub type News = alert | agreed | removed
+
+// It has the tunnel as it was `at` that time, so that every try sends the same text. The
+// disagreement began at `since`.
+pub data Email { news: News, at: Moment, since: Moment, tunnel: Tunnel }
 
 pub type State {
   pub tunnels: store.Table<Text, Tunnel, store.InMemory, TunnelIndexes> = store.Table(),
   pub operators: store.Table<Text, Operator> = store.Table(),  // by member id
+  // The operators who were alerted to each tunnel's open disagreement.
+  pub alerted: store.Table<Text, List<Text>> = store.Table(),
+  // By operator, tunnel, and an id that keeps them in order.
+  pub outbox: store.Table<(Text, Text, Text), Email> = store.Table(),
 }
 
 pub State is store.Tables
@@ -36,7 +50,8 @@ pub State is saved_state.Stored {
   keeps_members = true
 
   fn rules(before: State, after: State, edit tx: Tx) {
-    State { tunnels, operators } = after  // A new table won't compile until it's listed here.
+    // A new table won't compile until it's listed here.
+    State { tunnels, operators, alerted: _, outbox: _ } = after
 
     may_add_or_remove = tunnels.all_changes(before.tunnels, (_, was, is_now) => {
       tx.role >= admin_role or (was is not none and is_now is not none)

@@ -4,6 +4,7 @@ import json { Json }
 import server/http { Created, Reply, Request, Response, SignedIn, Staff }
 import server/verbs { Verbs }
 import ./endpoints
+import ./episodes
 import ./merge { Report }
 import ./state { Label, Tunnel, database }
 
@@ -75,9 +76,8 @@ fn add(admin: Staff<Text>, request: Request, new: NewTunnel) -> Response {
 
 fn remove(admin: Staff<Text>, request: Request, id: Str) -> Response {
   database.write(request, admin, (state, tx) => {
-    if not state.tunnels.has(id) { fail error.not_found() }
+    episodes.remove_tunnel(edit state, edit tx, id)
     endpoints.revoke_keys(edit tx, id)
-    state.tunnels.remove(id)
     http.empty(204)
   })
 }

@@ -1,0 +1,74 @@
+import server/saved_state
+import ./merge { Event }
+import ./state { News }
+
+const grace = 60s
+
+fn tx_at(second: Int) -> Tx { saved_state.fake_tx("", Moment.epoch() + 1s * second) }
+
+fn hear(edit state: State, side: Side, event: Event, generation: u8, at: Int) {
+  var tx = tx_at(at)
+  _ = record_report(edit state, edit tx, "t", side, Report { event, generation }, grace)
+}
+
+fn run_timer(edit state: State, at: Int) {
+  var tx = tx_at(at)
+  end_grace_period(edit state, edit tx, "t")
+}
+
+fn set_duty(edit state: State, name: Str, is_on_duty: Bool) {
+  state.operators.put(name, Operator { email: "{name}@example.com", is_on_duty })
+}
+
+fn news_for(state: State, name: Str) -> List<News> {
+  state.outbox.all().under(name).values().map(email => email.news)
+}
+
+// Ann is on duty and Bo isn't. Only end A is up, and has been since second 0.
+fn disagreeing() -> State {
+  var state = State {}
+  set_duty(edit state, "ann", true)
+  set_duty(edit state, "bo", false)
+  state.tunnels.insert("t", Tunnel { name: "north", site_a: "Oslo", site_b: "Bergen" })
+  hear(edit state, :a, :established, 1, at: 0)
+  state
+}
+
+test "the resolution goes to whoever got the alert, though the shift has changed" {
+  var state = disagreeing()
+  run_timer(edit state, at: 60)
+  set_duty(edit state, "ann", false)
+  set_duty(edit state, "bo", true)
+  hear(edit state, :b, :established, 1, at: 70)
+  expect news_for(state, "ann") == [:alert, :agreed] and news_for(state, "bo") == []
+}
+
+test "with nobody on duty, everyone is alerted" {
+  var state = disagreeing()
+  set_duty(edit state, "ann", false)
+  run_timer(edit state, at: 60)
+  expect news_for(state, "ann") == [:alert] and news_for(state, "bo") == [:alert]
+}
+
+test "if all who were alerted have left, someone else gets the resolution" {
+  var state = disagreeing()
+  run_timer(edit state, at: 60)
+  state.operators.remove("ann")
+  hear(edit state, :b, :established, 1, at: 70)
+  expect news_for(state, "bo") == [:agreed]
+}
+
+test "a report that beats a late timer still brings both emails" {
+  var state = disagreeing()
+  hear(edit state, :b, :established, 1, at: 60)
+  expect news_for(state, "ann") == [:alert, :agreed]
+  expect state.outbox.all().values().map(email => email.tunnel.watch.b is none) == [true, false]
+}
+
+test "removing a tunnel is news only after the grace period" {
+  at = each(59, 60)
+  expected: List<News> = if at < 60 { [] } else { [:alert, :removed] }
+  var state = disagreeing(), tx = tx_at(at)
+  remove_tunnel(edit state, edit tx, "t")
+  expect news_for(state, "ann") == expected and state.alerted.size() == 0
+}
