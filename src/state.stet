@@ -2,7 +2,7 @@
 import server/saved_state { Tx }
 import server/store
 import ./merge { Report }
-import ./watch { Watch }
+import ./watch { Episode, Watch }
 
 pub data Operator { email: Text, is_on_duty: Bool = false }
 
@@ -51,7 +51,7 @@ pub State is saved_state.Stored {
 
   fn rules(before: State, after: State, edit tx: Tx) {
     // A new table won't compile until it's listed here.
-    State { tunnels, operators, alerted: _, outbox: _ } = after
+    State { tunnels, operators, alerted: _, outbox } = after
 
     may_add_or_remove = tunnels.all_changes(before.tunnels, (_, was, is_now) => {
       tx.role >= admin_role or (was is not none and is_now is not none)
@@ -72,6 +72,22 @@ pub State is saved_state.Stored {
     kept_generations = tx.keeps_rule("an end's generation never goes down", never_goes_back)
     proved require kept_generations
 
+    episodes_in_order = tunnels.all_changes(before.tunnels, (_, was, is_now) => {
+      may_follow(is_now?.watch.episode, was?.watch.episode, tx.now)
+    })
+
+    kept_episodes = tx.keeps_rule("an episode is alerted once, after its grace", episodes_in_order)
+    proved require kept_episodes
+
+    emails_are_due = outbox.all_changes(before.outbox, ((_, id, _), _, queued) => {
+      email = queued else return true
+      episode = before.tunnels.get(id)?.watch.episode else return false
+      is_due(email.news, episode, tunnels.get(id)?.watch.episode, tx.now)
+    })
+
+    kept_emails = tx.keeps_rule("an email is queued only as it falls due", emails_are_due)
+    proved require kept_emails
+
     may_change_operators = operators.all_changes(before.operators, (id, _, _) => {
       tx.role >= admin_role or id == tx.user_id
     })
@@ -88,4 +104,19 @@ pub State is saved_state.Stored {
 fn is_no_older(later: Report?, earlier: Report?) -> Bool {
   last = earlier else return true
   later is some(report) and report.generation >= last.generation
+}
+
+// An episode opens unalerted, keeps its times, and stays alerted once its grace period has ended.
+fn may_follow(later: Episode?, earlier: Episode?, now: Moment) -> Bool {
+  episode = later else return true
+  was = earlier else return not episode.is_alerted
+  episode == was or (was.grace_ends <= now and episode == Episode { ..was, is_alerted: true })
+}
+
+// Whether a change that takes a tunnel from the episode `was` to `later` may queue this news.
+fn is_due(news: News, was: Episode, later: Episode?, now: Moment) -> Bool {
+  match news {
+    :alert => not was.is_alerted and was.grace_ends <= now and later?.is_alerted != false
+    :agreed | :removed => (was.is_alerted or was.grace_ends <= now) and later is none
+  }
 }

@@ -1,0 +1,76 @@
+// These tests break each rule in `State.rules` on purpose. The routes never do, so nothing else
+// would notice if a rule were weakened or removed.
+
+fn second(n: Int) -> Moment { Moment.epoch() + 1s * n }
+
+// Only end A is up, and the grace period ends at second 60.
+fn disagreeing(generation: u8 = 5, since: Int = 0) -> Tunnel {
+  var tunnel = Tunnel { name: "north", site_a: "Oslo", site_b: "Bergen" }
+  _ = tunnel.watch.apply(:a, Report { event: :established, generation }, second(since), 60s)
+  tunnel
+}
+
+fn alerted() -> Tunnel {
+  var tunnel = disagreeing()
+  _ = tunnel.watch.raise_alert_if_due(second(60))
+  tunnel
+}
+
+fn agreeing() -> Tunnel {
+  var tunnel = disagreeing()
+  _ = tunnel.watch.apply(:b, Report { event: :established, generation: 5 }, second(1), 60s)
+  tunnel
+}
+
+// Whether Ann, who isn't an admin, may make this edit to a State that has one tunnel.
+fn is_allowed(tunnel: Tunnel, at: Int, make_edit: fn(edit State)) -> Bool {
+  var before = State {}
+  before.tunnels.put("t", tunnel)
+  var after = copy before, tx = saved_state.fake_tx("ann", second(at))
+  make_edit(edit after)
+  saved_state.run_rules(before, after, edit tx)
+  tx.broken_rule is none
+}
+
+fn may_become(was: Tunnel, later: Tunnel, at: Int, news: News? = none) -> Bool {
+  is_allowed(was, at, state => {
+    state.tunnels.put("t", later)
+    if news is some(told) {
+      email = Email { news: told, at: second(at), since: second(0), tunnel: later }
+      state.outbox.put(("ann", "t", "1"), email)
+    }
+  })
+}
+
+test "an end's generation never goes down" {
+  expect may_become(disagreeing(), disagreeing(generation: 6), at: 1)
+  expect not may_become(disagreeing(), disagreeing(generation: 4), at: 1)
+}
+
+test "an episode is alerted once, after its grace" {
+  expect may_become(disagreeing(), alerted(), at: 60)
+  expect not may_become(disagreeing(), alerted(), at: 59)
+  expect not may_become(alerted(), disagreeing(), at: 61)
+  expect not may_become(disagreeing(), disagreeing(since: 30), at: 30)
+}
+
+test "an alert is queued only as the grace period ends" {
+  expect may_become(disagreeing(), alerted(), at: 60, news: :alert)
+  expect not may_become(disagreeing(), agreeing(), at: 59, news: :alert)
+  expect not may_become(disagreeing(), disagreeing(), at: 60, news: :alert)
+  expect not may_become(alerted(), alerted(), at: 61, news: :alert)
+}
+
+test "a resolution is queued only as an overdue episode ends" {
+  expect may_become(alerted(), agreeing(), at: 61, news: :agreed)
+  expect not may_become(disagreeing(), agreeing(), at: 59, news: :agreed)
+  expect not may_become(alerted(), alerted(), at: 61, news: :agreed)
+  expect not may_become(agreeing(), agreeing(), at: 61, news: :agreed)
+}
+
+test "only an admin removes a tunnel or changes another operator" {
+  operator = Operator { email: "someone@example.com" }
+  expect is_allowed(agreeing(), 0, state => state.operators.put("ann", operator))
+  expect not is_allowed(agreeing(), 0, state => state.operators.put("bo", operator))
+  expect not is_allowed(agreeing(), 0, state => state.tunnels.remove("t"))
+}
