@@ -13,15 +13,19 @@ import ./accounts
 import ./endpoints
 import ./episodes { Grace }
 import ./operators
+import ./outbox { Mailer }
 import ./state { admin_role, database }
 import ./tunnels
 
-fn add_routes(edit router: http.Router<Text>) {
+fn add_routes(edit router: http.Router<Text>, mailer: Mailer) {
+  from mailer
+
   accounts.add_routes(edit router)
   operators.add_routes(edit router)
   tunnels.add_routes(edit router)
   endpoints.add_routes(edit router)
   episodes.add_timer(edit router)
+  outbox.add_sender(edit router, mailer)
   router.health("/healthz", () => true)
 }
 
@@ -43,9 +47,11 @@ fn main() {
 
   // Check the settings first, since opening the data may upgrade it, and that can't be undone.
   http_config.validate(host)
+  _ = Mailer.from_settings()
   with saved_state.Store = database.open(store_options) {
     operators.add_admin()
     cores.each(config.core_count(port), _ => {
+      mailer = Mailer.from_settings()
       with settings.Given = settings.give(grace) {
         http.serve(
           host,
@@ -53,7 +59,7 @@ fn main() {
           http_config,
           sign_in,
           http.coded_errors,
-          add_routes,
+          router => add_routes(edit router, mailer),
           store: database.upkeep(),
         )
       }

@@ -72,7 +72,7 @@ fn remove(admin: Staff<Text>, request: Request, id: Str) -> Response {
     if not state.operators.has(id) { fail error.not_found() }
     members.remove_account(edit tx, id, members.as_staff(admin), database)
     state.operators.remove(id)
-    outbox.remove_for(edit state, id)
+    outbox.remove_for(edit state, edit tx, id)
     http.empty(204)
   })
 }

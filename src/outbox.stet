@@ -1,11 +1,98 @@
-// The emails that are waiting to be sent.
+// Sends the emails that are waiting. Those for one operator about one tunnel form a line, and only
+// the first in each line has a job. So after an outage, no resolution overtakes its alert, or
+// arrives after the next one.
+import error
+import json { Json }
+import logging
+import settings
+import smtp
+import server/http
+import server/jobs
+import server/mail
 import server/saved_state { Tx }
-import ./state { Email, State }
+import ./state { Email, State, database }
+import ./wording
 
-pub fn add(edit state: State, edit tx: Tx, operator_id: Str, tunnel_id: Str, email: Email) {
-  state.outbox.insert((operator_id, tunnel_id, tx.new_id()), email)
+pub type Mailer { relay: mail.Relay, sender: smtp.Address }
+
+pub fn Mailer.from_settings() -> Mailer {
+  sender = settings.parsed("MAIL_FROM", text => smtp.Address.parse(text), "an email address")
+    else fail settings.invalid("MAIL_FROM", "it isn't set")
+  var relay = mail.relay("SMTP")
+  if settings.has("SMTP_LOGIN") { relay = relay.with_login_from_env("SMTP_LOGIN") }
+  Mailer { relay, sender }
 }
 
-pub fn remove_for(edit state: State, operator_id: Str) {
+// An email's key in the outbox.
+data Slot { operator_id: Text, tunnel_id: Text, email_id: Text }
+Slot is Json { is_saved = true }
+
+fn Slot.key(self) -> (Text, Text, Text) { (@operator_id, @tunnel_id, @email_id) }
+
+data Sends {}
+
+Sends is jobs.Queue {
+  name = "emails"
+  Value = Slot
+}
+
+pub fn add(edit state: State, edit tx: Tx, operator_id: Str, tunnel_id: Str, email: Email) {
+  slot = Slot { operator_id, tunnel_id, email_id: tx.new_id() }
+  is_first = state.outbox.count_under((operator_id, tunnel_id)) == 0
+  state.outbox.insert(slot.key(), email)
+  if is_first { Sends {}.add(edit tx, operator_id, slot) }
+}
+
+pub fn remove_for(edit state: State, edit tx: Tx, operator_id: Str) {
   _ = state.outbox.remove_range(:under(operator_id))
+  Sends {}.remove_for(edit tx, operator_id)
+}
+
+// The queue mustn't give up on a job, since its line would then never move again.
+pub fn add_sender(edit router: http.Router<Text>, mailer: Mailer) {
+  from mailer
+
+  router.background(() => {
+    options = jobs.Options { waits: jobs.doubling(1s, 1m), give_up: :not_ever }
+    Sends {}.run(database, :one_peer, job => send(mailer, job), send_next, options)
+  })
+}
+
+// Some relays word a sending limit as a final refusal, so one isn't believed at once.
+const patience_with_refusals = 1h
+
+fn send(mailer: Mailer, job: jobs.Job<Slot>) {
+  (email, to) = look_up(job.value) else return  // The operator has just been removed.
+  message = smtp.Mail {
+    sender: smtp.Mailbox { name: "Tunnel watch", address: mailer.sender },
+    to: [smtp.Mailbox { name: "", address: to }],
+    subject: wording.subject(email),
+    text: wording.body(email),
+  }
+
+  verdict = mail.try_send_smtp(mailer.relay, job.idempotency_key, message, date: email.at)
+  :give_up(refusal, _) = verdict else return jobs.require_sent(verdict)
+  if Clock.now() < job.added_at + patience_with_refusals {
+    fail error.other("the relay refused an email: {refusal}")
+  }
+
+  logging.error("dropped an email that the relay kept refusing", [
+    ("operator", "{job.value.operator_id}"),
+    ("tunnel", "{job.value.tunnel_id}"),
+  ])
+}
+
+fn look_up(slot: Slot) -> (Email, smtp.Address)? {
+  state = database.state()
+  email = try state.outbox.get(slot.key())
+  operator = state.operators.get(slot.operator_id) else panic("emails leave with their operator")
+  (email, smtp.Address.parse(operator.email) else panic("an address is checked as it's added"))
+}
+
+fn send_next(edit state: State, edit tx: Tx, sent: Slot, _answer: ()) {
+  state.outbox.remove(sent.key())
+  line = state.outbox.all().under((sent.operator_id, sent.tunnel_id)).limit(1).keys()
+  if line.first() is some((_, _, email_id)) {
+    Sends {}.add(edit tx, sent.operator_id, Slot { ..sent, email_id })
+  }
 }

@@ -1,10 +1,16 @@
 // Helpers for the tests that run the real server on a simulated network, disk and clock.
 import json
-import server/scenarios { Reply, TestClient, anonymous, as_user }
+import server/scenarios { Checkpoint, Reply, TestClient, anonymous, as_user, mail_relay_address }
 import ./main
 
 pub fn with_server(scene: fn()) {
-  settings = ["ADMIN_EMAIL=admin@example.com", "ADMIN_PASSWORD=admin password", "GRACE_PERIOD=60s"]
+  settings = [
+    "ADMIN_EMAIL=admin@example.com",
+    "ADMIN_PASSWORD=admin password",
+    "GRACE_PERIOD=60s",
+    "MAIL_FROM=watch@example.com",
+    "SMTP={mail_relay_address("smtp")}",
+  ]
   scenarios.run(main.main, settings: settings, scene)
 }
 
@@ -51,4 +57,10 @@ pub fn established_tunnel(admin: TestClient, name: Str) -> Ends {
   (a, b) = (key_for(admin, id, "a"), key_for(admin, id, "b"))
   for end in [a, b] { expect report(end, "established", 5).status() == 200 }
   Ends { id, a, b }
+}
+
+// The first word of the subject of each email that this operator has been sent.
+pub fn news_for(since: Checkpoint, name: Str) -> List<Text> {
+  since.outgoing_calls("MAIL {name}@example.com")
+    .map(call => copy call.header("subject").cut(':').0)
 }

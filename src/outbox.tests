@@ -1,0 +1,130 @@
+import server/scenarios { checkpoint, day, kill, last_as_reply, power_loss, set_peer, start, wait }
+import ./scenes {
+  Ends, Person, add_operator, established_tunnel, log_in, news_for, report, with_server,
+}
+
+with scenarios
+
+// Ann is on duty, and the tunnel's ends agree.
+fn set_up() -> (Person, Ends) {
+  admin = log_in("admin")
+  ann = add_operator(admin, "ann")
+  ann.set_duty(true)
+  (ann, established_tunnel(admin, "north"))
+}
+
+test "whoever is on duty gets one alert after the grace period, and one resolution" {
+  with_server(() => {
+    (_, north) = set_up()
+    since = checkpoint()
+    _ = report(north.a, "closed", 5)
+    wait(59s)
+    expect since.outgoing_calls("MAIL").is_empty()
+    wait(3s)
+    alert = last_as_reply(since.outgoing_calls("MAIL ann@example.com"))
+    expect alert.header("subject") == "ALERT: the ends of tunnel north disagree"
+    expect alert.contains("End A (Oslo): closed at generation 5")
+    expect alert.contains("End B (Bergen): established on generation 5")
+
+    _ = report(north.b, "rekeyed", 6)
+    kill()
+    start([])
+    wait(day)
+    expect news_for(since, "ann") == ["ALERT"]
+    _ = report(north.b, "closed", 6)
+    wait(day)
+    expect news_for(since, "ann") == ["ALERT", "RESOLVED"] and news_for(since, "admin") == []
+  })
+}
+
+test "a slow rekey and a short disagreement send nothing" {
+  with_server(() => {
+    (_, north) = set_up()
+    since = checkpoint()
+    for event in ["rekeyed", "draining", "established"] {
+      for end in [north.a, north.b] {
+        _ = report(end, event, 6)
+        wait(2m)
+      }
+    }
+
+    _ = report(north.a, "closed", 6)
+    wait(59s)
+    _ = report(north.b, "closed", 6)
+    wait(1h)
+    expect since.outgoing_calls("MAIL").is_empty()
+  })
+}
+
+test "emails outlast a long outage and a power failure, and arrive in order" {
+  with_server(() => {
+    (_, north) = set_up()
+    since = checkpoint()
+    set_peer("smtp", :down)
+    for event in ["closed", "established", "closed", "established", "closed"] {
+      _ = report(north.a, event, 5)
+      wait(2m)
+    }
+
+    wait(day * 5)
+    power_loss()
+    start([])
+    set_peer("smtp", :ok)
+    wait(5m)
+    expect news_for(since, "ann") == ["ALERT", "RESOLVED", "ALERT", "RESOLVED", "ALERT"]
+  })
+}
+
+test "a refused email is tried for an hour, and then holds up no other" {
+  with_server(() => {
+    (_, north) = set_up()
+    refused_for = each(30m, 2h)
+    set_peer("smtp", :status(550))
+    _ = report(north.a, "closed", 5)
+    wait(refused_for)
+    since = checkpoint()
+    set_peer("smtp", :ok)
+    _ = report(north.b, "closed", 5)
+    wait(5m)
+    expected: List<Text> = if refused_for < 1h { ["ALERT", "RESOLVED"] } else { ["RESOLVED"] }
+    expect news_for(since, "ann") == expected
+  })
+}
+
+test "a removed operator isn't sent what was waiting for them" {
+  with_server(() => {
+    (ann, north) = set_up()
+    since = checkpoint()
+    set_peer("smtp", :down)
+    _ = report(north.a, "closed", 5)
+    wait(2m)
+    admin = log_in("admin")
+    expect admin.delete("/operators/{ann.id}").status() == 204
+    set_peer("smtp", :ok)
+    expect admin.delete("/tunnels/{north.id}").status() == 204
+    wait(5m)
+    expect news_for(since, "ann") == [] and news_for(since, "admin") == ["RESOLVED"]
+  })
+}
+
+// SMTP can't rule out a second copy, but a copy has the same Message-ID, so mailboxes hide it.
+test "whatever fails, an episode brings one alert and then one resolution" {
+  set_time_limit(5m)
+  with_server(() => {
+    (_, north) = set_up()
+    since = checkpoint()
+    _ = report(north.a, "closed", 5)
+    wait(59s)
+    simulate(() => {
+      wait(3s)
+      _ = report(north.b, "closed", 5)
+      wait(1s)
+    })
+
+    expect report(north.b, "closed", 5).status() == 200  // The first may have been cut off.
+    wait(20m, jumps: 40)
+    var copies = since.outgoing_calls("MAIL ann@example.com")
+    copies.dedup_by(call => call.header("message-id"))
+    expect copies.map(call => call.header("subject").starts_with("ALERT")) == [true, false]
+  })
+}

@@ -1,0 +1,43 @@
+// The words that operators read.
+import time
+import ./merge { Report }
+import ./state { Email }
+
+pub fn end_status(end: Report?) -> Text {
+  Report { event, generation } = end else return "has not reported"
+  match event {
+    :established => "established on generation {generation}"
+    :rekeyed => "rekeyed to generation {generation}"
+    :draining => "on generation {generation}, draining the old key"
+    :closed => "closed at generation {generation}"
+  }
+}
+
+// In UTC, to the second.
+pub fn when(moment: Moment) -> Text { time.format(Moment.from_seconds(moment.seconds())) }
+
+pub fn subject(email: Email) -> Text {
+  match email.news {
+    :alert => "ALERT: the ends of tunnel {email.tunnel.name} disagree"
+    :agreed => "RESOLVED: the ends of tunnel {email.tunnel.name} agree again"
+    :removed => "RESOLVED: tunnel {email.tunnel.name} was removed"
+  }
+}
+
+pub fn body(email: Email) -> Text {
+  (tunnel, since, at) = (email.tunnel, when(email.since), when(email.at))
+  summary: Text = match email.news {
+    :alert => "have disagreed since {since}, and the grace period has passed"
+    :agreed => "disagreed from {since} until {at}"
+    :removed => "disagreed from {since} until an admin removed the tunnel"
+  }
+
+  """
+    The ends of tunnel {tunnel.name} {summary}.
+
+    Their last reports, as of {at}:
+    End A ({tunnel.site_a}): {end_status(tunnel.watch.a)}
+    End B ({tunnel.site_b}): {end_status(tunnel.watch.b)}
+
+    """
+}
