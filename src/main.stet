@@ -10,6 +10,7 @@ import server/http
 import server/members
 import server/saved_state
 import ./accounts
+import ./board
 import ./endpoints
 import ./episodes { Grace }
 import ./operators
@@ -21,6 +22,7 @@ fn add_routes(edit router: http.Router<Text>, mailer: Mailer) {
   from mailer
 
   accounts.add_routes(edit router)
+  board.add_routes(edit router)
   operators.add_routes(edit router)
   tunnels.add_routes(edit router)
   endpoints.add_routes(edit router)

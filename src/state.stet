@@ -15,12 +15,17 @@ pub type Label = Text
 
 pub data Tunnel { name: Label, site_a: Label, site_b: Label, watch: Watch = Watch.new() }
 
-pub data TunnelIndexes { name: store.Index<Text>, alerts: store.Due }
+pub data TunnelIndexes {
+  name: store.Index<Text>,
+  alerts: store.Due,
+  disagreeing_since: store.Index<Moment>,
+}
 
 pub TunnelIndexes is store.Indexes<Text, Tunnel> {
   fn add_keys(edit self, _id: Text, tunnel: Tunnel) {
     @name.add_unique(tunnel.name)
     @alerts.add(tunnel.watch.alert_time())
+    if tunnel.watch.episode is some(episode) { @disagreeing_since.add(episode.since) }
   }
 }
 
@@ -38,9 +43,14 @@ pub type State {
   pub alerted: store.Table<Text, List<Text>> = store.Table(),
   // By operator, tunnel, and an id that keeps them in order.
   pub outbox: store.Table<(Text, Text, Text), Email> = store.Table(),
+  // It's in a row, since a change to a plain field would wake every stream.
+  pub revisions: store.Table<Text, Int> = store.Table(),
 }
 
 pub State is store.Tables
+
+// A number that rises with each change to what the operators' page shows.
+pub fn State.revision(self) -> Int { @revisions.get("board") else 0 }
 
 pub const database = saved_state.Database<State>.new()
 
@@ -50,9 +60,13 @@ pub State is saved_state.Stored {
   keeps_members = true
   keeps_jobs = true
 
+  fn add_to_change(before: State, edit after: State, edit _tx: Tx) {
+    if not shows_the_same(before, after) { after.revisions.put("board", before.revision() + 1) }
+  }
+
   fn rules(before: State, after: State, edit tx: Tx) {
     // A new table won't compile until it's listed here.
-    State { tunnels, operators, alerted: _, outbox } = after
+    State { tunnels, operators, alerted: _, outbox, revisions: _ } = after
 
     may_add_or_remove = tunnels.all_changes(before.tunnels, (_, was, is_now) => {
       tx.role >= admin_role or (was is not none and is_now is not none)
@@ -100,6 +114,16 @@ pub State is saved_state.Stored {
       message: "There are too many operators.",
     )
   }
+}
+
+// Most reports come from tunnels that agree, which the page doesn't list.
+fn shows_the_same(before: State, after: State) -> Bool {
+  after.tunnels.size() == before.tunnels.size()
+    and after.outbox.size() == before.outbox.size()
+    and after.operators.all_changes(before.operators, (_, was, is_now) => was == is_now)
+    and after.tunnels.all_changes(before.tunnels, (_, was, is_now) => {
+      was == is_now or (was?.watch.episode is none and is_now?.watch.episode is none)
+    })
 }
 
 fn is_no_older(later: Report?, earlier: Report?) -> Bool {

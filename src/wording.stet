@@ -13,8 +13,10 @@ pub fn end_status(end: Report?) -> Text {
   }
 }
 
-// In UTC, to the second.
-pub fn when(moment: Moment) -> Text { time.format(Moment.from_seconds(moment.seconds())) }
+pub fn when(moment: Moment) -> Text { "{time.format(moment).cut('.').0.replace("T", " ")} UTC" }
+
+expect when(Moment.epoch() + 90s) == "1970-01-01 00:01:30 UTC"
+expect when(Moment.epoch() + 1999ms) == "1970-01-01 00:00:01 UTC"
 
 pub fn subject(email: Email) -> Text {
   match email.news {
