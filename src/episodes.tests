@@ -72,3 +72,64 @@ test "removing a tunnel is news only after the grace period" {
   remove_tunnel(edit state, edit tx, "t")
   expect news_for(state, "ann") == expected and state.alerted.size() == 0
 }
+
+// ## A slow model, written from the spec
+
+const model_grace = 3  // in seconds
+
+type SmallGeneration = Int where 0 <= it <= 3
+type Pause = Int where 0 <= it <= 4
+
+data Step { pause: Pause, timer_runs: Bool, side: Side, event: Event, generation: SmallGeneration }
+data ModelEnd { highest: Int = -1, keys: List<Int> = [] }
+
+fn model_agrees(a: ModelEnd, b: ModelEnd) -> Bool {
+  if a.keys.is_empty() and b.keys.is_empty() { return true }
+  a.keys.any(key => b.keys.has(key)) and (a.highest - b.highest).abs() <= 1
+}
+
+// Lives through the steps a second at a time, and returns the emails that they should bring.
+fn model_news(steps: [Step]) -> List<News> {
+  var ends = [ModelEnd {}, ModelEnd {}], seconds_apart = 0, news = List<News>()
+  for step in steps {
+    for _ in 0..step.pause {
+      if model_agrees(ends[0], ends[1]) { continue }
+      seconds_apart += 1
+      if seconds_apart == model_grace { news.push(:alert) }
+    }
+
+    if step.generation < ends[Int(step.side)].highest { continue }
+    keys: List<Int> = match step.event {
+      :established => [step.generation]
+      :rekeyed | :draining => [step.generation - 1, step.generation]
+      :closed => []
+    }
+
+    ends[Int(step.side)] = ModelEnd { highest: step.generation, keys }
+    if model_agrees(ends[0], ends[1]) {
+      if seconds_apart >= model_grace { news.push(:agreed) }
+      seconds_apart = 0
+    }
+  }
+
+  news
+}
+
+test "any reports bring the model's emails, however late the timer is" (steps: List<Step>) {
+  var state = State {}, tx = saved_state.fake_tx("", Moment.epoch())
+  state.operators.insert("ann", Operator { email: "ann@example.com", is_on_duty: true })
+  state.tunnels.insert("t", Tunnel { name: "north", site_a: "Oslo", site_b: "Bergen" })
+  var sent = List<News>()
+  for step in steps {
+    tx = saved_state.fake_tx("", tx.now + 1s * step.pause)
+    if step.timer_runs { end_grace_period(edit state, edit tx, "t") }
+    report = Report { event: step.event, generation: step.generation }
+    _ = record_report(edit state, edit tx, "t", step.side, report, 1s * model_grace)
+    sent.append(state.outbox.all().values().map(email => email.news))
+    state.outbox.clear()
+  }
+
+  end_grace_period(edit state, edit tx, "t")
+  sent.append(state.outbox.all().values().map(email => email.news))
+  expect sent == model_news(steps)
+}
