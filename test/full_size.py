@@ -1,0 +1,95 @@
+#!/usr/bin/env python3
+"""Runs the built server with as many tunnels as it allows, all disagreeing at once."""
+import http.client
+import json
+import os
+import re
+import subprocess
+import threading
+import time
+from concurrent.futures import ThreadPoolExecutor
+
+TUNNELS = 10_000
+ADMIN = {"name": "admin@example.com", "password": "a long password"}
+SETTINGS = {
+    "ADMIN_EMAIL": ADMIN["name"],
+    "ADMIN_PASSWORD": ADMIN["password"],
+    "MAIL_FROM": "watch@example.com",
+    "SMTP": "log",
+    "GRACE_PERIOD": "1s",
+}
+local = threading.local()
+
+
+def start():
+    with open("server.log", "a") as log:
+        server = subprocess.Popen(
+            [os.environ["PROGRAM"]], env=os.environ | SETTINGS, stdout=subprocess.PIPE, stderr=log
+        )
+    assert server.stdout.readline().startswith(b"ready")
+    return server
+
+
+def call(method, path, headers, body=None, status=200):
+    if getattr(local, "server", None) is not server:
+        local.server = server
+        local.connection = http.client.HTTPConnection("127.0.0.1", os.environ["PORT"], timeout=60)
+    headers = headers | {"content-type": "application/json"}
+    local.connection.request(method, path, body and json.dumps(body), headers)
+    reply = local.connection.getresponse()
+    text = reply.read().decode()
+    assert reply.status == status, (method, path, reply.status, text)
+    return reply, text
+
+
+def add_tunnel(number, status=201):
+    labels = {"name": f"{number:0100}", "site_a": "é" * 100, "site_b": "&" * 100}
+    return json.loads(call("POST", "/tunnels", admin, labels, status)[1])
+
+
+def report(key, event):
+    call("POST", "/reports", {"authorization": f"Bearer {key}"}, {"event": event, "generation": 1})
+
+
+def bring_one_end_up(number):
+    path = f"/tunnels/{add_tunnel(number)['id']}/ends/a/key"
+    key = json.loads(call("POST", path, admin, status=201)[1])["key"]
+    report(key, "established")
+    return key
+
+
+def wait_until_sent(alerted):
+    deadline = time.monotonic() + 120
+    while True:
+        board = call("GET", "/board", admin)[1]
+        if board.count("'alerted'") == alerted and "waiting to be sent" not in board:
+            return
+        assert time.monotonic() < deadline, "the emails weren't sent"
+        time.sleep(1)
+
+
+server = start()
+try:
+    login = call("POST", "/login", {}, ADMIN)[0]
+    admin = {"cookie": login.getheader("set-cookie").split(";")[0]}
+    with ThreadPoolExecutor(16) as pool:
+        keys = list(pool.map(bring_one_end_up, range(TUNNELS)))
+        add_tunnel(TUNNELS, status=409)
+        wait_until_sent(alerted=TUNNELS)
+        assert len(json.loads(call("GET", "/tunnels?limit=1000", admin)[1])["tunnels"]) == 1000
+
+        server.kill()
+        server.wait()
+        server = start()
+        list(pool.map(lambda key: report(key, "closed"), keys))
+        wait_until_sent(alerted=0)
+
+    server.terminate()
+    assert server.wait(30) == 0
+finally:
+    server.kill()
+
+with open("server.log") as log:
+    emails = re.findall(r'"(ALERT|RESOLVED): the ends of tunnel (\d+)', log.read())
+for news in ["ALERT", "RESOLVED"]:
+    assert sorted(int(name) for word, name in emails if word == news) == list(range(TUNNELS)), news
