@@ -46,6 +46,19 @@ test "of reports that race, each end keeps its highest generation" {
   })
 }
 
+test "a report that races with its tunnel's removal is applied or refused" {
+  with_server(() => {
+    admin = log_in("admin")
+    north = established_tunnel(admin, "north")
+    (removed, reported) = simulate(only: [], () => {
+      tasks.all(() => admin.delete("/tunnels/{north.id}"), () => report(north.a, "closed", 5))
+    })
+
+    expect removed.status() == 204 and reported.status() is 200 | 401
+    expect admin.get("/tunnels").int_at("tunnels.size") == 0
+  })
+}
+
 test "a malformed report is refused" {
   with_server(() => {
     north = established_tunnel(log_in("admin"), "north")
