@@ -13,3 +13,19 @@
 3. A disagreement that outlasts the grace period gets one alert, and one resolution email after it, even if the server restarts or the mail relay is down.
 4. A report with a lower generation than the end's last report never changes the tunnel's state.
 5. A key can report only for its own end of its own tunnel, and only operators can see the tunnels.
+
+## Other rules
+- A disagreement lasts until the ends agree, however their reports change meanwhile. If it starts again, it's a new one, with a new grace period.
+- Times are the server's, as each report arrives. One that arrives exactly as the grace period ends is too late, and the period keeps running while the server is down.
+- A new `GRACE_PERIOD` applies only to disagreements that open afterward.
+- Two closed ends agree, whatever their generations.
+- An alert goes to those on duty as it's raised, or to every operator if nobody is. Whoever comes on duty later sees it only on the page.
+- The resolution goes to those who got the alert, even if they're now off duty. If they've all been removed, it goes to those whom a new alert would.
+- Removing a tunnel revokes its keys, and sends the resolution if its disagreement has outlasted the grace period.
+- Each operator gets a tunnel's emails in order. They wait in memory and on disk for as long as the relay is down, and the page shows how many are waiting.
+- If the relay refuses an email outright after an hour of trying, it's dropped and an error is logged.
+- A new operator is off duty. A removed one is logged out, and isn't sent what was waiting for them. An admin can't be removed.
+- The admin chooses an operator's first password, and so knows it until they change it. If it's forgotten, remove the operator and add them again.
+- An end has one key, which is shown only once. Issuing another ends the old one at once.
+- Tunnels have unique names. A name or a site is one line of up to 100 characters.
+- There can be 10,000 tunnels and 1,000 operators.

@@ -1,3 +1,68 @@
 # Tunnel Lifecycle Disagreement Watch
 
-An HTTP service that emails operators when the two ends of a tunnel disagree for too long. SPEC.md describes it.
+An HTTP service to which both ends of each tunnel report that they've established, rekeyed, are draining the old key, or have closed. Operators see a live page of the tunnels whose ends disagree. If a disagreement outlasts a grace period, those on duty get one alert by email, and one more email when it's resolved. NOTES.md has the finer rules, and the questions that the spec leaves open.
+
+## Running it
+    stet build
+    ADMIN_EMAIL=admin@example.com ADMIN_PASSWORD='a long password' \
+      MAIL_FROM=watch@example.com SMTP=log GRACE_PERIOD=10s tmp/main
+
+The page is at http://127.0.0.1:8080. To cause an alert, add a tunnel and have just one end report:
+
+    curl -c tmp/cookies 127.0.0.1:8080/login --json '{"name": "admin@example.com", "password": "a long password"}'
+    curl -b tmp/cookies 127.0.0.1:8080/tunnels --json '{"name": "north", "site_a": "Oslo", "site_b": "Bergen"}'
+    curl -b tmp/cookies -X POST 127.0.0.1:8080/tunnels/ID/ends/a/key
+    curl -H 'Authorization: Bearer KEY' 127.0.0.1:8080/reports --json '{"event": "established", "generation": 1}'
+
+ID and KEY come from the replies before them. Ten seconds later, the alert is printed in the log.
+
+| Setting | Meaning |
+|-|-|
+| `ADMIN_EMAIL`, `ADMIN_PASSWORD` | Adds an admin, who is also an operator. Each address is added only once |
+| `SMTP` | Required. The mail relay's HOST:PORT, which has to offer TLS, or `log` to print emails instead |
+| `SMTP_LOGIN` | `user:password@HOST`, if the relay needs a login |
+| `MAIL_FROM` | Required. The sender's address |
+| `GRACE_PERIOD` | How long ends may disagree without an alert. The default is `5m` |
+| `HOST`, `PORT`, `DATA` | The defaults are 127.0.0.1, 8080 and the folder `data` |
+| `HOSTS`, `STET_BEHIND_PROXY` | To serve other machines, put it behind a TLS proxy, and set these to its host names and `https` |
+
+## Reports
+An end sends `POST /reports` with its own key, which says which end it is. `generation` counts from 0 or more, goes up by one at each rekey, and is always the end's **newest** key, even while it drains the one before.
+
+| `event`, with generation 8 | Keys in use |
+|-|-|
+| `established` | 8. Send it again once the old key has drained |
+| `rekeyed`, `draining` | 7 and 8 |
+| `closed`, or no report yet | None |
+
+The ends agree if they share a key, or if neither has one. The reply is `{"applied": true}`, or `false` if the generation is lower than one that this end has already reported. Send an `idempotency-key` header, so that a late retry can't undo a newer report of the same generation.
+
+## Other routes
+Bodies are JSON, and these routes use the cookie from `POST /login`.
+
+| Route | Who | What |
+|-|-|-|
+| `GET /` | Operators | The live page, or a login form |
+| `POST /logout`, `POST /password` | Operators | The second takes `password` and `new_password` |
+| `GET /tunnels`, `GET /tunnels/:id` | Operators | Each end's last report, and any disagreement. The list takes `limit`, and its `next` as `from` |
+| `POST /tunnels`, `DELETE /tunnels/:id` | Admins | The first takes `name`, `site_a` and `site_b` |
+| `POST`, `DELETE /tunnels/:id/ends/:side/key` | Admins | Issues or revokes the key of end `a` or `b`. To issue one over ten minutes after logging in, send `password` |
+| `GET /operators` | Operators | Who is on duty |
+| `POST /operators`, `DELETE /operators/:id` | Admins | The first takes `email` and `password` |
+| `PUT /operators/:id/duty` | That operator, or an admin | Takes `on_duty` |
+
+## What's proved and what's tested
+**Proved,** assuming that the server library stores rows as it says:
+- Two ends agree exactly when they share a key and their newest generations are at most one apart, or when neither has a key. A tunnel has an open disagreement exactly when its ends don't agree.
+- A report with a lower generation than its end's last changes no tunnel and queues no email. No route or job can lower an end's generation.
+- No route or job queues an email about a disagreement until its grace period has ended, and no later report moves that deadline.
+- For each disagreement, alerts are queued at one moment at most, and resolutions only as it ends.
+
+**Only tested:**
+- That the alert and the resolution do get queued, once for each of the right operators. They're compared with a slow model.
+- That they're then sent, in order, through crashes, power failures and relay outages. If the server stops just as the relay accepts an email, it's sent again with the same Message-ID.
+- Who may use each route, and that a key reports only for its own end.
+- What the page shows, and when it's told to refresh. Its script, src/board.js, has no automated test.
+- 10,000 tunnels that all disagree at once, on the built program.
+
+**Checked on every change:** only an admin adds or removes a tunnel, or changes another operator.
