@@ -10,9 +10,9 @@ import server/http { Created, Reply, Request, Response, SignedIn, Staff }
 import server/members
 import server/saved_state { Tx }
 import server/verbs { Verbs }
-import ./episodes { Grace }
+import ./episodes
 import ./merge { Report }
-import ./state { database }
+import ./state { Grace, database }
 import ./watch { Side }
 
 pub fn add_routes(edit router: http.Router<Text>) {
@@ -73,8 +73,8 @@ data ReportReply is Json { applied: Bool }
 
 // A stale report gets 200 too, since sending it again wouldn't help.
 fn post_report(key: SignedIn<Text>, request: Request, report: Report) -> Response {
-  grace = settings.Given<Grace>.get().period
   database.write(request, key, (state, tx) => {
+    grace = settings.Given<Grace>.get().period
     team = api_keys.team_of(tx.members, key) else fail error.new(401)
     end = End.from_team(team) else panic("every key is issued for an end")
     applied = episodes.record_report(edit state, edit tx, end.tunnel_id, end.side, report, grace)

@@ -9,8 +9,6 @@ import ./outbox
 import ./state { Email, Operator, State, Tunnel, database }
 import ./watch { Side }
 
-pub data Grace { period: Duration }
-
 pub fn add_timer(edit router: http.Router<Text>) {
   router.background(() => {
     jobs.when_due(database, state => state.tunnels.times(it => it.alerts), end_grace_period)

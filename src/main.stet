@@ -12,10 +12,10 @@ import server/saved_state
 import ./accounts
 import ./board
 import ./endpoints
-import ./episodes { Grace }
+import ./episodes
 import ./operators
 import ./outbox { Mailer }
-import ./state { admin_role, database }
+import ./state { Grace, admin_role, database }
 import ./tunnels
 
 fn add_routes(edit router: http.Router<Text>, mailer: Mailer) {
@@ -50,11 +50,11 @@ fn main() {
   // Check the settings first, since opening the data may upgrade it, and that can't be undone.
   http_config.validate(host)
   _ = Mailer.from_settings()
-  with saved_state.Store = database.open(store_options) {
-    operators.add_admin()
-    cores.each(config.core_count(port), _ => {
-      mailer = Mailer.from_settings()
-      with settings.Given = settings.give(grace) {
+  with settings.Given = settings.give(grace) {
+    with saved_state.Store = database.open(store_options) {
+      operators.add_admin()
+      cores.each(config.core_count(port), _ => {
+        mailer = Mailer.from_settings()
         http.serve(
           host,
           port,
@@ -64,7 +64,7 @@ fn main() {
           router => add_routes(edit router, mailer),
           store: database.upkeep(),
         )
-      }
-    })
+      })
+    }
   }
 }

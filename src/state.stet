@@ -1,4 +1,5 @@
 // The stored data, and the rules that every change to it has to pass.
+import settings
 import server/saved_state { Tx }
 import server/store
 import ./merge { Report }
@@ -56,6 +57,9 @@ pub const database = saved_state.Database<State>.new()
 
 pub const admin_role = 1
 
+// The setting GRACE_PERIOD, which main gives to the routes and to the rules.
+pub data Grace { period: Duration }
+
 pub State is saved_state.Stored {
   keeps_members = true
   keeps_jobs = true
@@ -93,6 +97,15 @@ pub State is saved_state.Stored {
 
     kept_episodes = tx.keeps_rule("an episode is alerted once, after its grace", episodes_in_order)
     proved require kept_episodes
+
+    grace = settings.Given<Grace>.get().period
+    grace_is_whole = tunnels.all_changes(before.tunnels, (_, was, is_now) => {
+      (none, some(opened)) = (was?.watch.episode, is_now?.watch.episode) else return true
+      opened.since == tx.now and opened.grace_ends == tx.now + grace
+    })
+
+    kept_grace = tx.keeps_rule("a new episode gets the grace period, from now", grace_is_whole)
+    proved require kept_grace
 
     emails_are_due = outbox.all_changes(before.outbox, ((_, id, _), _, queued) => {
       email = queued else return true

@@ -1,12 +1,16 @@
 // These tests break each rule in `State.rules` on purpose. The routes never do, so nothing else
 // would notice if a rule were weakened or removed.
 
+with settings.Given = settings.give(Grace { period: 60s })
+
 fn second(n: Int) -> Moment { Moment.epoch() + 1s * n }
 
+fn silent() -> Tunnel { Tunnel { name: "north", site_a: "Oslo", site_b: "Bergen" } }
+
 // Only end A is up, and the grace period ends at second 60.
-fn disagreeing(generation: u8 = 5, since: Int = 0) -> Tunnel {
-  var tunnel = Tunnel { name: "north", site_a: "Oslo", site_b: "Bergen" }
-  _ = tunnel.watch.apply(:a, Report { event: :established, generation }, second(since), 60s)
+fn disagreeing(generation: u8 = 5, since: Int = 0, grace: Duration = 60s) -> Tunnel {
+  var tunnel = silent()
+  _ = tunnel.watch.apply(:a, Report { event: :established, generation }, second(since), grace)
   tunnel
 }
 
@@ -52,6 +56,13 @@ test "an episode is alerted once, after its grace" {
   expect not may_become(disagreeing(), alerted(), at: 59)
   expect not may_become(alerted(), disagreeing(), at: 61)
   expect not may_become(disagreeing(), disagreeing(since: 30), at: 30)
+}
+
+test "a new episode gets the grace period, from now" {
+  expect may_become(silent(), disagreeing(since: 30), at: 30)
+  expect not may_become(silent(), disagreeing(grace: 90s), at: 30)
+  expect not may_become(silent(), disagreeing(since: 31, grace: 59s), at: 30)
+  expect not may_become(silent(), disagreeing(since: 30, grace: each(0s, 59s, 61s)), at: 30)
 }
 
 test "an alert is queued only as the grace period ends" {
