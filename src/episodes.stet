@@ -6,7 +6,8 @@ import server/jobs
 import server/saved_state { Tx }
 import ./merge { Report }
 import ./outbox
-import ./state { Email, Operator, State, Tunnel, database }
+import ./owed { is_listed, is_on_call, is_on_duty, is_operator }
+import ./state { Email, State, Tunnel, database }
 import ./watch { Side }
 
 pub fn add_timer(edit router: http.Router<Text>) {
@@ -73,29 +74,48 @@ pub fn remove_tunnel(edit state: State, edit tx: Tx, id: Str) {
 fn alert_if_due(edit state: State, edit tx: Tx, id: Str, edit tunnel: Tunnel) {
   episode = tunnel.watch.episode else return
   if not tunnel.watch.raise_alert_if_due(tx.now) { return }
-  recipients = whom_to_alert(state.operators.all().to_list())
+  recipients = whom_to_alert(state)
   email = Email { news: :alert, at: tx.now, since: episode.since, tunnel }
-  for operator_id in recipients { outbox.add(edit state, edit tx, operator_id, id, email) }
+  outbox.add(edit state, edit tx, Set.of(recipients), id, email)
   state.alerted.put(id, recipients)
 }
 
-// A resolution goes to those who got the alert, even if their shift has ended.
 fn resolve(edit state: State, edit tx: Tx, id: Str, email: Email) {
-  var recipients = state.alerted.get(id) else panic("every alert saves its recipients")
-  recipients.retain(operator_id => state.operators.has(operator_id))
-  if recipients.is_empty() { recipients = whom_to_alert(state.operators.all().to_list()) }
-  for operator_id in recipients { outbox.add(edit state, edit tx, operator_id, id, email) }
+  outbox.add(edit state, edit tx, Set.of(whom_to_follow_up(state, id)), id, email)
   state.alerted.remove(id)
 }
 
-fn whom_to_alert(operators: [(Text, Operator)]) -> List<Text> {
-  claim every row in operators {
-    if row.1.is_on_duty { result.has(row.0) }
+// A resolution goes to those who got the alert, even if their shift has ended.
+fn whom_to_follow_up(state: State, tunnel_id: Str) -> List<Text> {
+  claim if any other: Text {
+    is_operator(state, other) and is_listed(state, other, tunnel_id)
+  } {
+    every id: Text {
+      result.has(id) == (is_operator(state, id) and is_listed(state, id, tunnel_id))
+    }
+  } else {
+    every id: Text { result.has(id) == is_on_call(state, id) }
   }
 
-  // The harm: a gap in the roster doesn't make an alert vanish.
-  claim result.is_empty() == operators.is_empty()
+  alerted = state.alerted.get(tunnel_id) else panic("every alert saves its recipients")
+  remaining = alerted.filter(id => state.operators.has(id))
+  prove every id: Text {
+    remaining.has(id) == (is_operator(state, id) and is_listed(state, id, tunnel_id))
+  }
 
-  on_duty = operators.filter(row => row.1.is_on_duty).map(row => row.0)
-  if on_duty.is_empty() { operators.map(row => row.0) } else { on_duty }
+  prove if not remaining.is_empty() { remaining.has(remaining[0]) }
+  if remaining.is_empty() { whom_to_alert(state) } else { remaining }
+}
+
+fn whom_to_alert(state: State) -> List<Text> {
+  claim every id: Text { result.has(id) == is_on_call(state, id) }
+
+  // The harm: a gap in the roster doesn't make an alert vanish.
+  claim result.is_empty() == (state.operators.size() == 0)
+
+  everyone = state.operators.keys_in(:all)
+  on_duty = everyone.filter(id => state.operators.get(id)?.is_on_duty == true)
+  prove every id: Text { everyone.has(id) == is_operator(state, id) }
+  prove every id: Text { on_duty.has(id) == is_on_duty(state, id) }
+  if on_duty.is_empty() { everyone } else { on_duty }
 }

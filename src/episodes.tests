@@ -1,6 +1,6 @@
 import server/saved_state
 import ./merge { Event }
-import ./state { News }
+import ./state { News, Operator }
 
 const grace = 60s
 

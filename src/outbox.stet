@@ -10,6 +10,7 @@ import server/http
 import server/jobs
 import server/mail
 import server/saved_state { Tx }
+import ./owed { is_new }
 import ./state { Email, State, database }
 import ./wording
 
@@ -36,11 +37,56 @@ Sends is jobs.Queue {
   Value = Slot
 }
 
-pub fn add(edit state: State, edit tx: Tx, operator_id: Str, tunnel_id: Str, email: Email) {
-  slot = Slot { operator_id, tunnel_id, email_id: tx.new_id() }
-  is_first = state.outbox.count_under((operator_id, tunnel_id)) == 0
-  state.outbox.insert(slot.key(), email)
-  if is_first { Sends {}.add(edit tx, operator_id, slot) }
+// Queues one copy of the email for each recipient.
+pub fn add(edit state: State, edit tx: Tx, recipients: Set<Text>, tunnel_id: Str, email: Email) {
+  claim has_one_more_each(old state, state, tunnel_id, email, to => recipients.has(to))
+
+  for operator_id in recipients {
+    invariant has_one_more_each(
+      old state,
+      state,
+      tunnel_id,
+      email,
+      to => recipients.has(to) and not _rest.has(to),
+    )
+
+    slot = Slot { operator_id, tunnel_id, email_id: tx.new_id() }
+    is_first = state.outbox.count_under((operator_id, tunnel_id)) == 0
+    state.outbox.insert(slot.key(), email)
+    prove is_new(old state, state, operator_id, tunnel_id, slot.email_id)
+    if is_first { Sends {}.add(edit tx, operator_id, slot) }
+  }
+}
+
+// The outbox has gained a copy of the email for each recipient, and is otherwise as it was.
+spec fn has_one_more_each(
+  before: State,
+  after: State,
+  tunnel_id: Str,
+  email: Email,
+  is_recipient: fn(Text) -> Bool,
+) -> Bool {
+  adds_only_copies = every key: (Text, Text, Text) {
+    identical(after.outbox.row(key), before.outbox.row(key))
+      or (before.outbox.row(key) is none
+        and identical(after.outbox.row(key), some(email))
+        and is_recipient(key.0)
+        and key.1 == tunnel_id)
+  }
+
+  misses_nobody = every to: Text {
+    if is_recipient(to) {
+      any id: Text { is_new(before, after, to, tunnel_id, id) }
+    }
+  }
+
+  repeats_nobody = every to: Text, id: Text, other: Text {
+    if is_new(before, after, to, tunnel_id, id) and is_new(before, after, to, tunnel_id, other) {
+      id == other
+    }
+  }
+
+  adds_only_copies and misses_nobody and repeats_nobody
 }
 
 pub fn remove_for(edit state: State, edit tx: Tx, operator_id: Str) {

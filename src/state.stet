@@ -3,6 +3,7 @@ import settings
 import server/saved_state { Tx }
 import server/store
 import ./merge { Report }
+import ./owed { Change }
 import ./watch { Episode, Watch }
 
 pub data Operator { email: Text, is_on_duty: Bool = false }
@@ -115,6 +116,14 @@ pub State is saved_state.Stored {
 
     kept_emails = tx.keeps_rule("an email is queued only as it falls due", emails_are_due)
     proved require kept_emails
+
+    if not tx.skips_proof {
+      spec change = Change { before, after, now: tx.now }
+      proved require change.queues_all_that_is_owed()
+      proved require change.queues_only_what_is_owed()
+      proved require change.queues_nothing_twice()
+      proved require change.remembers_who_was_alerted()
+    }
 
     may_change_operators = operators.all_changes(before.operators, (id, _, _) => {
       tx.role >= admin_role or id == tx.user_id

@@ -1,5 +1,6 @@
 // These tests break each rule in `State.rules` on purpose. The routes never do, so nothing else
-// would notice if a rule were weakened or removed.
+// would notice if a rule were weakened or removed. The rules in owed.stet never run, so that
+// file has proofs of what they rule out instead.
 
 with settings.Given = settings.give(Grace { period: 60s })
 
