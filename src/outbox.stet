@@ -107,7 +107,26 @@ pub fn add_sender(edit router: http.Router<Text>, mailer: Mailer) {
 // Some relays word a sending limit as a final refusal, so one isn't believed at once.
 const patience_with_refusals = 1h
 
+// If this succeeds, the email leaves the outbox. Otherwise it's tried again.
 fn send(mailer: Mailer, job: jobs.Job<Slot>) {
+  claim before mail.try_send_smtp(_, key, message, _, _) {
+    key == job.idempotency_key
+      and last look_up(job.value) returned some((email, to))
+      and message.subject == wording.subject(email)
+      and message.to is [only]
+      and only.address == to
+  }
+
+  claim mail.try_send_smtp.calls.size <= 1
+
+  // The harm: an email isn't given up because the relay is down, busy or slow.
+  claim if succeeds {
+    look_up returned none
+      or mail.try_send_smtp returned :done(_)
+      or (mail.try_send_smtp returned :give_up(_, _)
+        and any Clock.now() returned now { now >= job.added_at + 1h })
+  }
+
   (email, to) = look_up(job.value) else return  // The operator has just been removed.
   message = smtp.Mail {
     sender: smtp.Mailbox { name: "Tunnel watch", address: mailer.sender },
@@ -136,6 +155,9 @@ fn look_up(slot: Slot) -> (Email, smtp.Address)? {
 }
 
 fn send_next(edit state: State, edit tx: Tx, sent: Slot, _answer: ()) {
+  claim state.outbox.differs_only_at((old state).outbox, sent.key())
+    and state.outbox.row(sent.key()) is none
+
   state.outbox.remove(sent.key())
   line = state.outbox.all().under((sent.operator_id, sent.tunnel_id)).limit(1).keys()
   if line.first() is some((_, _, email_id)) {

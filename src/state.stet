@@ -117,6 +117,26 @@ pub State is saved_state.Stored {
     kept_emails = tx.keeps_rule("an email is queued only as it falls due", emails_are_due)
     proved require kept_emails
 
+    emails_are_true = outbox.all_changes(before.outbox, ((_, id, _), was, queued) => {
+      email = queued else return true
+      tunnel = before.tunnels.get(id) else return false
+      was is none
+        and email.tunnel.name == tunnel.name
+        and email.since == tunnel.watch.episode?.since
+        and (email.news is :alert or (email.news is :agreed) == tunnels.has(id))
+    })
+
+    kept_words =
+      tx.keeps_rule("an email tells of its own episode, and is never edited", emails_are_true)
+    proved require kept_words
+
+    // The job that sends an email has no caller.
+    emails_wait = outbox.all_changes(before.outbox, ((operator_id, _, _), _, is_now) => {
+      is_now is not none or tx.caller_id == "" or not operators.has(operator_id)
+    })
+
+    tx.guard_rule("a caller drops a waiting email only with its operator", emails_wait)
+
     if not tx.skips_proof {
       spec change = Change { before, after, now: tx.now }
       proved require change.queues_all_that_is_owed()
@@ -130,6 +150,10 @@ pub State is saved_state.Stored {
     })
 
     tx.guard_rule("only an admin changes another operator", may_change_operators)
+    tx.guard_rule(
+      "an operator is left to alert",
+      operators.size() > 0 or before.operators.size() == 0,
+    )
     tx.guard_rule(
       "there are at most 1,000 operators",
       operators.size() <= 1_000,

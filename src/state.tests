@@ -27,14 +27,18 @@ fn agreeing() -> Tunnel {
   tunnel
 }
 
+fn passes_rules(before: State, take tx: Tx, make_edit: fn(edit State)) -> Bool {
+  var after = copy before
+  make_edit(edit after)
+  saved_state.run_rules(before, after, edit tx)
+  tx.broken_rule is none
+}
+
 // Whether Ann, who isn't an admin, may make this edit to a State that has one tunnel.
 fn is_allowed(tunnel: Tunnel, at: Int, make_edit: fn(edit State)) -> Bool {
   var before = State {}
   before.tunnels.put("t", tunnel)
-  var after = copy before, tx = saved_state.fake_tx("ann", second(at))
-  make_edit(edit after)
-  saved_state.run_rules(before, after, edit tx)
-  tx.broken_rule is none
+  passes_rules(before, saved_state.fake_tx("ann", second(at)), make_edit)
 }
 
 fn may_become(was: Tunnel, later: Tunnel, at: Int, news: News? = none) -> Bool {
@@ -78,6 +82,59 @@ test "a resolution is queued only as an overdue episode ends" {
   expect not may_become(disagreeing(), agreeing(), at: 59, news: :agreed)
   expect not may_become(alerted(), alerted(), at: 61, news: :agreed)
   expect not may_become(agreeing(), agreeing(), at: 61, news: :agreed)
+}
+
+test "an email tells of its own episode" {
+  at = second(61)
+  email = Email { news: :agreed, at, since: second(0), tunnel: agreeing() }
+  wrong = each(
+    Email { ..email, news: :removed },
+    Email { ..email, since: second(1) },
+    Email { ..email, tunnel: Tunnel { ..agreeing(), name: "south" } },
+  )
+
+  for queued in [email, wrong] {
+    expect (queued == email) == is_allowed(alerted(), 61, state => {
+      state.tunnels.put("t", agreeing())
+      state.outbox.put(("ann", "t", "1"), queued)
+    })
+  }
+}
+
+// Whether an admin with this id may make the edit, while an alert is waiting for Bo.
+fn is_allowed_with_backlog(caller_id: Str, make_edit: fn(edit State)) -> Bool {
+  var before = State {}
+  before.tunnels.put("t", alerted())
+  for name in ["ann", "bo"] {
+    before.operators.put(name, Operator { email: "{name}@example.com" })
+  }
+
+  alert = Email { news: :alert, at: second(60), since: second(0), tunnel: alerted() }
+  before.outbox.put(("bo", "t", "1"), alert)
+  passes_rules(before, saved_state.fake_tx(caller_id, second(61), admin_role), make_edit)
+}
+
+test "a waiting email stays until it's sent or its operator is removed" {
+  key: (Text, Text, Text) = ("bo", "t", "1")
+  expect is_allowed_with_backlog("", state => state.outbox.remove(key))
+  expect not is_allowed_with_backlog("ann", state => state.outbox.remove(key))
+  expect is_allowed_with_backlog("ann", state => {
+    state.operators.remove("bo")
+    state.outbox.remove(key)
+  })
+
+  // The resolution is due here, but mustn't take the alert's place.
+  expect not is_allowed_with_backlog("ann", state => {
+    state.tunnels.put("t", agreeing())
+    _ = state.outbox.update(key, email => { email.news = :agreed })
+  })
+}
+
+test "an operator is left to alert" {
+  expect is_allowed_with_backlog("ann", state => state.operators.remove("ann"))
+  expect not is_allowed_with_backlog("ann", state => {
+    for name in ["ann", "bo"] { state.operators.remove(name) }
+  })
 }
 
 test "only an admin removes a tunnel or changes another operator" {
