@@ -10,6 +10,7 @@ import server/http { Created, Reply, Request, Response, SignedIn, Staff }
 import server/members
 import server/saved_state { Tx }
 import server/verbs { Verbs }
+import ./ends { End }
 import ./episodes
 import ./merge { Report }
 import ./state { Grace, database }
@@ -24,16 +25,6 @@ pub fn add_routes(edit router: http.Router<Text>) {
   router.with(for_keys, group => group.write("POST /reports", post_report))
 }
 
-// To server/api_keys, each end is a team.
-data End { tunnel_id: Text, side: Side }
-
-fn End.team(self) -> Text { "{@tunnel_id}/{@side.name}" }
-
-fn End.from_team(team: Str) -> End? {
-  (tunnel_id, side) = team.cut_last('/')
-  End { tunnel_id, side: try Side.from_name(try side) }
-}
-
 // Call this in the change that removes the tunnel.
 pub fn revoke_keys(edit tx: Tx, tunnel_id: Str) {
   for side in Side.all {
@@ -46,6 +37,10 @@ data KeyReply is Json { tunnel: Text, side: Side }
 // The new key replaces the end's old one. It outlasts the session that asks for it, so ten minutes
 // after logging in, the admin has to send their password too.
 fn issue_key(admin: Staff<Text>, request: Request, id: Str, side: Side) -> Response {
+  claim before api_keys.add(rights: rights) {
+    rights is :team(team) and team == End { tunnel_id: id, side }.team()
+  }
+
   caller = http.caller_of_staff(admin)
   password = account.password_if_sent(request)
   members.confirm_caller(request, caller, password, database, grace: 10m)
@@ -73,6 +68,13 @@ data ReportReply is Json { applied: Bool }
 
 // A stale report gets 200 too, since sending it again wouldn't help.
 fn post_report(key: SignedIn<Text>, request: Request, report: Report) -> Response {
+  // What was sent is recorded for the end that the caller's key belongs to.
+  claim before episodes.record_report(_, _, tunnel_id, side, recorded, _) {
+    recorded == report and any api_keys.team_of(_, caller) returned some(team) {
+      caller.id == key.id and team == End { tunnel_id, side }.team()
+    }
+  }
+
   database.write(request, key, (state, tx) => {
     grace = settings.Given<Grace>.get().period
     team = api_keys.team_of(tx.members, key) else fail error.new(401)

@@ -31,10 +31,20 @@ pub fn record_report(
   report: Report,
   grace: Duration,
 ) -> Bool {
-  spec is_lower = (old state).tunnels.row(id)?.watch.end(side) is some(last)
-    and report.generation < last.generation
+  spec is_lower =
+    last_report(old state, id, side) is some(last) and report.generation < last.generation
   claim result == not is_lower
   claim if is_lower { identical(state, old state) }
+
+  // A report is saved for its own end, and no other end of any tunnel changes.
+  claim every tunnel_id: Text, end: Side {
+    last_report(state, tunnel_id, end)
+      == if tunnel_id == id and end == side and not is_lower {
+        some(report)
+      } else {
+        last_report(old state, tunnel_id, end)
+      }
+  }
 
   var tunnel = state.tunnels.get(id) else panic("a tunnel's keys are revoked as it's removed")
   if tunnel.watch.is_stale(side, report) { return false }
@@ -53,6 +63,11 @@ pub fn record_report(
 
   state.tunnels.put(id, tunnel)
   true
+}
+
+spec fn last_report(state: State, id: Str, side: Side) -> Report? {
+  tunnel = try state.tunnels.row(id)
+  if side is :a { tunnel.watch.a } else { tunnel.watch.b }
 }
 
 // Removing a tunnel ends its disagreement, so whoever was alerted is told.

@@ -4,6 +4,7 @@
 import cores
 import settings
 import system
+import server/api_keys
 import server/auth
 import server/config
 import server/http
@@ -17,6 +18,13 @@ import ./operators
 import ./outbox { Mailer }
 import ./state { Grace, admin_role, database }
 import ./tunnels
+import ./watch
+
+// The claims on these functions cover every report and every key, since there's no way round them.
+claim never uses watch.Watch.apply except [episodes.record_report]
+claim never uses episodes.record_report except [endpoints.post_report]
+claim never uses api_keys.add except [endpoints.issue_key]
+claim never uses api_keys.create
 
 fn add_routes(edit router: http.Router<Text>, mailer: Mailer) {
   from mailer

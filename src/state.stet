@@ -2,9 +2,10 @@
 import settings
 import server/saved_state { Tx }
 import server/store
+import ./ends { End }
 import ./merge { Report }
 import ./owed { Change }
-import ./watch { Episode, Watch }
+import ./watch { Episode, Side, Watch }
 
 pub data Operator { email: Text, is_on_duty: Bool = false }
 
@@ -159,6 +160,15 @@ pub State is saved_state.Stored {
       operators.size() <= 1_000,
       message: "There are too many operators.",
     )
+
+    reports_are_own = tunnels.all_changes(before.tunnels, (id, was, is_now) => {
+      later = is_now else return true
+      Side.all.all(side => {
+        later.watch.end(side) == was?.watch.end(side) or End { tunnel_id: id, side }.is_caller(tx)
+      })
+    })
+
+    tx.guard_rule("only its own key reports for an end", reports_are_own)
   }
 }
 

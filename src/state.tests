@@ -27,11 +27,18 @@ fn agreeing() -> Tunnel {
   tunnel
 }
 
-fn passes_rules(before: State, take tx: Tx, make_edit: fn(edit State)) -> Bool {
+fn first_broken_rule(before: State, take tx: Tx, make_edit: fn(edit State)) -> Text? {
   var after = copy before
   make_edit(edit after)
   saved_state.run_rules(before, after, edit tx)
-  tx.broken_rule is none
+  tx.broken_rule.map(rule => "{rule.text()}")
+}
+
+const key_rule = "only its own key reports for an end"
+
+// A fake change can't have a key, so this leaves out the rule that asks for one, which runs last.
+fn passes_rules(before: State, take tx: Tx, make_edit: fn(edit State)) -> Bool {
+  (first_broken_rule(before, tx, make_edit) else key_rule) == key_rule
 }
 
 // Whether Ann, who isn't an admin, may make this edit to a State that has one tunnel.
@@ -142,4 +149,12 @@ test "only an admin removes a tunnel or changes another operator" {
   expect is_allowed(agreeing(), 0, state => state.operators.put("ann", operator))
   expect not is_allowed(agreeing(), 0, state => state.operators.put("bo", operator))
   expect not is_allowed(agreeing(), 0, state => state.tunnels.remove("t"))
+}
+
+test "nobody reports for an end without its key" {
+  var before = State {}
+  before.tunnels.put("t", disagreeing())
+  tx = saved_state.fake_tx(each("", "admin", "key:unknown"), second(0), admin_role)
+  (id, later) = each(("t", agreeing()), ("t", disagreeing(generation: 6)), ("new", disagreeing()))
+  expect first_broken_rule(before, tx, state => state.tunnels.put(id, later)) == key_rule
 }
