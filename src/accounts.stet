@@ -3,15 +3,24 @@ import json { Json }
 import server/account
 import server/http { Anyone, NoLimit, Request, Response, SignedIn }
 import server/members
+import server/saved_state
 import server/verbs { Verbs }
 import ./state { database }
 
 pub fn add_routes(edit router: http.Router<Text>) {
   router.write("POST /logout", log_out)
-  router.with(members.slow, group => {
-    group.write("POST /login", log_in)
-    group.write("POST /password", change_password)
-  })
+  router.with(members.slow, group => group.write("POST /password", change_password))
+}
+
+pub fn add_login_route(edit router: http.Router<Text>) {
+  // Anyone may call it, so it's given none of the tables.
+  claim never uses saved_state.Database.read
+  claim never uses saved_state.Database.state
+  claim never uses saved_state.Database.watch
+  claim never uses saved_state.Database.write
+  claim never uses saved_state.Database.change
+
+  router.with(members.slow, group => group.write("POST /login", log_in))
 }
 
 // server/members limits guesses itself.

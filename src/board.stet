@@ -4,6 +4,7 @@ import error
 import markup
 import server/http { Anyone, IfSignedIn, Request, Response, SignedIn }
 import server/page
+import server/saved_state
 import server/updates
 import server/verbs { Verbs }
 import ./state { State, Tunnel, database }
@@ -13,14 +14,23 @@ const script: Literal = embed "board.js"
 const style: Literal = embed "board.css"
 
 pub fn add_routes(edit router: http.Router<Text>) {
-  router.read("GET /", home)
   router.read("GET /board", board)
   router.stream("GET /board/events", events)
+}
+
+pub fn add_public_routes(edit router: http.Router<Text>) {
+  claim never uses saved_state.Store except [home]
+
+  router.read("GET /", home)
   router.read("GET /board.js", (_: Anyone) => http.asset("text/javascript; charset=utf-8", script))
   router.read("GET /board.css", (_: Anyone) => http.asset("text/css; charset=utf-8", style))
 }
 
 fn home(visitor: IfSignedIn<Text>, request: Request) -> Response {
+  // A stranger's reply is made without reading anything that's stored.
+  claim never uses saved_state.Store except [saved_state.Database.read]
+  claim before saved_state.Database.read(_, _, _) { visitor.caller is not none }
+
   caller = visitor.caller else return page.html(200, layout(login_form))
   content = database.read(request, state => draw_board(state, caller.id))
   page.html(200, layout("<main id='board'>{content}</main>"))

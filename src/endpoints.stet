@@ -19,6 +19,10 @@ import ./watch { Side }
 pub fn add_routes(edit router: http.Router<Text>) {
   router.with(members.slow, group => group.write("POST /tunnels/:id/ends/:side/key", issue_key))
   router.write("DELETE /tunnels/:id/ends/:side/key", revoke_key)
+}
+
+pub fn add_report_route(edit router: http.Router<Text>) {
+  claim never uses saved_state.Store except [post_report]
 
   // A report counts even if its sender hangs up on a busy server.
   for_keys = http.Options { caller_kinds: ["team_key"], slow: :finish }
@@ -68,6 +72,8 @@ data ReportReply is Json { applied: Bool }
 
 // A stale report gets 200 too, since sending it again wouldn't help.
 fn post_report(key: SignedIn<Text>, request: Request, report: Report) -> Response {
+  claim never uses saved_state.Store except [saved_state.Database.write]
+
   // What was sent is recorded for the end that the caller's key belongs to.
   claim before episodes.record_report(_, _, tunnel_id, side, recorded, _) {
     recorded == report and any api_keys.team_of(_, caller) returned some(team) {
@@ -76,6 +82,13 @@ fn post_report(key: SignedIn<Text>, request: Request, report: Report) -> Respons
   }
 
   database.write(request, key, (state, tx) => {
+    // The reply says only whether it was applied, which depends on that end's own reports alone.
+    claim if succeeds {
+      any episodes.record_report returned applied {
+        identical(result, http.json_of(200, ReportReply { applied }))
+      }
+    }
+
     grace = settings.Given<Grace>.get().period
     team = api_keys.team_of(tx.members, key) else fail error.new(401)
     end = End.from_team(team) else panic("every key is issued for an end")

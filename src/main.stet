@@ -29,13 +29,44 @@ claim never uses api_keys.create
 fn add_routes(edit router: http.Router<Text>, mailer: Mailer) {
   from mailer
 
+  // A new route goes with the operators'. Each of the others claims how little it shows.
+  claim never uses http.Router.adds except [
+    add_operator_routes,
+    accounts.add_login_route,
+    board.add_public_routes,
+    endpoints.add_report_route,
+    add_health_check,
+  ]
+  claim never uses http.Router.with except [
+    add_operator_routes,
+    accounts.add_login_route,
+    endpoints.add_report_route,
+  ]
+
+  add_operator_routes(edit router)
+  accounts.add_login_route(edit router)
+  board.add_public_routes(edit router)
+  endpoints.add_report_route(edit router)
+  add_health_check(edit router)
+  episodes.add_timer(edit router)
+  outbox.add_sender(edit router, mailer)
+}
+
+fn add_operator_routes(edit router: http.Router<Text>) {
+  // Each needs a session, since an end's key is let in only where its kind is listed.
+  claim before http.Router.adds(_, route, _) { route.entry is :credential | :staff }
+  claim before http.Router.with(_, options, _) { options.caller_kinds.is_empty() }
+
   accounts.add_routes(edit router)
   board.add_routes(edit router)
   operators.add_routes(edit router)
   tunnels.add_routes(edit router)
   endpoints.add_routes(edit router)
-  episodes.add_timer(edit router)
-  outbox.add_sender(edit router, mailer)
+}
+
+fn add_health_check(edit router: http.Router<Text>) {
+  claim never uses saved_state.Store
+
   router.health("/healthz", () => true)
 }
 

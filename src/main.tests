@@ -2,10 +2,12 @@
 import json
 import server/access_test { Customer }
 import server/request_search
-import server/scenarios
+import server/scenarios { anonymous }
+import server/two_worlds
 import ./scenes { add_operator, established_tunnel, log_in, report, with_server }
 
-// To these tests, a customer is one tunnel's two ends, and the operators are staff.
+// To these tests, a customer is one tunnel's two ends, and the operators are staff. A stranger is
+// listed with the ends because `GET /` refuses a key, and a route that works for nobody is skipped.
 fn set_up_tunnel(name: Str) -> Customer {
   admin = log_in("admin")
   (operator, spare) = (add_operator(admin, name), add_operator(admin, "{name}-spare"))
@@ -15,7 +17,7 @@ fn set_up_tunnel(name: Str) -> Customer {
   change = json.object().put("password", "{name} password").put("new_password", "{name} passphrase")
   on_duty = operator.client.with_login(operator.client.post("/password", change.finish()))
   Customer {
-    people: [ends.a, ends.b],
+    people: [ends.a, ends.b, anonymous()],
     staff: [admin, on_duty],
     staff_only: ["/tunnels/*", "/operators/*", "/board/*", "/password", "/logout"],
     refused: [(on_duty, "POST DELETE /tunnels/*"), (on_duty, "POST DELETE /operators/*")],
@@ -26,15 +28,28 @@ fn set_up_tunnel(name: Str) -> Customer {
 test "no route lets an end see or change another tunnel" with scenarios {
   set_time_limit(5m)
 
-  // An end's key gets 401 from the page, so board.tests covers who sees it.
-  access_test.run(with_server, set_up_tunnel, [
-    :untested("GET /"),
-    :shared("GET /board.css"),
-    :shared("GET /board.js"),
-  ])
+  access_test.run(with_server, set_up_tunnel, [:shared("GET /board.css"), :shared("GET /board.js")])
 }
 
 test "no sequence of requests breaks a rule" (seed: request_search.Seed) with scenarios {
   set_time_limit(5m)
   request_search.run(with_server, seed, set_up_tunnel)
+}
+
+test "only operators can tell that a tunnel disagrees, and not even its other end can"
+    with scenarios {
+  set_time_limit(5m)
+  two_worlds.run(with_server, worlds => {
+    admin = log_in("admin")
+    (north, south) = (established_tunnel(admin, "north"), established_tunnel(admin, "south"))
+    removed = add_operator(admin, "ann")
+    expect admin.delete("/operators/{removed.id}").status() == 204
+    _ = worlds.secretly(
+      owner: admin,
+      outsiders: [anonymous(), removed.client, north.b, south.a],
+      () => report(north.a, "established", 9),
+    )
+
+    for generation in [4, 5, 9] { _ = report(north.b, "draining", generation) }
+  })
 }
