@@ -8,7 +8,7 @@ import ./merge { Report }
 import ./outbox
 import ./owed { is_listed, is_on_call, is_on_duty, is_operator }
 import ./state { Email, State, Tunnel, database }
-import ./watch { Side }
+import ./watch { Episode, Side }
 
 pub fn add_timer(edit router: http.Router<Text>) {
   router.background(() => {
@@ -17,6 +17,11 @@ pub fn add_timer(edit router: http.Router<Text>) {
 }
 
 fn end_grace_period(edit state: State, edit tx: Tx, id: Str) {
+  // The store's rules then require its emails.
+  claim if (old state).tunnels.row(id)?.watch.episode is some(open) and open.grace_ends <= tx.now {
+    state.tunnels.row(id)?.watch.episode == Episode { ..open, is_alerted: true }
+  }
+
   var tunnel = state.tunnels.get(id) else panic("a row that's due is there")
   alert_if_due(edit state, edit tx, id, edit tunnel)
   state.tunnels.put(id, tunnel)

@@ -26,6 +26,11 @@ pub data TunnelIndexes {
 
 pub TunnelIndexes is store.Indexes<Text, Tunnel> {
   fn add_keys(edit self, _id: Text, tunnel: Tunnel) {
+    // The timer finds each alert that's still to be raised, and the page finds each disagreement.
+    claim if tunnel.watch.episode is some(open) {
+      @disagreeing_since.has(open.since) and (open.is_alerted or @alerts.index.has(open.grace_ends))
+    }
+
     @name.add_unique(tunnel.name)
     @alerts.add(tunnel.watch.alert_time())
     if tunnel.watch.episode is some(episode) { @disagreeing_since.add(episode.since) }

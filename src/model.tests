@@ -1,0 +1,204 @@
+// Runs the whole server beside a slow model of NOTES.md. The proofs end at the outbox, so this is
+// what checks the timer, the sending and the page together, for several tunnels and operators.
+import server/scenarios { Checkpoint, checkpoint, power_loss, set_peer, start, wait }
+import ./merge { Event }
+import ./scenes { Person, add_operator, established_tunnel, log_in, report, with_server }
+import ./watch { Side }
+
+with scenarios
+
+type Name = north | south
+type Who = admin | ann | bo
+type NearFive = Int where 4 <= it <= 7
+
+type Action =
+  | hear(Name, Side, Event, NearFive)
+  | set_duty(Who, Bool)
+  | remove_tunnel(Name)
+  | remove_ann
+  | set_relay(is_up: Bool)
+  | lose_power
+
+// The grace period of 60 s ends during a disagreement's second pause.
+const pause = 40s
+
+data Step { action: Action, then_pauses: Bool }
+type Steps = List<Step> where it.size <= 24
+
+data ModelEnd { highest: Int = 5, keys: List<Int> = [5] }
+
+data ModelTunnel {
+  ends: [ModelEnd; 2] = [ModelEnd {}, ModelEnd {}],
+  is_removed: Bool = false,
+  pauses_apart: Int = 0,
+  alerted: List<Who> = [],
+}
+
+fn ModelTunnel.disagrees(self) -> Bool {
+  (a, b) = (@ends[0].keys, @ends[1].keys)
+  not @is_removed and not (a.is_empty() and b.is_empty()) and not a.any(key => b.has(key))
+}
+
+data Model {
+  tunnels: [ModelTunnel; 2] = [ModelTunnel {}, ModelTunnel {}],
+  operators: List<Who> = [:admin, :ann, :bo],
+  on_duty: List<Who> = [],
+  subjects: List<(Who, Text)> = [],
+}
+
+fn Model.on_call(self) -> List<Who> {
+  on_duty = @operators.filter(who => @on_duty.has(who))
+  if on_duty.is_empty() { @operators } else { on_duty }
+}
+
+fn Model.pass_time(edit self) {
+  for name in Name.all {
+    if not @tunnels[Int(name)].disagrees() { continue }
+    @tunnels[Int(name)].pauses_apart += 1
+    if @tunnels[Int(name)].pauses_apart != 2 { continue }
+    @tunnels[Int(name)].alerted = @on_call()
+    for who in @on_call() {
+      @subjects.push((who, "ALERT: the ends of tunnel {name} disagree"))
+    }
+  }
+}
+
+fn Model.end_disagreement(edit self, name: Name, subject: Str) {
+  if @tunnels[Int(name)].pauses_apart >= 2 {
+    remaining = @tunnels[Int(name)].alerted.filter(who => @operators.has(who))
+    for who in if remaining.is_empty() { @on_call() } else { remaining } {
+      @subjects.push((who, subject))
+    }
+  }
+
+  @tunnels[Int(name)].pauses_apart = 0
+}
+
+fn Model.act(edit self, action: Action) {
+  match action {
+    :hear(name, side, event, generation) => {
+      if generation < @tunnels[Int(name)].ends[Int(side)].highest { return }
+      keys: List<Int> = match event {
+        :established => [generation]
+        :rekeyed | :draining => [generation - 1, generation]
+        :closed => []
+      }
+
+      @tunnels[Int(name)].ends[Int(side)] = ModelEnd { highest: generation, keys }
+      if not @tunnels[Int(name)].disagrees() {
+        @end_disagreement(name, "RESOLVED: the ends of tunnel {name} agree again")
+      }
+    }
+    :set_duty(who, is_on) => if is_on {
+      @on_duty.push(who)
+    } else {
+      @on_duty.retain(it => it != who)
+    }
+    :remove_tunnel(name) => {
+      @end_disagreement(name, "RESOLVED: tunnel {name} was removed")
+      @tunnels[Int(name)].is_removed = true
+    }
+    :remove_ann => @operators.retain(who => who != :ann)
+    :set_relay(_) | :lose_power => {}
+  }
+}
+
+// A copy that's sent again has the same Message-ID, and doesn't count.
+fn subjects_sent(since: Checkpoint, who: Who, name: Name) -> List<Text> {
+  var calls = since.outgoing_calls("MAIL {who}@example.com")
+    .filter(call => call.header("subject").contains(name.name))
+  calls.dedup_by(call => call.header("message-id"))
+  calls.map(call => copy call.header("subject"))
+}
+
+fn compare_with_model(steps: [Step]) {
+  with_server(() => {
+    admin = log_in("admin")
+    ids: [Text; 3] = [
+      admin.get("/operators").text_at("operators.0.id"),
+      add_operator(admin, "ann").id,
+      add_operator(admin, "bo").id,
+    ]
+
+    tunnels = Name.all.map(name => established_tunnel(admin, name.name))
+    since = checkpoint()
+    var model = Model {}, live = admin.stream("/board/events"), shown = admin.get("/board").body
+    _ = live.read_for(100ms)
+    for step in steps {
+      match step.action {
+        :hear(name, side, event, generation) => {
+          end = if side is :a { tunnels[Int(name)].a } else { tunnels[Int(name)].b }
+          status = report(end, event.name, generation).status()
+          expect status == if model.tunnels[Int(name)].is_removed { 401 } else { 200 }
+        }
+        :set_duty(who, is_on) => if model.operators.has(who) {
+          Person { id: ids[Int(who)], client: admin }.set_duty(is_on)
+        }
+        :remove_tunnel(name) => _ = admin.delete("/tunnels/{tunnels[Int(name)].id}")
+        :remove_ann => _ = admin.delete("/operators/{ids[Int(Who.ann)]}")
+        :set_relay(is_up) => set_peer("smtp", if is_up { :ok } else { :down })
+        :lose_power => {
+          power_loss()
+          start([])
+          live = admin.stream("/board/events")
+        }
+      }
+
+      model.act(step.action)
+      if step.then_pauses {
+        wait(pause)
+        model.pass_time()
+      }
+
+      // A board that has changed was announced. It's read again, since an email may just have gone.
+      board = admin.get("/board").body
+      expect not live.read_for(200ms).is_empty() or board == shown
+      shown = admin.get("/board").body
+      for name in Name.all {
+        expect board.contains(name.name) == model.tunnels[Int(name)].disagrees()
+      }
+
+      expect board.count("Alerted") == model.tunnels.count(tunnel => tunnel.pauses_apart >= 2)
+    }
+
+    set_peer("smtp", :ok)
+    wait(3m)
+    for _ in 0..2 { model.pass_time() }
+    for who in Who.all {
+      for name in Name.all {
+        owed = model.subjects
+          .filter(((to, subject)) => to == who and subject.contains(name.name))
+          .map(((_, subject)) => subject)
+        sent = subjects_sent(since, who, name)
+
+        // A removed operator isn't sent what was still waiting.
+        expect sent == if model.operators.has(who) { owed[..] } else { owed.first_items(sent.size) }
+      }
+    }
+  })
+}
+
+test "the server's emails and page are the model's" (steps: Steps) {
+  set_time_limit(5m)
+  compare_with_model(steps)
+}
+
+// Generated steps seldom get this far.
+test "two disagreements overlap, through a change of shift, an outage and a removal" {
+  actions: [Action] = [
+    :set_duty(:ann, true),
+    :hear(:north, :a, :closed, 5),
+    :set_relay(is_up: false),
+    :hear(:south, :b, :established, 7),
+    :set_duty(:bo, true),
+    :lose_power,
+    :hear(:north, :b, :closed, 5),
+    :hear(:north, :a, :rekeyed, 6),
+    :set_duty(:bo, false),
+    :set_relay(is_up: true),
+    :remove_ann,
+    :remove_tunnel(:north),
+    :hear(:south, :a, :draining, 7),
+  ]
+  compare_with_model(actions.map(action => Step { action, then_pauses: true }))
+}
