@@ -1,0 +1,351 @@
+#!/usr/bin/env nodejs
+// Runs the page's script, as the built server sends it, against that server. The browser is a
+// stand-in whose clock and network the tests control, so nothing here is rendered.
+const assert = require("node:assert/strict");
+const { spawn } = require("node:child_process");
+const { once } = require("node:events");
+const { after, afterEach, before, test } = require("node:test");
+const { setImmediate: nextTurn, setTimeout: sleep } = require("node:timers/promises");
+const vm = require("node:vm");
+
+const ORIGIN = process.env.URL;
+const ADMIN = { name: "admin@example.com", password: "a long password" };
+const SECOND = 1000;
+const [CONNECTING, OPEN, CLOSED] = [0, 1, 2];
+
+// ## The stand-in for a browser
+
+class Tab {
+  network = "up"; // or "down", "bad gateway", or "silent", which loses everything with no error
+  replyDelay = 0;
+  cookie = "";
+  reloads = 0;
+  streams = [];
+  eventsHeard = 0;
+  #now = 0;
+  #timers = [];
+  #inFlight = new Set();
+
+  async load() {
+    const html = await (await this.#fetch("/")).text();
+    this.elements = {};
+    for (const [, tag, id, rest] of html.matchAll(/<(\w+) id=["'](\w+)["']([^>]*)>/g)) {
+      const innerHTML = html.match(new RegExp(`id=["']${id}["'][^>]*>(.*?)</${tag}>`, "s"))[1];
+      const listeners = {};
+      const addEventListener = (type, listener) => (listeners[type] = listener);
+      this.elements[id] = { innerHTML, hidden: rest.includes("hidden"), listeners, addEventListener };
+    }
+
+    const script = await (await this.#fetch(html.match(/<script .*src="(.*?)"/)[1])).text();
+    vm.runInNewContext(`"use strict";${script}`, this.#globals());
+    return this;
+  }
+
+  get board() { return this.elements.board.innerHTML; }
+  get isWarning() { return !this.elements.offline.hidden; }
+  get problem() { return this.elements.problem.hidden ? null : this.elements.problem.textContent; }
+
+  async click(label) {
+    const [, action] = this.board.match(new RegExp(`data-action=["']([\\w-]+)["']>${label}<`));
+    const [, operator] = this.board.match(/<nav data-operator="(.*?)"/);
+    const closest = (tag) => (tag === "nav" ? { dataset: { operator } } : null);
+    await this.elements.board.listeners.click({ target: { dataset: { action }, closest } });
+  }
+
+  // The values go in the form's inputs, in order.
+  async logIn(...values) {
+    const form = this.elements.login;
+    const inputs = [...form.innerHTML.matchAll(/<input name="(\w+)"/g)];
+    form.fields = inputs.map(([, name], i) => [name, values[i]]);
+    let isPrevented = false;
+    await form.listeners.submit({ preventDefault: () => (isPrevented = true) });
+    assert(isPrevented);
+  }
+
+  // Moves the tab's clock, which stands still while the real server answers.
+  async pass(ms) {
+    const end = this.#now + ms;
+    for (;;) {
+      do await Promise.allSettled(this.#inFlight).then(() => nextTurn());
+      while (this.#inFlight.size);
+      this.#timers.sort((a, b) => a.at - b.at);
+      if (!(this.#timers[0]?.at <= end)) break;
+      const timer = this.#timers.shift();
+      this.#now = timer.at;
+      timer.run();
+    }
+    this.#now = end;
+  }
+
+  // Does something, and waits until the server has announced it.
+  async hear(act) {
+    const heard = this.eventsHeard;
+    await act();
+    await until(() => this.eventsHeard > heard);
+    await this.pass(0);
+  }
+
+  close() { for (const stream of this.streams) stream.close(); }
+
+  #setTimeout = (run, ms) => this.#timers.push({ run, at: this.#now + ms });
+
+  #send(path, options) {
+    const browser = { cookie: this.cookie, origin: ORIGIN, "sec-fetch-site": "same-origin" };
+    return fetch(ORIGIN + path, { ...options, headers: { ...options.headers, ...browser } });
+  }
+
+  async #fetch(path, { signal, ...options } = {}) {
+    if (this.network === "down") throw new TypeError("no connection");
+    if (this.network === "bad gateway") return new Response("<h1>Bad gateway</h1>", { status: 502 });
+    if (this.network === "silent") return new Promise((_, fail) => signal?.addEventListener("abort", fail));
+
+    const delay = this.replyDelay;
+    const exchange = this.#send(path, options).then(async (reply) => {
+      this.cookie = reply.headers.get("set-cookie")?.split(";")[0] ?? this.cookie;
+      return new Response((await reply.text()) || null, reply);
+    });
+    this.#inFlight.add(exchange);
+    const reply = await exchange.finally(() => this.#inFlight.delete(exchange));
+    if (delay) await new Promise((resolve) => this.#setTimeout(resolve, delay));
+    return reply;
+  }
+
+  // Like a browser, it gives up after an error status, but reconnects if the connection is lost.
+  async #listen(stream, path) {
+    await nextTurn();
+    if (this.network === "silent" || stream.readyState === CLOSED) return;
+    stream.connection = new AbortController();
+    try {
+      if (this.network === "down") throw new TypeError("no connection");
+      const { signal } = stream.connection;
+      const reply = this.network === "up" && (await this.#send(path, { signal }));
+      if (!reply.ok) {
+        stream.close();
+        return stream.onerror?.();
+      }
+
+      stream.readyState = OPEN;
+      let unread = "";
+      for await (const text of reply.body.pipeThrough(new TextDecoderStream())) {
+        const events = (unread + text).split("\n\n");
+        unread = events.pop();
+        for (const event of this.network === "up" ? events : []) {
+          const name = event.match(/^event: ?(.*)/m)?.[1];
+          if (!name) continue;
+          this.eventsHeard += 1;
+          stream.listeners[name]?.();
+        }
+      }
+    } catch {}
+    if (stream.readyState === CLOSED) return;
+    stream.readyState = CONNECTING;
+    this.#setTimeout(() => this.#listen(stream, path), 3 * SECOND);
+    stream.onerror?.();
+  }
+
+  #globals() {
+    const tab = this;
+    return {
+      document: { getElementById: (id) => this.elements[id] ?? null },
+      location: { reload: () => void (this.reloads += 1) },
+      fetch: (path, options) => this.#fetch(path, options),
+      setTimeout: this.#setTimeout,
+      setInterval: function setInterval(run, ms) {
+        tab.#setTimeout(() => { setInterval(run, ms); run(); }, ms);
+      },
+      AbortSignal: {
+        timeout: (ms) => {
+          const controller = new AbortController();
+          this.#setTimeout(() => controller.abort(), ms);
+          return controller.signal;
+        },
+      },
+      FormData: function (form) { return form.fields; },
+      EventSource: class {
+        static OPEN = OPEN;
+        readyState = CONNECTING;
+        listeners = {};
+        constructor(path) {
+          tab.streams.push(this);
+          tab.#listen(this, path);
+        }
+        addEventListener(name, listener) { this.listeners[name] = listener; }
+        close() { this.readyState = CLOSED; this.connection?.abort(); }
+      },
+    };
+  }
+}
+
+async function until(condition) {
+  for (const deadline = Date.now() + 60 * SECOND; !condition(); await sleep(5)) {
+    assert(Date.now() < deadline, `still waiting for ${condition}`);
+  }
+}
+
+// ## The real server
+
+let server, adminCookie, tab;
+
+async function startServer() {
+  const settings = {
+    ADMIN_EMAIL: ADMIN.name,
+    ADMIN_PASSWORD: ADMIN.password,
+    MAIL_FROM: "watch@example.com",
+    SMTP: "log",
+    GRACE_PERIOD: "1h",
+  };
+  const options = { env: { ...process.env, ...settings }, stdio: ["ignore", "pipe", "ignore"] };
+  server = spawn(process.env.PROGRAM, options);
+  const [firstOutput] = await Promise.race([once(server.stdout, "data"), once(server, "exit")]);
+  assert.match(`${firstOutput}`, /^ready/);
+}
+
+async function killServer() {
+  server.kill("SIGKILL");
+  await once(server, "exit");
+}
+
+async function post(path, body, credential = { cookie: adminCookie }) {
+  const headers = { "content-type": "application/json", ...credential };
+  const reply = await fetch(ORIGIN + path, { method: "POST", headers, body: JSON.stringify(body) });
+  assert(reply.ok, `${path} gave ${reply.status}`);
+  return reply;
+}
+
+const newSession = async () => (await post("/login", ADMIN, {})).headers.get("set-cookie").split(";")[0];
+
+// Returns a function that reports for the tunnel's end A. End B stays silent.
+async function addTunnel(name) {
+  const { id } = await (await post("/tunnels", { name, site_a: "Oslo", site_b: "Bergen" })).json();
+  const { key } = await (await post(`/tunnels/${id}/ends/a/key`)).json();
+  return (event) => post("/reports", { event, generation: 1 }, { authorization: `Bearer ${key}` });
+}
+
+async function openBoard(cookie = adminCookie) {
+  tab = Object.assign(new Tab(), { cookie });
+  await tab.hear(() => tab.load());
+  await tab.pass(SECOND);
+  assert(!tab.isWarning);
+}
+
+before(async () => {
+  await startServer();
+  adminCookie = await newSession();
+});
+afterEach(() => tab?.close());
+after(killServer);
+process.on("exit", () => server?.kill("SIGKILL"));
+
+// ## The tests
+
+test("the board follows each change as it's announced", async () => {
+  const report = await addTunnel("north");
+  await openBoard();
+  for (const event of ["established", "closed", "established"]) {
+    await tab.hear(() => report(event));
+    await tab.pass(SECOND);
+    assert.equal(tab.board.includes("north"), event === "established");
+    assert(!tab.isWarning);
+  }
+});
+
+test("a slow reply neither hides a later change nor replaces it", async () => {
+  const report = await addTunnel("slow");
+  await openBoard();
+  tab.replyDelay = 5 * SECOND;
+  await tab.hear(() => report("established"));
+  tab.replyDelay = 0;
+  await tab.hear(() => report("rekeyed"));
+  await tab.pass(6 * SECOND);
+  assert.match(tab.board, /slow.*rekeyed to generation 1/s);
+});
+
+test("it warns while the server is down, and is live again after a restart", async () => {
+  const report = await addTunnel("restarted");
+  await openBoard();
+  await killServer();
+  await until(() => tab.isWarning);
+  await tab.pass(10 * SECOND);
+  assert(tab.isWarning);
+
+  await until(() => tab.streams.at(-1).readyState === CLOSED);
+  await startServer();
+  await tab.hear(() => tab.pass(3 * SECOND));
+  await tab.pass(2 * SECOND);
+  assert(!tab.isWarning);
+  await tab.hear(() => report("established"));
+  assert.match(tab.board, /restarted/);
+});
+
+for (const network of ["down", "bad gateway", "silent"]) {
+  test(`it warns within 40 s if the network is ${network}, and then catches up`, async () => {
+    const report = await addTunnel(network);
+    await openBoard();
+    await tab.pass(95 * SECOND); // So a check that runs only once isn't enough.
+    const shown = tab.board;
+    tab.network = network; // The stream reports no error.
+    await report("established");
+    await tab.pass(40 * SECOND);
+    for (let i = 0; i < 75; i++) {
+      assert(tab.isWarning);
+      await tab.pass(SECOND);
+    }
+    assert.equal(tab.board, shown);
+
+    // This is just after one of its regular checks, so it has to have kept trying by itself.
+    tab.network = "up";
+    await tab.pass(11 * SECOND);
+    assert(tab.board.includes(network) && !tab.isWarning);
+  });
+}
+
+test("it warns while only the stream is lost, and keeps trying to get it back", async () => {
+  await openBoard();
+  tab.streams[0].connection.abort();
+  await until(() => tab.streams[0].readyState !== OPEN);
+  await tab.pass(2 * SECOND);
+  assert(tab.isWarning);
+
+  tab.network = "bad gateway";
+  await tab.pass(60 * SECOND);
+  tab.network = "up";
+  await tab.hear(() => tab.pass(3 * SECOND));
+  await tab.pass(2 * SECOND);
+  assert(!tab.isWarning);
+  assert.equal(tab.streams.filter((stream) => stream.readyState !== CLOSED).length, 1);
+});
+
+test("a session that has ended elsewhere takes the board away", async () => {
+  await openBoard(await newSession());
+  await post("/logout", undefined, { cookie: tab.cookie });
+  await tab.pass(30 * SECOND);
+  assert.equal(tab.reloads, 1);
+  assert(!(await tab.load()).elements.board);
+});
+
+test("the form logs in, or says why it didn't", async () => {
+  tab = await new Tab().load();
+  await tab.logIn(ADMIN.name, "the wrong password");
+  assert(tab.problem && tab.reloads === 0);
+  await tab.logIn(ADMIN.name, ADMIN.password);
+  assert(tab.problem === null && tab.reloads === 1);
+  assert.match((await tab.load()).board, /Disagreements/);
+});
+
+test("the buttons change duty and log out, or say that they couldn't", async () => {
+  await openBoard(await newSession());
+  for (const [label, roster] of [["Go on duty", ADMIN.name], ["Go off duty", "nobody"]]) {
+    await tab.hear(() => tab.click(label));
+    await tab.pass(SECOND);
+    assert(tab.board.includes(`On duty: ${roster}`) && tab.problem === null);
+  }
+
+  for (tab.network of ["down", "bad gateway"]) {
+    await tab.click("Log out");
+    assert(tab.problem && tab.reloads === 0);
+  }
+
+  tab.network = "up";
+  await tab.click("Log out");
+  assert(tab.reloads > 0 && (await tab.load()).elements.login);
+});
