@@ -73,6 +73,7 @@ data ReportReply is Json { applied: Bool }
 // A stale report gets 200 too, since sending it again wouldn't help.
 fn post_report(key: SignedIn<Text>, request: Request, report: Report) -> Response {
   claim never uses saved_state.Store except [saved_state.Database.write]
+  claim saved_state.Database.write.calls.size <= 1
 
   // What was sent is recorded for the end that the caller's key belongs to.
   claim before episodes.record_report(_, _, tunnel_id, side, recorded, _) {
@@ -88,6 +89,9 @@ fn post_report(key: SignedIn<Text>, request: Request, report: Report) -> Respons
         identical(result, http.json_of(200, ReportReply { applied }))
       }
     }
+
+    // It's refused only if the key has just been revoked, so a refusal gives nothing away either.
+    claim fails == (api_keys.team_of returned none)
 
     grace = settings.Given<Grace>.get().period
     team = api_keys.team_of(tx.members, key) else fail error.new(401)
