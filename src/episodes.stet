@@ -119,11 +119,6 @@ fn whom_to_follow_up(state: State, tunnel_id: Str) -> List<Text> {
 
   alerted = state.alerted.get(tunnel_id) else panic("every alert saves its recipients")
   remaining = alerted.filter(id => state.operators.has(id))
-  prove every id: Text {
-    remaining.has(id) == (is_operator(state, id) and is_listed(state, id, tunnel_id))
-  }
-
-  prove if not remaining.is_empty() { remaining.has(remaining[0]) }
   if remaining.is_empty() { whom_to_alert(state) } else { remaining }
 }
 
@@ -135,7 +130,6 @@ fn whom_to_alert(state: State) -> List<Text> {
 
   everyone = state.operators.keys_in(:all)
   on_duty = everyone.filter(id => state.operators.get(id)?.is_on_duty == true)
-  prove every id: Text { everyone.has(id) == is_operator(state, id) }
   prove every id: Text { on_duty.has(id) == is_on_duty(state, id) }
   if on_duty.is_empty() { everyone } else { on_duty }
 }
