@@ -148,6 +148,11 @@ fn send(mailer: Mailer, job: jobs.Job<Slot>) {
 }
 
 fn look_up(slot: Slot) -> (Email, smtp.Address)? {
+  // `send` gives up on an email that isn't found, so one that's waiting has to be.
+  claim last saved_state.Database<State>.state returned seen
+    and (result is none)
+      == (seen.outbox.row((slot.operator_id, slot.tunnel_id, slot.email_id)) is none)
+
   state = database.state()
   email = try state.outbox.get(slot.key())
   operator = state.operators.get(slot.operator_id) else panic("emails leave with their operator")

@@ -143,6 +143,7 @@ pub State is saved_state.Stored {
 
     tx.guard_rule("a caller drops a waiting email only with its operator", emails_wait)
 
+    // These would be slow to test in each change, so they're only proved.
     if not tx.skips_proof {
       spec change = Change { before, after, now: tx.now }
       proved require change.queues_all_that_is_owed()
@@ -166,6 +167,7 @@ pub State is saved_state.Stored {
       message: "There are too many operators.",
     )
 
+    // Keep this rule last. A fake change has no key, so state.tests sees only the rules above it.
     reports_are_own = tunnels.all_changes(before.tunnels, (id, was, is_now) => {
       later = is_now else return true
       Side.all.all(side => {
