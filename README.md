@@ -52,17 +52,35 @@ Bodies are JSON, and these routes use the cookie from `POST /login`.
 | `PUT /operators/:id/duty` | That operator, or an admin | Takes `on_duty` |
 
 ## What's proved and what's tested
-**Proved,** assuming that the server library stores rows as it says:
+**Proved,** for every route and job. The proofs assume that the server library stores rows and identifies callers as it says. They don't rule out a panic, which saves nothing.
+
+*Agreement and reports*
 - Two ends agree exactly when they share a key and their newest generations are at most one apart, or when neither has a key. A tunnel has an open disagreement exactly when its ends don't agree.
-- A report with a lower generation than its end's last changes no tunnel and queues no email. No route or job can lower an end's generation.
-- No route or job queues an email about a disagreement until its grace period has ended, and no later report moves that deadline.
-- For each disagreement, alerts are queued at one moment at most, and resolutions only as it ends.
+- A report with a lower generation than its end's last changes no tunnel and queues no email. Any other is recorded. Nothing can lower an end's generation.
+
+*Emails*
+- A disagreement's deadline is one grace period after the change that opened it, and nothing moves it. No email about it is queued before then.
+- A disagreement is marked as alerted once at most, and can't end after its deadline without its alert. That change queues exactly one alert for each operator on duty, or for every operator if nobody is.
+- The change that ends an alerted or overdue disagreement queues exactly one resolution for each operator who was alerted, or if they've all been removed, for those whom a new alert would go to. No other email is ever queued.
+- Each alert that's still to be raised is in the timer's index, and the timer's step raises it once it's due. That the timer runs on time is only tested.
+- A queued email has its own tunnel's name and its disagreement's start, and is never edited. It doesn't say that the ends agree when the tunnel was removed.
+- The sender finishes with a waiting email only once the relay has accepted it, or refuses it outright after an hour of trying. That each email reaches the sender is only tested.
+
+*Access*
+- A report is recorded as it was sent, for the end that its key was issued for, and changes no other end of any tunnel. The change that records it answers only whether it was applied, or that the key has been revoked.
+- Every other route that can read the tunnels needs a login session, which a key isn't. `GET /` reads nothing stored unless it has one. That only operators have sessions, and which of them may use each route, is only tested.
+
+**Checked on every change,** and not proved:
+- An end's report changes only in a request made with that end's key. The proof above doesn't cover code that copies one tunnel's state to another.
+- Only an admin adds or removes a tunnel, or changes another operator. The last operator can't be removed, so there's someone to alert.
+- A signed-in caller drops a waiting email only by removing its operator.
+- The limits on tunnels and operators.
 
 **Only tested:**
-- That the alert and the resolution do get queued, once for each of the right operators. They're compared with a slow model.
-- That they're then sent, in order, through crashes, power failures and relay outages. If the server stops just as the relay accepts an email, it's sent again with the same Message-ID.
-- Who may use each route, and that a key reports only for its own end.
-- What the page shows, and when it's told to refresh. Its script, src/board.js, has no automated test.
+- That queued emails are sent, to the right address and in order, through crashes, power failures and relay outages. The whole server is compared with a slow model. If it stops just as the relay accepts an email, that's sent again with the same Message-ID.
+- The emails' wording, and reading `GRACE_PERIOD`.
+- That a key stops working once it's replaced or revoked, and a session once its operator is removed.
+- That no status or refusal tells a stranger, a removed operator or another end about a disagreement. Timing isn't compared.
+- What the page shows, and when it's told to refresh.
+- That the page's script refreshes it, warns within 40 seconds if the server can't be reached, and recovers. test/page.js runs it against the built server with a stand-in for the browser, and needs Node.js 20 or later as `nodejs`. No test renders the page.
 - 10,000 tunnels that all disagree at once, on the built program.
-
-**Checked on every change:** only an admin adds or removes a tunnel, or changes another operator.
