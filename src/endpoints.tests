@@ -110,3 +110,16 @@ test "only an admin issues a key, and an old session needs the password" {
     expect admin.post(path, `{"password":"admin password"}`).status() == 201
   })
 }
+
+test "a retry doesn't undo a newer report, though the end has a new key" {
+  with_server(() => {
+    admin = log_in("admin")
+    north = established_tunnel(admin, "north")
+    _ = report(north.a.with_header("idempotency-key", "first"), "established", 5)
+    _ = report(north.a.with_header("idempotency-key", "second"), "closed", 5)
+
+    retry = key_for(admin, north.id, "a").with_header("idempotency-key", "first")
+    expect report(retry, "established", 5).status() == 200
+    expect admin.get("/tunnels/{north.id}").text_at("a.report.event") == "closed"
+  })
+}
