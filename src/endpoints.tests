@@ -1,5 +1,6 @@
 import tasks
-import server/scenarios { anonymous, day, power_loss, start, wait }
+import server/scenarios { TestClient, anonymous, day, power_loss, start, wait }
+import ./merge { Event }
 import ./scenes {
   add_operator, add_tunnel, established_tunnel, key_for, log_in, report, with_server,
 }
@@ -122,4 +123,45 @@ test "a retry doesn't undo a newer report, though the end has a new key" {
     expect report(retry, "established", 5).status() == 200
     expect admin.get("/tunnels/{north.id}").text_at("a.report.event") == "closed"
   })
+}
+
+type ReportNumber = Int where 0 <= it <= 3
+type Happening = send(Event) | retry(ReportNumber) | replace_key | revoke_then_issue | lose_power
+type Happenings = List<Happening> where it.size <= 12
+
+test "whatever happens to an end's key, its state is its newest report" (happenings: Happenings) {
+  set_time_limit(5m)
+  with_server(() => {
+    admin = log_in("admin")
+    id = add_tunnel(admin, "north")
+    var end = key_for(admin, id, "a"), sent: List<Event> = [:draining, :rekeyed]
+    for number, event in sent { send_numbered(end, number, event) }
+    for happening in happenings {
+      match happening {
+        :send(event) => {
+          send_numbered(end, sent.size, event)
+          sent.push(event)
+        }
+        :retry(which) => send_numbered(end, which % sent.size, sent[which % sent.size])
+        :replace_key | :revoke_then_issue => {
+          if happening is :revoke_then_issue {
+            expect admin.delete("/tunnels/{id}/ends/a/key").status() == 204
+          }
+
+          ended = replace(edit end, key_for(admin, id, "a"))
+          expect report(ended, "closed", 5).status() == 401
+        }
+        :lose_power => {
+          power_loss()
+          start([])
+        }
+      }
+
+      expect admin.get("/tunnels/{id}").text_at("a.report.event") == sent[sent.size - 1].name
+    }
+  })
+}
+
+fn send_numbered(end: TestClient, number: Int, event: Event) {
+  expect report(end.with_header("idempotency-key", "{number}"), event.name, 5).status() == 200
 }
