@@ -35,7 +35,7 @@ An end sends `POST /reports` with its own key, which says which end it is. `gene
 | `rekeyed`, `draining` | 7 and 8 |
 | `closed`, or no report yet | None |
 
-The ends agree if they share a key, or if neither has one. The reply is `{"applied": true}`, or `false` if the generation is lower than one that this end has already reported. Send an `idempotency-key` header, so that a late retry can't undo a newer report of the same generation.
+The ends agree if they share a key, or if neither has one. The reply is `{"applied": true}`, or `false` if the generation is lower than one that this end has already reported. Give each report a random `idempotency-key` header, and send the same one with its retries. Then for a day, a late retry can't undo a newer report of the same generation, even if the end has a new key.
 
 ## Other routes
 Bodies are JSON, and these routes use the cookie from `POST /login`.

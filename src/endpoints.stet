@@ -36,6 +36,9 @@ pub fn revoke_keys(edit tx: Tx, tunnel_id: Str) {
   }
 }
 
+// The newest key and the one that it replaced. Older ones are forgotten.
+const listed_keys_per_end = 2
+
 data KeyReply is Json { tunnel: Text, side: Side }
 
 // The new key replaces the end's old one. It outlasts the session that asks for it, so ten minutes
@@ -52,8 +55,11 @@ fn issue_key(admin: Staff<Text>, request: Request, id: Str, side: Side) -> Respo
   response = database.write(request, admin, (state, tx) => {
     if not state.tunnels.has(id) { fail error.not_found() }
     team = End { tunnel_id: id, side }.team()
-    api_keys.revoke_team_keys(edit tx, team)
-    _ = api_keys.add(edit tx, caller, team, token, rights: :team(team))
+
+    // A key takes over the idempotency keys of the one that it replaces, so a retry stays a retry.
+    keys = api_keys.list(tx.members, :team(team))
+    replaces = keys.last().map(key => auth.Replaces { id: key.id })
+    _ = api_keys.add(edit tx, caller, team, token, :team(team), listed_keys_per_end, replaces)
     Created(KeyReply { tunnel: id, side }).respond()
   })
 
@@ -63,7 +69,14 @@ fn issue_key(admin: Staff<Text>, request: Request, id: Str, side: Side) -> Respo
 fn revoke_key(admin: Staff<Text>, request: Request, id: Str, side: Side) -> Response {
   database.write(request, admin, (state, tx) => {
     if not state.tunnels.has(id) { fail error.not_found() }
-    api_keys.revoke_team_keys(edit tx, End { tunnel_id: id, side }.team())
+    team = End { tunnel_id: id, side }.team()
+    for key in api_keys.list(tx.members, :team(team)) {
+      // It stays listed so that the end's next key can replace it.
+      if not key.revoked {
+        api_keys.revoke(edit tx, :team(team), key.id, keep_listed: true)
+      }
+    }
+
     http.empty(204)
   })
 }

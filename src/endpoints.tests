@@ -1,5 +1,5 @@
 import tasks
-import server/scenarios { TestClient, anonymous, day, power_loss, start, wait }
+import server/scenarios { TestClient, anonymous, day, move_clock, power_loss, start, wait }
 import ./merge { Event }
 import ./scenes {
   add_operator, add_tunnel, established_tunnel, key_for, log_in, report, with_server,
@@ -126,7 +126,15 @@ test "a retry doesn't undo a newer report, though the end has a new key" {
 }
 
 type ReportNumber = Int where 0 <= it <= 3
-type Happening = send(Event) | retry(ReportNumber) | replace_key | revoke_then_issue | lose_power
+
+type Happening =
+  | send(Event)
+  | retry(ReportNumber)
+  | replace_key
+  | revoke_then_issue
+  | lose_power
+  | set_clock_back
+
 type Happenings = List<Happening> where it.size <= 12
 
 test "whatever happens to an end's key, its state is its newest report" (happenings: Happenings) {
@@ -155,6 +163,7 @@ test "whatever happens to an end's key, its state is its newest report" (happeni
           power_loss()
           start([])
         }
+        :set_clock_back => move_clock(-1m)
       }
 
       expect admin.get("/tunnels/{id}").text_at("a.report.event") == sent[sent.size - 1].name

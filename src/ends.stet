@@ -21,5 +21,6 @@ pub proof fn no_two_ends_share_a_team(one: End, other: End) {
 
 // Whether this change is being made with the end's key.
 pub fn End.is_caller(self, tx: Tx) -> Bool {
-  api_keys.list(tx.members, :team(@team())).any(key => tx.caller_id == "key:{key.id}")
+  api_keys.list(tx.members, :team(@team()))
+    .any(key => not key.revoked and tx.caller_id == "key:{key.id}")
 }
