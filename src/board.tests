@@ -72,3 +72,17 @@ test "a stranger or a removed operator gets only the login form, and an end gets
     }
   })
 }
+
+test "a removed operator's open stream says nothing of a later disagreement" {
+  with_server(() => {
+    admin = log_in("admin")
+    north = established_tunnel(admin, "north")
+    ann = add_operator(admin, "ann")
+    live = ann.client.stream("/board/events")
+    expect live.read_for(2s).size == 1
+
+    expect admin.delete("/operators/{ann.id}").status() == 204
+    _ = report(north.a, "closed", 5)
+    expect live.next(1m).end is :truncated
+  })
+}
