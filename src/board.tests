@@ -73,7 +73,9 @@ test "a stranger or a removed operator gets only the login form, and an end gets
   })
 }
 
-test "a removed operator's open stream says nothing of a later disagreement" {
+type SessionEnd = removal | logout | new_password
+
+test "once a session has ended, its open stream says nothing of a later disagreement" {
   with_server(() => {
     admin = log_in("admin")
     north = established_tunnel(admin, "north")
@@ -81,7 +83,14 @@ test "a removed operator's open stream says nothing of a later disagreement" {
     live = ann.client.stream("/board/events")
     expect live.read_for(2s).size == 1
 
-    expect admin.delete("/operators/{ann.id}").status() == 204
+    change = `{"password":"ann password","new_password":"known only to ann"}`
+    ended = match each(SessionEnd.all) {
+      :removal => admin.delete("/operators/{ann.id}")
+      :logout => ann.client.post("/logout", "")
+      :new_password => log_in("ann").post("/password", change)
+    }
+
+    expect ended.status() == 204
     _ = report(north.a, "closed", 5)
     expect live.next(1m).end is :truncated
   })
