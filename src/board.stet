@@ -2,8 +2,10 @@
 // whenever /board/events says that it has changed.
 import error
 import markup
+import sse
 import server/http { Anyone, IfSignedIn, Request, Response, SignedIn }
 import server/page
+import server/rules
 import server/saved_state
 import server/updates
 import server/verbs { Verbs }
@@ -40,8 +42,27 @@ fn board(caller: SignedIn<Text>, request: Request) -> Response {
   page.html(200, database.read(request, state => draw_board(state, caller.id)))
 }
 
+// This checks the session before each event, which `updates.notify_on_change` doesn't.
 fn events(caller: SignedIn<Text>, edit out: http.Stream, request: Request) {
-  updates.notify_on_change(request, caller.id, edit out, () => some(database.state().revision()))
+  updates.stream(
+    request,
+    rules.caller(caller),
+    updates.Options {},
+    edit out,
+    none,
+    () => (database.state(), database.members()),
+    announce_change,
+  )
+}
+
+fn announce_change(
+  state: State,
+  edit announced: Int?,
+  edit events: List<sse.Event>,
+) -> updates.Next {
+  if announced != state.revision() { events.push(sse.Event { name: "changed", data: "1" }) }
+  announced = state.revision()
+  :wait
 }
 
 fn layout(content: Html) -> Html {
