@@ -91,6 +91,21 @@ test "a refused email is tried for an hour, and then holds up no other" {
   })
 }
 
+test "an alert survives a sending limit that follows a long outage" {
+  with_server(() => {
+    (_, north) = set_up()
+    set_peer("smtp", :down)
+    _ = report(north.a, "closed", 5)
+    wait(2h)
+    set_peer("smtp", :status(550))
+    wait(5m)
+    since = checkpoint()
+    set_peer("smtp", :ok)
+    wait(10m)
+    expect news_for(since, "ann") == ["ALERT"]
+  })
+}
+
 test "a removed operator isn't sent what was waiting for them" {
   with_server(() => {
     (ann, north) = set_up()
