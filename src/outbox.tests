@@ -1,4 +1,6 @@
-import server/scenarios { checkpoint, day, kill, last_as_reply, power_loss, set_peer, start, wait }
+import server/scenarios {
+  checkpoint, day, kill, last_as_reply, move_clock, power_loss, set_peer, start, wait,
+}
 import ./scenes {
   Ends, Person, add_operator, established_tunnel, log_in, news_for, report, with_server,
 }
@@ -103,6 +105,51 @@ test "an alert survives a sending limit that follows a long outage" {
     set_peer("smtp", :ok)
     wait(10m)
     expect news_for(since, "ann") == ["ALERT"]
+  })
+}
+
+type Outage = relay_down | relay_defers | server_down | clock_jumps
+type Hours = Int where 0 <= it <= 3
+type Minutes = Int where 0 <= it <= 10
+
+data Trouble { outage: Outage, hours: Hours, then_refuses_for: Minutes }
+type Troubles = List<Trouble> where it.size <= 4
+
+test "well under an hour of refusals loses no email, whatever comes between" (troubles: Troubles) {
+  set_time_limit(5m)
+  with_server(() => {
+    (_, north) = set_up()
+    set_peer("smtp", :down)
+    _ = report(north.a, "closed", 5)
+    wait(2m)
+    _ = report(north.b, "closed", 5)
+    for trouble in troubles {
+      length = 1h * trouble.hours
+      match trouble.outage {
+        :relay_down | :relay_defers => {
+          set_peer(
+            "smtp",
+            if trouble.outage is :relay_down { :down } else { :status(451) },
+            optional: true,
+          )
+          wait(length, jumps: 10)
+        }
+        :server_down => {
+          kill()
+          wait(length)
+          start([])
+        }
+        :clock_jumps => move_clock(length)
+      }
+
+      set_peer("smtp", :status(550), optional: true)
+      wait(1m * trouble.then_refuses_for)
+    }
+
+    since = checkpoint()
+    set_peer("smtp", :ok)
+    wait(10m)
+    expect news_for(since, "ann") == ["ALERT", "RESOLVED"]
   })
 }
 
