@@ -9,8 +9,10 @@ import smtp
 import server/http
 import server/jobs
 import server/mail
+import server/rules
 import server/saved_state { Tx }
 import ./owed { is_new }
+import ./refusals { Refusals }
 import ./state { Email, State, database }
 import ./wording
 
@@ -91,6 +93,7 @@ spec fn has_one_more_each(
 
 pub fn remove_for(edit state: State, edit tx: Tx, operator_id: Str) {
   _ = state.outbox.remove_range(:under(operator_id))
+  _ = state.refusals.remove_range(:under(operator_id))
   Sends {}.remove_for(edit tx, operator_id)
 }
 
@@ -124,7 +127,9 @@ fn send(mailer: Mailer, job: jobs.Job<Slot>) {
     look_up returned none
       or mail.try_send_smtp returned :done(_)
       or (mail.try_send_smtp returned :give_up(_, _)
-        and any Clock.now() returned now { now >= job.added_at + 1h })
+        and any count_refusal(_, _, slot) returned counted {
+          slot == job.value and counted.outright_for >= 1h
+        })
   }
 
   (email, to) = look_up(job.value) else return  // The operator has just been removed.
@@ -137,7 +142,9 @@ fn send(mailer: Mailer, job: jobs.Job<Slot>) {
 
   verdict = mail.try_send_smtp(mailer.relay, job.idempotency_key, message, date: email.at)
   :give_up(refusal, _) = verdict else return jobs.require_sent(verdict)
-  if Clock.now() < job.added_at + patience_with_refusals {
+  refusals =
+    database.change(rules.no_caller(), (state, tx) => count_refusal(edit state, tx.now, job.value))
+  if refusals.outright_for < patience_with_refusals {
     fail error.other("the relay refused an email: {refusal}")
   }
 
@@ -145,6 +152,16 @@ fn send(mailer: Mailer, job: jobs.Job<Slot>) {
     ("operator", "{job.value.operator_id}"),
     ("tunnel", "{job.value.tunnel_id}"),
   ])
+}
+
+fn count_refusal(edit state: State, now: Moment, slot: Slot) -> Refusals {
+  claim result.outright_for <= ((old state).refusals.row(slot.key())?.outright_for else 0s) + 5m
+
+  refusals = (state.refusals.get(slot.key()) else Refusals { last_at: now }).and_another(now)
+
+  // The email has gone if its operator was removed during the try.
+  if state.outbox.has(slot.key()) { state.refusals.put(slot.key(), refusals) }
+  refusals
 }
 
 fn look_up(slot: Slot) -> (Email, smtp.Address)? {
@@ -164,6 +181,7 @@ fn send_next(edit state: State, edit tx: Tx, sent: Slot, _answer: ()) {
     and state.outbox.row(sent.key()) is none
 
   state.outbox.remove(sent.key())
+  state.refusals.remove(sent.key())
   line = state.outbox.all().under((sent.operator_id, sent.tunnel_id)).limit(1).keys()
   if line.first() is some((_, _, email_id)) {
     Sends {}.add(edit tx, sent.operator_id, Slot { ..sent, email_id })

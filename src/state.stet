@@ -5,6 +5,7 @@ import server/store
 import ./ends { End }
 import ./merge { Report }
 import ./owed { Change }
+import ./refusals { Refusals }
 import ./watch { Episode, Side, Watch }
 
 pub data Operator { email: Text, is_on_duty: Bool = false }
@@ -51,6 +52,8 @@ pub type State {
   pub alerted: store.Table<Text, List<Text>> = store.Table(),
   // By operator, tunnel, and an id that keeps them in order.
   pub outbox: store.Table<(Text, Text, Text), Email> = store.Table(),
+  // For each email in the outbox that the relay has refused, under the same key.
+  pub refusals: store.Table<(Text, Text, Text), Refusals> = store.Table(),
   // It's in a row, since a change to a plain field would wake every stream.
   pub revisions: store.Table<Text, Int> = store.Table(),
 }
@@ -77,7 +80,7 @@ pub State is saved_state.Stored {
 
   fn rules(before: State, after: State, edit tx: Tx) {
     // A new table won't compile until it's listed here.
-    State { tunnels, operators, alerted: _, outbox, revisions: _ } = after
+    State { tunnels, operators, alerted: _, outbox, refusals: _, revisions: _ } = after
 
     may_add_or_remove = tunnels.all_changes(before.tunnels, (_, was, is_now) => {
       tx.role >= admin_role or (was is not none and is_now is not none)
