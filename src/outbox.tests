@@ -108,6 +108,20 @@ test "an alert survives a sending limit that follows a long outage" {
   })
 }
 
+// The fake relay can't refuse just one email, so this looks at whether the line has moved.
+test "an email that's refused as spam doesn't hold up the tunnel's next one for ever" {
+  set_time_limit(2m)
+  with_server(() => {
+    (ann, north) = set_up()
+    set_peer("smtp", :status(554))
+    _ = report(north.a, "closed", 5)
+    wait(2m)
+    _ = report(north.b, "closed", 5)
+    wait(30h, jumps: 400)
+    expect ann.client.get("/board").contains("1 email waiting")
+  })
+}
+
 type Outage = relay_down | relay_defers | server_down | clock_jumps
 type Hours = Int where 0 <= it <= 3
 type Minutes = Int where 0 <= it <= 10
