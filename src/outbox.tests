@@ -109,16 +109,27 @@ test "an alert survives a sending limit that follows a long outage" {
 }
 
 // The fake relay can't refuse just one email, so this looks at whether the line has moved.
-test "an email that's refused as spam doesn't hold up the tunnel's next one for ever" {
-  set_time_limit(2m)
+test "however an email is refused, it holds up the tunnel's next one for about a day at most" {
+  set_time_limit(5m)
   with_server(() => {
     (ann, north) = set_up()
-    set_peer("smtp", :status(554))
+    code = each(451, 550, 554)
+    set_peer("smtp", :status(code))
     _ = report(north.a, "closed", 5)
     wait(2m)
     _ = report(north.b, "closed", 5)
-    wait(30h, jumps: 400)
-    expect ann.client.get("/board").contains("1 email waiting")
+    wait(23h, jumps: 300)
+    expect ann.client.get("/board").contains("2 emails waiting") == (code != 550)
+    wait(2h)
+    expect not ann.client.get("/board").contains("2 emails waiting")
+
+    // The newest holds up nothing, so it's kept unless the relay has said that it's bad.
+    wait(26h, jumps: 320)
+    since = checkpoint()
+    set_peer("smtp", :ok)
+    wait(10m)
+    expected: List<Text> = if code == 550 { [] } else { ["RESOLVED"] }
+    expect news_for(since, "ann") == expected
   })
 }
 
