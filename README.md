@@ -64,7 +64,7 @@ Bodies are JSON, and these routes use the cookie from `POST /login`.
 - The change that ends an alerted or overdue disagreement queues exactly one resolution for each operator who was alerted, or if they've all been removed, for those whom a new alert would go to. No other email is ever queued.
 - Each alert that's still to be raised is in the timer's index, and the timer's step raises it once it's due. That the timer runs on time is only tested.
 - A queued email has its own tunnel's name and its disagreement's start, and is never edited. It doesn't say that the ends agree when the tunnel was removed.
-- The sender finishes with a waiting email only once the relay has accepted it, or has refused it outright for an hour, in which an outage counts as five minutes at most. That each email reaches the sender is only tested.
+- The sender finishes with a waiting email only once the relay has accepted it, has refused it outright for an hour, or has turned it away for a day while it holds up another. An outage counts as five minutes of that at most. That each email reaches the sender, and that a refused one is given up in the end, are only tested.
 
 *Access*
 - A report is recorded as it was sent, for the end that its key was issued for, and changes no other end of any tunnel. The change that records it answers only whether it was applied, or that the key has been revoked.

@@ -12,7 +12,7 @@ import server/mail
 import server/rules
 import server/saved_state { Tx }
 import ./owed { is_new }
-import ./refusals { Refusals }
+import ./refusals { Refusal, Refusals }
 import ./state { Email, State, database }
 import ./wording
 
@@ -107,9 +107,6 @@ pub fn add_sender(edit router: http.Router<Text>, mailer: Mailer) {
   })
 }
 
-// Some relays word a sending limit as a final refusal, so one isn't believed at once.
-const patience_with_refusals = 1h
-
 // If this succeeds, the email leaves the outbox. Otherwise it's tried again.
 fn send(mailer: Mailer, job: jobs.Job<Slot>) {
   claim before mail.try_send_smtp(_, key, message, _, _) {
@@ -127,9 +124,8 @@ fn send(mailer: Mailer, job: jobs.Job<Slot>) {
     look_up returned none
       or mail.try_send_smtp returned :done(_)
       or (mail.try_send_smtp returned :give_up(_, _)
-        and any count_refusal(_, _, slot) returned counted {
-          slot == job.value and counted.outright_for >= 1h
-        })
+        and gives_up(job.value, :outright) returned true)
+      or (mail.try_send_smtp returned :retry(_) and gives_up(job.value, :unclear) returned true)
   }
 
   (email, to) = look_up(job.value) else return  // The operator has just been removed.
@@ -141,11 +137,12 @@ fn send(mailer: Mailer, job: jobs.Job<Slot>) {
   }
 
   verdict = mail.try_send_smtp(mailer.relay, job.idempotency_key, message, date: email.at)
-  :give_up(refusal, _) = verdict else return jobs.require_sent(verdict)
-  refusals =
-    database.change(rules.no_caller(), (state, tx) => count_refusal(edit state, tx.now, job.value))
-  if refusals.outright_for < patience_with_refusals {
-    fail error.other("the relay refused an email: {refusal}")
+  match verdict {
+    :give_up(why, _) => if not gives_up(job.value, :outright) {
+      fail error.other("the relay refused an email: {why}")
+    }
+    :retry(why) => if not gives_up(job.value, :unclear) { fail why }
+    else => return jobs.require_sent(verdict)
   }
 
   logging.error("dropped an email that the relay kept refusing", [
@@ -154,14 +151,50 @@ fn send(mailer: Mailer, job: jobs.Job<Slot>) {
   ])
 }
 
-fn count_refusal(edit state: State, now: Moment, slot: Slot) -> Refusals {
-  claim result.outright_for <= ((old state).refusals.row(slot.key())?.outright_for else 0s) + 5m
+fn gives_up(slot: Slot, refusal: Refusal) -> Bool {
+  claim if succeeds {
+    any count_refusal(_, _, counted, kind) returned answer {
+      counted == slot and kind == refusal and answer == result
+    }
+  }
 
-  refusals = (state.refusals.get(slot.key()) else Refusals { last_at: now }).and_another(now)
+  database.change(
+    rules.no_caller(),
+    (state, tx) => count_refusal(edit state, tx.now, slot, refusal),
+  )
+}
 
-  // The email has gone if its operator was removed during the try.
-  if state.outbox.has(slot.key()) { state.refusals.put(slot.key(), refusals) }
-  refusals
+// Some relays word a sending limit as an outright refusal, so one isn't believed at once.
+const patience_with_outright = 1h
+
+// This outlasts a daily sending limit.
+const patience_with_unclear = 24h
+
+// Returns whether to give the email up.
+fn count_refusal(edit state: State, now: Moment, slot: Slot, refusal: Refusal) -> Bool {
+  // The harm: an email isn't lost to a short spell of refusals, nor a tunnel's latest to a limit.
+  claim if result {
+    state.refusals.row(slot.key()) is some(counted) and match refusal {
+      :outright => counted.outright >= 1h
+      :unclear =>
+        counted.in_all >= 24h and state.outbox.count_under((slot.operator_id, slot.tunnel_id)) > 1
+    }
+  }
+
+  claim if state.refusals.row(slot.key()) is some(later) {
+    was = (old state).refusals.row(slot.key())
+    later.in_all <= (was?.in_all else 0s) + 5m and later.outright <= (was?.outright else 0s) + 5m
+  }
+
+  if not state.outbox.has(slot.key()) { return false }  // The operator has just been removed.
+  earlier = state.refusals.get(slot.key()) else Refusals { last_at: now }
+  refusals = earlier.and_another(refusal, now)
+  state.refusals.put(slot.key(), refusals)
+  holds_up_another = state.outbox.count_under((slot.operator_id, slot.tunnel_id)) > 1
+  match refusal {
+    :outright => refusals.outright >= patience_with_outright
+    :unclear => refusals.in_all >= patience_with_unclear and holds_up_another
+  }
 }
 
 fn look_up(slot: Slot) -> (Email, smtp.Address)? {
