@@ -194,6 +194,20 @@ test "a removed operator isn't sent what was waiting for them" {
   })
 }
 
+test "an alert that was waiting only for a removed operator goes to someone else" {
+  with_server(() => {
+    (ann, north) = set_up()
+    since = checkpoint()
+    set_peer("smtp", :down)
+    _ = report(north.a, "closed", 5)
+    wait(2m)
+    expect log_in("admin").delete("/operators/{ann.id}").status() == 204
+    set_peer("smtp", :ok)
+    wait(5m)
+    expect news_for(since, "admin") == ["ALERT"]
+  })
+}
+
 // SMTP can't rule out a second copy, but a copy has the same Message-ID, so mailboxes hide it.
 test "whatever fails, an episode brings one alert and then one resolution" {
   set_time_limit(5m)
