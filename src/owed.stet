@@ -39,6 +39,16 @@ pub spec fn Change.remembers_who_was_alerted(self) -> Bool {
   }
 }
 
+// An episode whose alert will now reach nobody is no longer marked, so it's owed another.
+pub spec fn Change.takes_back_just_the_stranded_alerts(self) -> Bool {
+  every tunnel: Text {
+    if episode_of(@before, tunnel)?.is_alerted == true
+        and episode_of(@after, tunnel) is some(open) {
+      open.is_alerted != @strands_alert(tunnel)
+    }
+  }
+}
+
 // ## The harms, which the rules above have to leave no room for
 
 // An episode isn't marked as alerted, and an overdue one doesn't end, without somebody being told.
@@ -88,6 +98,20 @@ spec fn Change.raises_alert(self, tunnel: Text) -> Bool {
 spec fn Change.resolves(self, tunnel: Text) -> Bool {
   was = episode_of(@before, tunnel) else return false
   (was.is_alerted or was.grace_ends <= @now) and episode_of(@after, tunnel) is none
+}
+
+// It removes the last of those who were alerted, while an email about the tunnel waits for them.
+// Each operator's emails go in order, so the alert is then waiting too.
+spec fn Change.strands_alert(self, tunnel: Text) -> Bool {
+  none_is_left = every other: Text {
+    not (is_operator(@after, other) and is_listed(@before, other, tunnel))
+  }
+
+  none_is_left and any operator: Text, id: Text {
+    is_operator(@before, operator)
+      and is_listed(@before, operator, tunnel)
+      and @before.outbox.row((operator, tunnel, id)) is not none
+  }
 }
 
 spec fn Change.has_had_alert(self, operator: Text, tunnel: Text) -> Bool {

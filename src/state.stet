@@ -153,6 +153,7 @@ pub State is saved_state.Stored {
       proved require change.queues_only_what_is_owed()
       proved require change.queues_nothing_twice()
       proved require change.remembers_who_was_alerted()
+      proved require change.takes_back_just_the_stranded_alerts()
     }
 
     may_change_operators = operators.all_changes(before.operators, (id, _, _) => {
