@@ -24,7 +24,7 @@
 - Removing a tunnel revokes its keys, and sends the resolution if its disagreement has outlasted the grace period.
 - Each operator gets a tunnel's emails in order. They wait in memory and on disk for as long as the relay is down, and the page shows how many are waiting.
 - If the relay keeps refusing an email's address or text for an hour, it's dropped and an error is logged. So is one that it has turned away for a day in any other way, as with a 451 or a 554, but only if a newer one about the same tunnel is waiting behind it. A gap between two refusals, such as an outage, counts as five minutes at most.
-- A new operator is off duty. A removed one is logged out, and isn't sent what was waiting for them. An admin can't be removed.
+- A new operator is off duty. A removed one is logged out, and isn't sent what was waiting for them. If that includes the alert of an open disagreement, and nobody else who was alerted is left, it's raised again. An admin can't be removed.
 - The admin chooses an operator's first password, and so knows it until they change it. If it's forgotten, remove the operator and add them again.
 - An end has one key, which is shown only once. Issuing another ends the old one at once.
 - Tunnels have unique names. A name or a site is one line of up to 100 characters.

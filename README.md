@@ -60,7 +60,8 @@ Bodies are JSON, and these routes use the cookie from `POST /login`.
 
 *Emails*
 - A disagreement's deadline is one grace period after the change that opened it, and nothing moves it. No email about it is queued before then.
-- A disagreement is marked as alerted once at most, and can't end after its deadline without its alert. That change queues exactly one alert for each operator on duty, or for every operator if nobody is.
+- A disagreement can't end after its deadline without its alert. The change that marks it as alerted queues exactly one alert for each operator on duty, or for every operator if nobody is.
+- It's alerted a second time only if the last of those operators is removed with an email about the tunnel still waiting, and then the alert is always due again.
 - The change that ends an alerted or overdue disagreement queues exactly one resolution for each operator who was alerted, or if they've all been removed, for those whom a new alert would go to. No other email is ever queued.
 - Each alert that's still to be raised is in the timer's index, and the timer's step raises it once it's due. That the timer runs on time is only tested.
 - A queued email has its own tunnel's name and its disagreement's start, and is never edited. It doesn't say that the ends agree when the tunnel was removed.

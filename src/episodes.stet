@@ -91,6 +91,58 @@ pub fn remove_tunnel(edit state: State, edit tx: Tx, id: Str) {
   state.tunnels.remove(id)
 }
 
+// Their waiting emails go with them. If an alert then reaches nobody, the timer raises it again.
+pub fn remove_operator(edit state: State, edit tx: Tx, operator_id: Str) {
+  stranded = state.alerted.keys_in(:all).filter(id => waits_only_for(state, id, operator_id))
+  prove every id: Text { stranded.has(id) == waits_only_for(state, id, operator_id) }
+  take_back_alerts(edit state, Set.of(stranded))
+  state.operators.remove(operator_id)
+  outbox.remove_for(edit state, edit tx, operator_id)
+}
+
+fn waits_only_for(state: State, tunnel_id: Str, operator_id: Str) -> Bool {
+  claim result
+    == (is_listed(state, operator_id, tunnel_id)
+      and (any id: Text { state.outbox.row((operator_id, tunnel_id, id)) is not none })
+      and every other: Text {
+        if is_listed(state, other, tunnel_id) and is_operator(state, other) { other == operator_id }
+      })
+
+  if state.outbox.count_under((operator_id, tunnel_id)) == 0 { return false }
+  alerted = state.alerted.get(tunnel_id) else return false
+  alerted.has(operator_id) and alerted.all(id => id == operator_id or not state.operators.has(id))
+}
+
+fn take_back_alerts(edit state: State, tunnel_ids: Set<Text>) {
+  claim has_taken_back(old state, state, id => tunnel_ids.has(id))
+
+  for id in tunnel_ids {
+    invariant has_taken_back(old state, state, it => tunnel_ids.has(it) and not _rest.has(it))
+
+    var tunnel =
+      state.tunnels.get(id) else panic("a tunnel's recipients are forgotten as it's removed")
+    tunnel.watch.take_back_alert()
+    state.tunnels.put(id, tunnel)
+    state.alerted.remove(id)
+  }
+}
+
+spec fn has_taken_back(before: State, after: State, is_chosen: fn(Text) -> Bool) -> Bool {
+  every id: Text {
+    if is_chosen(id) {
+      before.tunnels.row(id) is some(was)
+        and after.tunnels.row(id) is some(later)
+        and later.watch.a == was.watch.a
+        and later.watch.b == was.watch.b
+        and later.watch.episode
+          == was.watch.episode.map(open => Episode { ..open, is_alerted: false })
+    } else {
+      identical(after.tunnels.row(id), before.tunnels.row(id))
+        and identical(after.alerted.row(id), before.alerted.row(id))
+    }
+  }
+}
+
 fn alert_if_due(edit state: State, edit tx: Tx, id: Str, edit tunnel: Tunnel) {
   episode = tunnel.watch.episode else return
   if not tunnel.watch.raise_alert_if_due(tx.now) { return }

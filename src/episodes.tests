@@ -58,6 +58,24 @@ test "if all who were alerted have left, someone else gets the resolution" {
   expect news_for(state, "bo") == [:agreed]
 }
 
+test "an alert is raised again only if it was waiting for the last of its recipients" {
+  was_sent = each(false, true)
+  var state = disagreeing(), tx = tx_at(61)
+  set_duty(edit state, "bo", true)
+  set_duty(edit state, "cy", false)
+  run_timer(edit state, at: 60)
+  if was_sent { state.outbox.clear() }
+
+  remove_operator(edit state, edit tx, "ann")
+  run_timer(edit state, at: 62)
+  expect news_for(state, "cy") == [] and news_for(state, "bo").size <= 1
+
+  remove_operator(edit state, edit tx, "bo")
+  run_timer(edit state, at: 63)
+  expected: List<News> = if was_sent { [] } else { [:alert] }
+  expect news_for(state, "cy") == expected
+}
+
 test "a report that beats a late timer still brings both emails" {
   var state = disagreeing()
   hear(edit state, :b, :established, 1, at: 60)

@@ -55,11 +55,14 @@ fn Model.pass_time(edit self) {
   for name in Name.all {
     if not @tunnels[Int(name)].disagrees() { continue }
     @tunnels[Int(name)].pauses_apart += 1
-    if @tunnels[Int(name)].pauses_apart != 2 { continue }
-    @tunnels[Int(name)].alerted = @on_call()
-    for who in @on_call() {
-      @subjects.push((who, "ALERT: the ends of tunnel {name} disagree"))
-    }
+    if @tunnels[Int(name)].pauses_apart == 2 { @alert(name) }
+  }
+}
+
+fn Model.alert(edit self, name: Name) {
+  @tunnels[Int(name)].alerted = @on_call()
+  for who in @on_call() {
+    @subjects.push((who, "ALERT: the ends of tunnel {name} disagree"))
   }
 }
 
@@ -72,6 +75,12 @@ fn Model.end_disagreement(edit self, name: Name, subject: Str) {
   }
 
   @tunnels[Int(name)].pauses_apart = 0
+}
+
+fn Model.owed(self, who: Who, name: Name) -> List<Text> {
+  @subjects
+    .filter(((to, subject)) => to == who and subject.contains(name.name))
+    .map(((_, subject)) => subject)
 }
 
 fn Model.act(edit self, action: Action) {
@@ -111,6 +120,18 @@ fn subjects_sent(since: Checkpoint, who: Who, name: Name) -> List<Text> {
   calls.map(call => copy call.header("subject"))
 }
 
+// The model doesn't know when the relay is tried, so this looks at what Ann had been sent.
+fn alert_in_place_of_ann(edit model: Model, since: Checkpoint) {
+  for name in Name.all {
+    tunnel = model.tunnels[Int(name)]
+    was_hers_alone = tunnel.pauses_apart >= 2 and tunnel.alerted == [:ann]
+    if was_hers_alone and subjects_sent(since, :ann, name) != model.owed(:ann, name) {
+      model.alert(name)
+      wait(100ms)  // for the timer
+    }
+  }
+}
+
 fn compare_with_model(steps: [Step]) {
   with_server(() => {
     admin = log_in("admin")
@@ -145,6 +166,7 @@ fn compare_with_model(steps: [Step]) {
       }
 
       model.act(step.action)
+      if step.action is :remove_ann { alert_in_place_of_ann(edit model, since) }
       if step.then_pauses {
         wait(pause)
         model.pass_time()
@@ -166,9 +188,7 @@ fn compare_with_model(steps: [Step]) {
     for _ in 0..2 { model.pass_time() }
     for who in Who.all {
       for name in Name.all {
-        owed = model.subjects
-          .filter(((to, subject)) => to == who and subject.contains(name.name))
-          .map(((_, subject)) => subject)
+        owed = model.owed(who, name)
         sent = subjects_sent(since, who, name)
 
         // A removed operator isn't sent what was still waiting.
@@ -199,6 +219,21 @@ test "two disagreements overlap, through a change of shift, an outage and a remo
     :remove_ann,
     :remove_tunnel(:north),
     :hear(:south, :a, :draining, 7),
+  ]
+  compare_with_model(actions.map(action => Step { action, then_pauses: true }))
+}
+
+test "an operator is removed with one of their two alerts still waiting" {
+  actions: [Action] = [
+    :set_duty(:ann, true),
+    :hear(:north, :a, :closed, 5),
+    :hear(:south, :a, :closed, 5),
+    :set_relay(is_up: false),
+    :set_duty(:bo, each(false, true)),
+    :remove_ann,
+    :lose_power,
+    :hear(:north, :b, :closed, 5),
+    :hear(:south, :b, :closed, 5),
   ]
   compare_with_model(actions.map(action => Step { action, then_pauses: true }))
 }

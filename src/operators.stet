@@ -5,7 +5,7 @@ import smtp
 import server/http { Created, Reply, Request, Response, SignedIn, Staff }
 import server/members
 import server/verbs { Verbs }
-import ./outbox
+import ./episodes
 import ./state { Operator, admin_role, database }
 
 pub fn add_routes(edit router: http.Router<Text>) {
@@ -71,8 +71,7 @@ fn remove(admin: Staff<Text>, request: Request, id: Str) -> Response {
   database.write(request, admin, (state, tx) => {
     if not state.operators.has(id) { fail error.not_found() }
     members.remove_account(edit tx, id, members.as_staff(admin), database)
-    state.operators.remove(id)
-    outbox.remove_for(edit state, edit tx, id)
+    episodes.remove_operator(edit state, edit tx, id)
     http.empty(204)
   })
 }

@@ -190,7 +190,7 @@ test "a removed operator isn't sent what was waiting for them" {
     set_peer("smtp", :ok)
     expect admin.delete("/tunnels/{north.id}").status() == 204
     wait(5m)
-    expect news_for(since, "ann") == [] and news_for(since, "admin") == ["RESOLVED"]
+    expect news_for(since, "ann") == [] and news_for(since, "admin") == ["ALERT", "RESOLVED"]
   })
 }
 

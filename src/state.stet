@@ -101,8 +101,9 @@ pub State is saved_state.Stored {
     kept_generations = tx.keeps_rule("an end's generation never goes down", never_goes_back)
     proved require kept_generations
 
+    removes_operator = operators.size() < before.operators.size()
     episodes_in_order = tunnels.all_changes(before.tunnels, (_, was, is_now) => {
-      may_follow(is_now?.watch.episode, was?.watch.episode, tx.now)
+      may_follow(is_now?.watch.episode, was?.watch.episode, tx.now, removes_operator)
     })
 
     kept_episodes = tx.keeps_rule("an episode is alerted once, after its grace", episodes_in_order)
@@ -198,11 +199,14 @@ fn is_no_older(later: Report?, earlier: Report?) -> Bool {
   later is some(report) and report.generation >= last.generation
 }
 
-// An episode opens unalerted, keeps its times, and stays alerted once its grace period has ended.
-fn may_follow(later: Episode?, earlier: Episode?, now: Moment) -> Bool {
+// An episode opens unalerted, keeps its times, and is alerted once its grace period has ended.
+// Only an operator's removal can take the alert back, and owed.stet says just when it does.
+fn may_follow(later: Episode?, earlier: Episode?, now: Moment, removes_operator: Bool) -> Bool {
   episode = later else return true
   was = earlier else return not episode.is_alerted
-  episode == was or (was.grace_ends <= now and episode == Episode { ..was, is_alerted: true })
+  episode == was
+    or (was.grace_ends <= now and episode == Episode { ..was, is_alerted: true })
+    or (removes_operator and episode == Episode { ..was, is_alerted: false })
 }
 
 // Whether a change that takes a tunnel from the episode `was` to `later` may queue this news.

@@ -53,6 +53,18 @@ pub fn Watch.raise_alert_if_due(edit self, now: Moment) -> Bool {
   true
 }
 
+// The alert is then due again.
+pub fn Watch.take_back_alert(edit self) {
+  claim @a == old @a and @b == old @b
+  claim if old @episode is some(open) {
+    @episode == Episode { ..open, is_alerted: false }
+  } else {
+    @episode is none
+  }
+
+  if @episode is some(open) { @episode = Episode { ..open, is_alerted: false } }
+}
+
 pub fn Watch.is_stale(self, side: Side, report: Report) -> Bool {
   @end(side) is some(last) and report.generation < last.generation
 }

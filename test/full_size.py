@@ -21,13 +21,21 @@ SETTINGS = {
 local = threading.local()
 
 
-def start():
+def start(**settings):
     with open("server.log", "a") as log:
         server = subprocess.Popen(
-            [os.environ["PROGRAM"]], env=os.environ | SETTINGS, stdout=subprocess.PIPE, stderr=log
+            [os.environ["PROGRAM"]],
+            env=os.environ | SETTINGS | settings,
+            stdout=subprocess.PIPE,
+            stderr=log,
         )
     assert server.stdout.readline().startswith(b"ready")
     return server
+
+
+def stop():
+    server.terminate()
+    assert server.wait(30) == 0
 
 
 def call(method, path, headers, body=None, status=200):
@@ -58,14 +66,23 @@ def bring_one_end_up(number):
     return key
 
 
-def wait_until_sent(alerted):
+def wait_until(alerted, waiting=0):
     deadline = time.monotonic() + 120
     while True:
         board = call("GET", "/board", admin)[1]
-        if board.count("'alerted'") == alerted and "waiting to be sent" not in board:
+        backlog = f">{waiting:,} emails waiting" in board if waiting else "waiting" not in board
+        if board.count("'alerted'") == alerted and backlog:
             return
         assert time.monotonic() < deadline, "the emails weren't sent"
         time.sleep(1)
+
+
+def check_emails(**each_tunnel_had):
+    with open("server.log") as log:
+        emails = re.findall(r'"(ALERT|RESOLVED): the ends of tunnel (\d+)', log.read())
+    for news, count in each_tunnel_had.items():
+        names = sorted(int(name) for word, name in emails if word == news)
+        assert names == sorted(list(range(TUNNELS)) * count), news
 
 
 server = start()
@@ -75,21 +92,30 @@ try:
     with ThreadPoolExecutor(16) as pool:
         keys = list(pool.map(bring_one_end_up, range(TUNNELS)))
         add_tunnel(TUNNELS, status=409)
-        wait_until_sent(alerted=TUNNELS)
+        wait_until(alerted=TUNNELS)
         assert len(json.loads(call("GET", "/tunnels?limit=1000", admin)[1])["tunnels"]) == 1000
 
         server.kill()
         server.wait()
         server = start()
         list(pool.map(lambda key: report(key, "closed"), keys))
-        wait_until_sent(alerted=0)
+        wait_until(alerted=0)
+        stop()
+        check_emails(ALERT=1, RESOLVED=1)
 
-    server.terminate()
-    assert server.wait(30) == 0
+        # Every alert is waiting for one operator, who is then removed.
+        server = start(SMTP="127.0.0.1:1")
+        ann = {"email": "ann@example.com", "password": ADMIN["password"]}
+        path = "/operators/" + json.loads(call("POST", "/operators", admin, ann, 201)[1])["id"]
+        call("PUT", f"{path}/duty", admin, {"on_duty": True})
+        list(pool.map(lambda key: report(key, "established"), keys))
+        wait_until(alerted=TUNNELS, waiting=TUNNELS)
+        call("DELETE", path, admin, status=204)
+        stop()
+        server = start()
+        wait_until(alerted=TUNNELS)
+
+    stop()
+    check_emails(ALERT=2, RESOLVED=1)
 finally:
     server.kill()
-
-with open("server.log") as log:
-    emails = re.findall(r'"(ALERT|RESOLVED): the ends of tunnel (\d+)', log.read())
-for news in ["ALERT", "RESOLVED"]:
-    assert sorted(int(name) for word, name in emails if word == news) == list(range(TUNNELS)), news
