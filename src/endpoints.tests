@@ -97,6 +97,15 @@ test "a key stops working once it's replaced or revoked, or its tunnel is remove
   })
 }
 
+test "of keys that are issued at once, just one works" {
+  with_server(() => {
+    admin = log_in("admin")
+    id = add_tunnel(admin, "north")
+    ends = simulate(only: [], () => tasks.map_index(3, _ => key_for(admin, id, "a")))
+    expect ends.map(end => report(end, "closed", 5).status()).sorted() == [200, 401, 401]
+  })
+}
+
 test "only an admin issues a key, and an old session needs the password" {
   with_server(() => {
     admin = log_in("admin")

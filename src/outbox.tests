@@ -1,3 +1,4 @@
+import tasks
 import server/scenarios {
   checkpoint, day, kill, last_as_reply, move_clock, power_loss, set_peer, start, wait,
 }
@@ -205,6 +206,26 @@ test "an alert that was waiting only for a removed operator goes to someone else
     set_peer("smtp", :ok)
     wait(5m)
     expect news_for(since, "admin") == ["ALERT"]
+  })
+}
+
+test "a removal that races with the ends' agreeing brings both emails or neither" {
+  with_server(() => {
+    (ann, north) = set_up()
+    admin = log_in("admin")
+    since = checkpoint()
+    set_peer("smtp", :down)
+    _ = report(north.a, "closed", 5)
+    wait(2m)
+    (removed, reported) = simulate(only: [], () => {
+      tasks.all(() => admin.delete("/operators/{ann.id}"), () => report(north.b, "closed", 5))
+    })
+
+    expect removed.status() == 204 and reported.status() == 200
+    set_peer("smtp", :ok)
+    wait(5m)
+    news = news_for(since, "admin")
+    expect news == ["ALERT", "RESOLVED"] or news == []
   })
 }
 
