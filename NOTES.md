@@ -1,9 +1,13 @@
 # Notes
 
 ## Open questions
+- **Should someone else be told when an alert bounces?** If the relay says for an hour that the only recipient's address is bad, the alert is dropped, an error is logged, and the page still says "Alerted". It could go to the off-duty operators instead.
+- **Should it be possible to remove an admin?** Here it isn't, so one who leaves the team keeps their access, and a forgotten admin password can only be got round by starting with a new `ADMIN_EMAIL`. That setting could instead name the only admin.
+- **How long may a refused email hold up the next one about its tunnel?** Here, an hour or a day, as below. A shorter time would lose emails to a relay's sending limit, and not waiting would let them arrive out of order.
+- **Should anyone get a removed operator's waiting emails about disagreements that have ended?** Here nobody does, so a disagreement can pass with no email at all if its only recipient is removed before the relay takes them.
 - **What does "differ by at most one generation" compare?** Here, the newest generation of each end. So an end on keys 1 and 2 agrees with one on keys 2 and 3, which happens when one rekey follows another.
 - **Should a rekey that never finishes raise an alert?** The spec calls the overlap brief, but gives it no limit. Here an end that stays on keys 1 and 2 agrees with one on key 1 for as long as neither reports anything else.
-- **May an end start counting generations again, as after a reboot?** The spec says that a lower generation never changes the state, so here it may not, even after `closed`. An admin has to remove the tunnel and add it again.
+- **May an end start counting generations again, as after a reboot?** The spec says that a lower generation never changes the state, so here it may not, even after `closed`. Its later reports are ignored, with no sign on the page, as they are after one whose generation is too high by mistake. An admin has to remove the tunnel and add it again.
 - **Which of two reports with the same generation is newer?** Reports have no sequence number, so the one that arrives last wins. An end has to send its reports one at a time.
 - **Should an end that falls silent raise an alert?** The spec has no heartbeat, so an end's last report stands until its next one.
 

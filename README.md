@@ -80,8 +80,9 @@ Bodies are JSON, and these routes use the cookie from `POST /login`.
 **Only tested:**
 - That queued emails are sent, to the right address and in order, through crashes, power failures and relay outages. The whole server is compared with a slow model. If it stops just as the relay accepts an email, that's sent again with the same Message-ID.
 - The emails' wording, and reading `GRACE_PERIOD`.
-- That a key stops working once it's replaced or revoked, and a session once its operator is removed.
+- That a key stops working once it's replaced or revoked, and a session and its open stream once its operator is removed.
+- That a retried report isn't applied again.
 - That no status or refusal tells a stranger, a removed operator or another end about a disagreement. Timing isn't compared.
 - What the page shows, and when it's told to refresh.
 - That the page's script refreshes it, warns within 40 seconds if the server can't be reached, and recovers. test/page.js runs it against the built server with a stand-in for the browser, and needs Node.js 20 or later as `nodejs`. No test renders the page.
-- 10,000 tunnels that all disagree at once, on the built program.
+- 10,000 tunnels that all disagree at once, and removing the operator whom their alerts wait for, on the built program.
