@@ -2,7 +2,6 @@
 // whenever /board/events says that it has changed.
 import error
 import markup
-import sse
 import server/http { Anyone, IfSignedIn, Request, Response, SignedIn }
 import server/page
 import server/rules
@@ -42,27 +41,14 @@ fn board(caller: SignedIn<Text>, request: Request) -> Response {
   page.html(200, database.read(request, state => draw_board(state, caller.id)))
 }
 
-// This checks the session before each event, which `updates.notify_on_change` doesn't.
 fn events(caller: SignedIn<Text>, edit out: http.Stream, request: Request) {
-  updates.stream(
-    request,
-    rules.caller(caller),
-    updates.Options {},
-    edit out,
-    none,
-    () => (database.state(), database.members()),
-    announce_change,
-  )
-}
-
-fn announce_change(
-  state: State,
-  edit announced: Int?,
-  edit events: List<sse.Event>,
-) -> updates.Next {
-  if announced != state.revision() { events.push(sse.Event { name: "changed", data: "1" }) }
-  announced = state.revision()
-  :wait
+  updates.notify_on_change(request, caller.id, edit out, () => {
+    // The server would take up to 30 s to notice that the session has ended. It's read last, so
+    // that nothing saved after its end is announced.
+    revision = database.state().revision()
+    sessions = database.members().list_sessions(rules.caller(caller))
+    if sessions.any(session => session.is_current) { revision } else { none }
+  })
 }
 
 fn layout(content: Html) -> Html {
