@@ -1,6 +1,9 @@
 // Helpers for the tests that run the real server on a simulated network, disk and clock.
 import json
-import server/scenarios { Checkpoint, Reply, TestClient, anonymous, as_user, mail_relay_address }
+import server/scenarios {
+  Behavior, Checkpoint, Reply, TestClient, anonymous, as_user, mail_relay_address,
+  set_peer_behavior,
+}
 import ./main
 
 pub fn with_server(scene: fn()) {
@@ -57,6 +60,12 @@ pub fn established_tunnel(admin: TestClient, name: Str) -> Ends {
   (a, b) = (key_for(admin, id, "a"), key_for(admin, id, "b"))
   for end in [a, b] { expect report(end, "established", 5).status() == 200 }
   Ends { id, a, b }
+}
+
+// The relay answers this operator's address with the code, until the next `set_peer`.
+pub fn refuse(name: Str, code: Int) {
+  behavior = Behavior { response: :status(code), path: "{name}@example.com" }
+  set_peer_behavior("smtp", behavior, optional: true)
 }
 
 // The first word of the subject of each email that this operator has been sent.
