@@ -1,5 +1,7 @@
 // What happens when the relay refuses an alert.
-import server/scenarios { Checkpoint, TestClient, checkpoint, kill, start, wait }
+import server/scenarios {
+  Checkpoint, TestClient, checkpoint, kill, power_loss, set_peer, start, wait,
+}
 import ./scenes {
   Ends, Person, add_operator, established_tunnel, log_in, news_for, refuse, report, with_server,
 }
@@ -47,4 +49,117 @@ test "an alert that's refused for 15 minutes goes to the others, and so does its
     wait(1m)
     for name in ["bo", "admin"] { expect news_for(since, name) == ["ALERT", "RESOLVED"] }
   })
+}
+
+// ## The harms, whichever addresses are bad and whatever else happens
+
+type Who = admin | ann | bo | cy
+
+table Mailbox | refusal: Int? {
+  open        | none
+  full        | 450
+  closed      | 550
+  filtered    | 554
+}
+
+type Happening =
+  | nothing
+  | ann_goes_off_duty
+  | bo_goes_on_duty
+  | ann_leaves
+  | bo_leaves
+  | cy_joins
+  | disagree_anew
+  | outage
+  | lose_power
+
+table Pause | length: Duration {
+  brief     | 2m
+  long      | 20m
+  past_drop | 70m
+}
+
+data Step { happening: Happening, pause: Pause }
+type Steps = List<Step> where it.size <= 5
+
+fn refuse_bad_addresses(mailboxes: [Mailbox; 4]) {
+  set_peer("smtp", :ok, optional: true)
+  for who in Who.all {
+    if mailboxes[Int(who)].refusal is some(code) { refuse(who.name, code) }
+  }
+}
+
+// Each disagreement has a generation of its own. A repeat with the same Message-ID doesn't count.
+fn copies_sent(since: Checkpoint, who: Who, news: Str, generation: Int) -> Int {
+  calls = since.outgoing_calls("MAIL {who}@example.com").filter(call => {
+    call.header("subject").starts_with(news) and call.contains("generation {generation}\nEnd B")
+  })
+
+  Set.of(calls.map(call => copy call.header("message-id"))).size
+}
+
+fn check_that_somebody_is_told(mailboxes: [Mailbox; 4], steps: [Step]) {
+  with_server(() => {
+    team = set_up()
+    refuse_bad_addresses(mailboxes)
+    since = team.disagree()
+    var operators: List<Who> = [:admin, :ann, :bo], generation = 5
+    for step in steps {
+      match step.happening {
+        :nothing => {}
+        :ann_goes_off_duty => if operators.has(:ann) { team.ann.set_duty(false) }
+        :bo_goes_on_duty => if operators.has(:bo) { team.bo.set_duty(true) }
+        :ann_leaves | :bo_leaves => {
+          (who, id) = if step.happening is :ann_leaves {
+            (Who.ann, team.ann.id)
+          } else {
+            (Who.bo, team.bo.id)
+          }
+
+          _ = team.admin.delete("/operators/{id}")
+          operators.retain(it => it != who)
+        }
+        :cy_joins => if not operators.has(:cy) {
+          _ = add_operator(team.admin, "cy")
+          operators.push(:cy)
+        }
+        :disagree_anew => {
+          _ = report(team.north.a, "established", generation)
+          generation += 1
+          _ = report(team.north.b, "established", generation)
+          _ = report(team.north.a, "closed", generation)
+        }
+        :outage => set_peer("smtp", :down, optional: true)
+        :lose_power => {
+          power_loss()
+          start([])
+        }
+      }
+
+      wait(step.pause.length)
+      refuse_bad_addresses(mailboxes)
+    }
+
+    wait(25m)
+    reachable = operators.filter(who => mailboxes[Int(who)] is :open)
+    is_told = Who.all.any(who => copies_sent(since, who, "ALERT", generation) > 0)
+    expect is_told or reachable.is_empty()
+
+    _ = report(team.north.a, "established", generation)
+    wait(2m)
+    for who in reachable {
+      for episode in 5..=generation {
+        alerts = copies_sent(since, who, "ALERT", episode)
+        expect alerts <= copies_sent(since, who, "RESOLVED", episode) <= 1
+      }
+    }
+  })
+}
+
+test "if anyone can be reached, somebody is told, and nobody twice or without the resolution" (
+  mailboxes: [Mailbox; 4],
+  steps: Steps,
+) {
+  set_time_limit(5m)
+  check_that_somebody_is_told(mailboxes, steps)
 }
