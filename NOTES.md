@@ -1,7 +1,7 @@
 # Notes
 
 ## Open questions
-- **Should someone else be told when an alert bounces?** If the relay says for an hour that the only recipient's address is bad, the alert is dropped, an error is logged, and the page still says "Alerted". It could go to the off-duty operators instead.
+- **Does an operator who's added after an alert has failed get it?** Here they do, for as long as the relay has accepted no copy, so "once" means once to each operator. Otherwise an alert that had nobody to go to would stay untold, though there's now someone to tell.
 
 ## Rules that must always hold
 1. A normal rekey is never called a disagreement, and ends that share no key always are, unless neither has one.
@@ -10,6 +10,8 @@
 4. A report with a lower generation than the end's last report never changes the tunnel's state.
 5. A key can report only for its own end of its own tunnel, and only operators can see the tunnels.
 6. A removed admin can do and see nothing, and there's always an admin left.
+7. While the relay would take some operator's email, one bad address never leaves an open disagreement untold.
+8. No operator gets two alerts for one disagreement, and everyone who's sent its alert is sent its resolution, unless removed.
 
 ## Other rules
 - A disagreement lasts until the ends agree, however their reports change meanwhile. If it starts again, it's a new one, with a new grace period.
@@ -21,11 +23,13 @@
 - An end can't start counting generations again, even after `closed`. Its lower reports are ignored, with no sign on the page, as they are after one that was too high by mistake. An admin has to remove the tunnel and add it again.
 - Of two reports with the same generation, the one that arrives last wins, so an end has to send them one at a time.
 - An alert goes to those on duty as it's raised, or to every operator if nobody is. Whoever comes on duty later sees it only on the page.
+- An open disagreement's alert has *failed* when the relay has accepted no copy, and has been refusing the copy of each remaining recipient for 15 minutes. Any wording of a refusal counts, and a copy that waits behind a refused email is being refused too. The time is counted as it is for dropping an email, below.
+- A failed alert is passed on to every operator who hasn't been sent it, on duty or not, with a line that says why. Nothing is passed on once the disagreement has ended.
 - The resolution goes to those who got the alert, even if they're now off duty. If they've all been removed, it goes to those whom a new alert would.
 - Removing a tunnel revokes its keys, and sends the resolution if its disagreement has outlasted the grace period.
 - Each operator gets a tunnel's emails in order. They wait in memory and on disk for as long as the relay is down, and the page shows how many are waiting.
 - If the relay keeps refusing an email's address or text for an hour, it's dropped and an error is logged. So is one that it has turned away for a day in any other way, as with a 451 or a 554, but only if a newer one about the same tunnel is waiting behind it. A gap between two refusals, such as an outage, counts as five minutes at most.
-- A new operator is off duty. A removed one is logged out, and isn't sent what was waiting for them. If that includes the alert of an open disagreement, and nobody else who was alerted is left, it's raised again. Nobody gets their emails about disagreements that have ended.
+- A new operator is off duty. A removed one is logged out, and isn't sent what was waiting for them. If that includes the alert of an open disagreement, and nobody else who was alerted is left, it's raised again, as a new alert with its own 15 minutes. Nobody gets their emails about disagreements that have ended.
 - Only the admin whom `ADMIN_EMAIL` names at the current start may remove another admin, and nobody can remove that one. It works as any operator's removal does, and the ends' keys that the removed admin issued keep working.
 - A start never changes an operator's role or password, and never brings back a removed admin.
 - A refresh of the page leaves its buttons in place, so that it can't take away the keyboard's focus or a click.

@@ -4,15 +4,20 @@ import error
 import server/http
 import server/jobs
 import server/saved_state { Tx }
+import ./deliveries
 import ./merge { Report }
 import ./outbox
 import ./owed { is_listed, is_on_call, is_on_duty, is_operator }
-import ./state { Email, State, Tunnel, database }
+import ./state { Email, Operator, State, Tunnel, database }
 import ./watch { Episode, Side }
 
-pub fn add_timer(edit router: http.Router<Text>) {
+pub fn add_timers(edit router: http.Router<Text>) {
   router.background(() => {
     jobs.when_due(database, state => state.tunnels.times(it => it.alerts), end_grace_period)
+  })
+
+  router.background(() => {
+    jobs.when_due(database, state => state.deliveries.times(it => it.failures), pass_on_alert)
   })
 }
 
@@ -25,6 +30,21 @@ fn end_grace_period(edit state: State, edit tx: Tx, id: Str) {
   var tunnel = state.tunnels.get(id) else panic("a row that's due is there")
   alert_if_due(edit state, edit tx, id, edit tunnel)
   state.tunnels.put(id, tunnel)
+}
+
+fn pass_on_alert(edit state: State, edit tx: Tx, id: Str) {
+  require state.deliveries.get(id) == :failed
+
+  tunnel = state.tunnels.get(id) else panic("an alert is forgotten as its tunnel is removed")
+  episode = tunnel.watch.episode else panic("an alert is forgotten as it's resolved")
+  if not episode.is_alerted { panic("an alert is forgotten as it's taken back") }
+  alerted = state.alerted.get(id) else panic("every alert saves its recipients")
+  already_sent = Set.of(alerted)
+  others = state.operators.keys_in(:all).filter(operator => not already_sent.has(operator))
+  email = Email { news: :passed_on, at: tx.now, since: episode.since, tunnel }
+  outbox.add(edit state, edit tx, Set.of(others), id, email)
+  state.alerted.put(id, alerted + others)
+  state.deliveries.put(id, :passed_on)
 }
 
 // Returns false if the report is stale, and then changes nothing.
@@ -91,6 +111,11 @@ pub fn remove_tunnel(edit state: State, edit tx: Tx, id: Str) {
   state.tunnels.remove(id)
 }
 
+pub fn add_operator(edit state: State, operator_id: Str, operator: Operator) {
+  state.operators.insert(operator_id, operator)
+  deliveries.note_new_operator(edit state)
+}
+
 // Their waiting emails go with them. If an alert then reaches nobody, the timer raises it again.
 pub fn remove_operator(edit state: State, edit tx: Tx, operator_id: Str) {
   stranded = state.alerted.keys_in(:all).filter(id => waits_only_for(state, id, operator_id))
@@ -98,6 +123,7 @@ pub fn remove_operator(edit state: State, edit tx: Tx, operator_id: Str) {
   take_back_alerts(edit state, Set.of(stranded))
   state.operators.remove(operator_id)
   outbox.remove_for(edit state, edit tx, operator_id)
+  deliveries.note_removed_operator(edit state)
 }
 
 fn waits_only_for(state: State, tunnel_id: Str, operator_id: Str) -> Bool {
@@ -123,7 +149,7 @@ fn take_back_alerts(edit state: State, tunnel_ids: Set<Text>) {
       state.tunnels.get(id) else panic("a tunnel's recipients are forgotten as it's removed")
     tunnel.watch.take_back_alert()
     state.tunnels.put(id, tunnel)
-    state.alerted.remove(id)
+    deliveries.forget(edit state, id)
   }
 }
 
@@ -154,7 +180,7 @@ fn alert_if_due(edit state: State, edit tx: Tx, id: Str, edit tunnel: Tunnel) {
 
 fn resolve(edit state: State, edit tx: Tx, id: Str, email: Email) {
   outbox.add(edit state, edit tx, Set.of(whom_to_follow_up(state, id)), id, email)
-  state.alerted.remove(id)
+  deliveries.forget(edit state, id)
 }
 
 // A resolution goes to those who got the alert, even if their shift has ended.

@@ -48,7 +48,7 @@ fn add_routes(edit router: http.Router<Text>, mailer: Mailer) {
   board.add_public_routes(edit router)
   endpoints.add_report_route(edit router)
   add_health_check(edit router)
-  episodes.add_timer(edit router)
+  episodes.add_timers(edit router)
   outbox.add_sender(edit router, mailer)
 }
 

@@ -18,7 +18,7 @@ pub fn add_routes(edit router: http.Router<Text>) {
 // Adds the admin whom the settings name, unless an earlier start did.
 pub fn add_admin() {
   members.add_admin_from_env_with("ADMIN_EMAIL", "ADMIN_PASSWORD", database, (draft, admin) => {
-    draft.state.operators.insert(admin.id, new_operator(admin.name))
+    episodes.add_operator(edit draft.state, admin.id, new_operator(admin.name))
   })
 }
 
@@ -49,7 +49,7 @@ fn add(admin: Staff<Text>, request: Request, new: NewOperator) -> Response {
   hash = members.hash_password(new.password, database)
   database.write(request, admin, (state, tx) => {
     member = members.add_account(edit tx, operator.email, hash, database)
-    state.operators.insert(member.id, operator)
+    episodes.add_operator(edit state, member.id, operator)
     Created(reply_for(member.id, operator)).respond()
   })
 }

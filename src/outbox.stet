@@ -11,6 +11,7 @@ import server/jobs
 import server/mail
 import server/rules
 import server/saved_state { Tx }
+import ./deliveries
 import ./owed { is_new }
 import ./refusals { Refusal, Refusals }
 import ./state { Email, State, database }
@@ -107,8 +108,10 @@ pub fn add_sender(edit router: http.Router<Text>, mailer: Mailer) {
   })
 }
 
+type Outcome = accepted | dropped
+
 // If this succeeds, the email leaves the outbox. Otherwise it's tried again.
-fn send(mailer: Mailer, job: jobs.Job<Slot>) {
+fn send(mailer: Mailer, job: jobs.Job<Slot>) -> Outcome {
   claim before mail.try_send_smtp(_, key, message, _, _) {
     key == job.idempotency_key
       and last look_up(job.value) returned some((email, to))
@@ -128,7 +131,7 @@ fn send(mailer: Mailer, job: jobs.Job<Slot>) {
       or (mail.try_send_smtp returned :retry(_) and gives_up(job.value, :unclear) returned true)
   }
 
-  (email, to) = look_up(job.value) else return  // The operator has just been removed.
+  (email, to) = look_up(job.value) else return :dropped  // The operator has just been removed.
   message = smtp.Mail {
     sender: smtp.Mailbox { name: "Tunnel watch", address: mailer.sender },
     to: [smtp.Mailbox { name: "", address: to }],
@@ -142,13 +145,17 @@ fn send(mailer: Mailer, job: jobs.Job<Slot>) {
       fail error.other("the relay refused an email: {why}")
     }
     :retry(why) => if not gives_up(job.value, :unclear) { fail why }
-    else => return jobs.require_sent(verdict)
+    else => {
+      jobs.require_sent(verdict)
+      return :accepted
+    }
   }
 
   logging.error("dropped an email that the relay kept refusing", [
     ("operator", "{job.value.operator_id}"),
     ("tunnel", "{job.value.tunnel_id}"),
   ])
+  :dropped
 }
 
 fn gives_up(slot: Slot, refusal: Refusal) -> Bool {
@@ -191,6 +198,10 @@ fn count_refusal(edit state: State, now: Moment, slot: Slot, refusal: Refusal) -
   refusals = earlier.and_another(refusal, now)
   state.refusals.put(slot.key(), refusals)
   holds_up_another = state.outbox.count_under((slot.operator_id, slot.tunnel_id)) > 1
+
+  // Data from before `alert_refusals` has only the email's own count.
+  so_far = if holds_up_another { Refusals { last_at: now } } else { earlier }
+  deliveries.count_refusal(edit state, now, slot.operator_id, slot.tunnel_id, refusal, so_far)
   match refusal {
     :outright => refusals.outright >= patience_with_outright
     :unclear => refusals.in_all >= patience_with_unclear and holds_up_another
@@ -209,7 +220,7 @@ fn look_up(slot: Slot) -> (Email, smtp.Address)? {
   (email, smtp.Address.parse(operator.email) else panic("an address is checked as it's added"))
 }
 
-fn send_next(edit state: State, edit tx: Tx, sent: Slot, _answer: ()) {
+fn send_next(edit state: State, edit tx: Tx, sent: Slot, outcome: Outcome) {
   claim state.outbox.differs_only_at((old state).outbox, sent.key())
     and state.outbox.row(sent.key()) is none
 
@@ -218,5 +229,7 @@ fn send_next(edit state: State, edit tx: Tx, sent: Slot, _answer: ()) {
   line = state.outbox.all().under((sent.operator_id, sent.tunnel_id)).limit(1).keys()
   if line.first() is some((_, _, email_id)) {
     Sends {}.add(edit tx, sent.operator_id, Slot { ..sent, email_id })
+  } else if outcome is :accepted {
+    deliveries.note_acceptance(edit state, sent.operator_id, sent.tunnel_id)
   }
 }

@@ -1,6 +1,6 @@
 // What happens when the relay refuses an alert.
 import server/scenarios {
-  Checkpoint, TestClient, checkpoint, kill, power_loss, set_peer, start, wait,
+  Checkpoint, TestClient, checkpoint, kill, last_as_reply, power_loss, set_peer, start, wait,
 }
 import ./scenes {
   Ends, Person, add_operator, established_tunnel, log_in, news_for, refuse, report, with_server,
@@ -44,10 +44,46 @@ test "an alert that's refused for 15 minutes goes to the others, and so does its
     expect since.outgoing_calls("MAIL").is_empty()
     wait(7m)
     for name in ["bo", "admin"] { expect news_for(since, name) == ["ALERT"] }
+    alert = last_as_reply(since.outgoing_calls("MAIL bo@example.com"))
+    expect alert.header("subject") == "ALERT: the ends of tunnel north disagree"
+    expect alert.contains("relay is refusing the first recipients' copies")
     wait(9m)
     team.agree()
     wait(1m)
     for name in ["bo", "admin"] { expect news_for(since, name) == ["ALERT", "RESOLVED"] }
+  })
+}
+
+test "nothing is passed on after the disagreement, and a copy behind a refused email is refused" {
+  with_server(() => {
+    team = set_up()
+    refuse("ann", 554)
+    since = team.disagree()
+    wait(5m)
+    team.agree()
+    wait(34m)
+    _ = team.disagree()
+    wait(14m)  // The refusals before minute 40 weren't of this alert.
+    expect since.outgoing_calls("MAIL").is_empty()
+    wait(11m)
+    for name in ["bo", "admin"] {
+      expect news_for(since, name) == ["ALERT"]
+      expect last_as_reply(since.outgoing_calls("MAIL {name}@example.com"))
+        .contains("disagreed since 2027-03-01 09:40")
+    }
+  })
+}
+
+test "the time behind a refused email still counts once that email is dropped" {
+  with_server(() => {
+    team = set_up()
+    refuse("ann", 550)
+    _ = team.disagree()
+    team.agree()
+    wait(49m)
+    since = team.disagree()
+    wait(17m)
+    expect since.was_logged("dropped an email") and news_for(since, "bo") == ["ALERT"]
   })
 }
 

@@ -38,8 +38,22 @@ pub TunnelIndexes is store.Indexes<Text, Tunnel> {
   }
 }
 
-// An alert, or one of the two ways in which an alerted disagreement is resolved.
-pub type News = alert | agreed | removed
+// What has become of an open disagreement's alert. It's `accepted` once the relay has taken any
+// copy. One that has `failed` is owed to each operator who hasn't been sent it, and is then
+// `passed_on`.
+pub type Delivery = accepted | failed | passed_on
+
+pub data DeliveryIndexes { failures: store.Due }
+
+pub DeliveryIndexes is store.Indexes<Text, Delivery> {
+  fn add_keys(edit self, _id: Text, delivery: Delivery) {
+    // It's due at once, even if the clock is set back.
+    if delivery is :failed { @failures.add(Moment.epoch()) }
+  }
+}
+
+// An alert, one of the two ways in which it's resolved, or a failed alert that's being passed on.
+pub type News = alert | agreed | removed | passed_on
 
 // It has the tunnel as it was `at` that time, so that every try sends the same text. The
 // disagreement began at `since`.
@@ -50,6 +64,11 @@ pub type State {
   pub operators: store.Table<Text, Operator> = store.Table(),  // by member id
   // The operators who were alerted to each tunnel's open disagreement.
   pub alerted: store.Table<Text, List<Text>> = store.Table(),
+  // By tunnel. An alert has no row until it has been accepted or has failed.
+  pub deliveries: store.Table<Text, Delivery, store.InMemory, DeliveryIndexes> = store.Table(),
+  // By tunnel and operator, for each copy of such an alert. Unlike `refusals`, this counts its time
+  // behind a refused email, and outlasts a copy that's dropped.
+  pub alert_refusals: store.Table<(Text, Text), Refusals> = store.Table(),
   // By operator, tunnel, and an id that keeps them in order.
   pub outbox: store.Table<(Text, Text, Text), Email> = store.Table(),
   // For each email in the outbox that the relay has refused, under the same key.
@@ -80,7 +99,16 @@ pub State is saved_state.Stored {
 
   fn rules(before: State, after: State, edit tx: Tx) {
     // A new table won't compile until it's listed here.
-    State { tunnels, operators, alerted: _, outbox, refusals: _, revisions: _ } = after
+    State {
+      tunnels,
+      operators,
+      alerted: _,
+      deliveries: _,
+      alert_refusals: _,
+      outbox,
+      refusals: _,
+      revisions: _,
+    } = after
 
     may_add_or_remove = tunnels.all_changes(before.tunnels, (_, was, is_now) => {
       tx.role >= admin_role or (was is not none and is_now is not none)
@@ -133,7 +161,7 @@ pub State is saved_state.Stored {
       was is none
         and email.tunnel.name == tunnel.name
         and email.since == tunnel.watch.episode?.since
-        and (email.news is :alert or (email.news is :agreed) == tunnels.has(id))
+        and (email.news is :alert | :passed_on or (email.news is :agreed) == tunnels.has(id))
     })
 
     kept_words =
@@ -213,6 +241,7 @@ fn may_follow(later: Episode?, earlier: Episode?, now: Moment, removes_operator:
 fn is_due(news: News, was: Episode, later: Episode?, now: Moment) -> Bool {
   match news {
     :alert => not was.is_alerted and was.grace_ends <= now and later?.is_alerted != false
+    :passed_on => was.is_alerted and later == was
     :agreed | :removed => (was.is_alerted or was.grace_ends <= now) and later is none
   }
 }

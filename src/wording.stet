@@ -20,7 +20,7 @@ expect when(Moment.epoch() + 1999ms) == "1970-01-01 00:00:01 UTC"
 
 pub fn subject(email: Email) -> Text {
   match email.news {
-    :alert => "ALERT: the ends of tunnel {email.tunnel.name} disagree"
+    :alert | :passed_on => "ALERT: the ends of tunnel {email.tunnel.name} disagree"
     :agreed => "RESOLVED: the ends of tunnel {email.tunnel.name} agree again"
     :removed => "RESOLVED: tunnel {email.tunnel.name} was removed"
   }
@@ -29,13 +29,19 @@ pub fn subject(email: Email) -> Text {
 pub fn body(email: Email) -> Text {
   (tunnel, since, at) = (email.tunnel, when(email.since), when(email.at))
   summary: Text = match email.news {
-    :alert => "have disagreed since {since}, and the grace period has passed"
+    :alert | :passed_on => "have disagreed since {since}, and the grace period has passed"
     :agreed => "disagreed from {since} until {at}"
     :removed => "disagreed from {since} until an admin removed the tunnel"
   }
 
+  reason = if email.news is :passed_on {
+    "\n\nYou are getting this alert because the mail relay is refusing the first recipients' copies."
+  } else {
+    ""
+  }
+
   """
-    The ends of tunnel {tunnel.name} {summary}.
+    The ends of tunnel {tunnel.name} {summary}.{reason}
 
     Their last reports, as of {at}:
     End A ({tunnel.site_a}): {end_status(tunnel.watch.a)}

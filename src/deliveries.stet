@@ -1,0 +1,60 @@
+// Follows what the relay does with each open disagreement's alert, and decides when it has failed.
+// A timer in episodes.stet then passes it on.
+import ./refusals { Refusal, Refusals }
+import ./state { State }
+
+const patience = 15m
+
+// The relay has refused the first email in this operator's line for the tunnel. If they were
+// alerted to its open disagreement, the last in the line is their copy, so that's refused too.
+// `so_far` is what's known of that copy's refusals if none has been counted here.
+pub fn count_refusal(
+  edit state: State,
+  now: Moment,
+  operator_id: Str,
+  tunnel_id: Str,
+  refusal: Refusal,
+  so_far: Refusals,
+) {
+  if state.deliveries.has(tunnel_id) or not was_alerted(state, operator_id, tunnel_id) { return }
+  earlier = state.alert_refusals.get((tunnel_id, operator_id)) else so_far
+  state.alert_refusals.put((tunnel_id, operator_id), earlier.and_another(refusal, now))
+  if has_just_failed(state, tunnel_id) { state.deliveries.put(tunnel_id, :failed) }
+}
+
+// The relay has accepted the last email in this operator's line for the tunnel.
+pub fn note_acceptance(edit state: State, operator_id: Str, tunnel_id: Str) {
+  if was_alerted(state, operator_id, tunnel_id) { state.deliveries.put(tunnel_id, :accepted) }
+}
+
+// The operator who has gone may have had the only copy that wasn't being refused.
+pub fn note_removed_operator(edit state: State) {
+  failed = state.alerted.keys_in(:all).filter(id => has_just_failed(state, id))
+  for id in failed { state.deliveries.put(id, :failed) }
+}
+
+// The new operator hasn't been sent the alerts that the relay is still refusing.
+pub fn note_new_operator(edit state: State) {
+  refused = state.deliveries.keys_in(:all).filter(id => state.deliveries.get(id) == :passed_on)
+  for id in refused { state.deliveries.put(id, :failed) }
+}
+
+// Call this as the alert is resolved or taken back.
+pub fn forget(edit state: State, tunnel_id: Str) {
+  state.alerted.remove(tunnel_id)
+  state.deliveries.remove(tunnel_id)
+  _ = state.alert_refusals.remove_range(:under(tunnel_id))
+}
+
+fn was_alerted(state: State, operator_id: Str, tunnel_id: Str) -> Bool {
+  state.alerted.get(tunnel_id) is some(alerted) and alerted.has(operator_id)
+}
+
+fn has_just_failed(state: State, tunnel_id: Str) -> Bool {
+  if state.deliveries.has(tunnel_id) { return false }
+  alerted = state.alerted.get(tunnel_id) else return false
+  remaining = alerted.filter(id => state.operators.has(id))
+  not remaining.is_empty() and remaining.all(id => {
+    state.alert_refusals.get((tunnel_id, id)) is some(refusals) and refusals.in_all >= patience
+  })
+}
