@@ -25,6 +25,7 @@
 - An alert goes to those on duty as it's raised, or to every operator if nobody is. Whoever comes on duty later sees it only on the page.
 - An open disagreement's alert has *failed* when the relay has accepted no copy, and has been refusing the copy of each remaining recipient for 15 minutes. Any wording of a refusal counts, and a copy that waits behind a refused email is being refused too. The time is counted as it is for dropping an email, below.
 - A failed alert is passed on to every operator who hasn't been sent it, on duty or not, with a line that says why. Nothing is passed on once the disagreement has ended.
+- From the failure until the relay accepts some copy, the tunnel's row says "Alert refused" in place of "Alerted", and its `disagreement` has `"refused": true`, even if there's nobody to pass it to.
 - The resolution goes to those who got the alert, even if they're now off duty. If they've all been removed, it goes to those whom a new alert would.
 - Removing a tunnel revokes its keys, and sends the resolution if its disagreement has outlasted the grace period.
 - Each operator gets a tunnel's emails in order. They wait in memory and on disk for as long as the relay is down, and the page shows how many are waiting.

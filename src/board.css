@@ -13,3 +13,4 @@ td b { display: block; }
 .calm { background: #e4f5e9; color: #14562a; }
 .warning { background: #fff4d6; color: #6b4a00; }
 .alerted, [role="alert"] { background: #fde5e3; color: #9b1c12; font-weight: 600; }
+.refused { background: #9b1c12; color: #fff; font-weight: 600; }

@@ -77,7 +77,10 @@ const login_form: Html = """
   """
 
 fn draw_board(state: State, viewer_id: Str) -> Html {
-  rows = state.tunnels.all_by(it => it.disagreeing_since).values().map(tunnel => draw_row(tunnel))
+  rows = state.tunnels
+    .all_by(it => it.disagreeing_since)
+    .to_list()
+    .map(((id, tunnel)) => draw_row(tunnel, state.is_alert_refused(id)))
   listing: Html = if rows.is_empty() {
     "<p class='calm'>No tunnel's ends disagree.</p>"
   } else {
@@ -127,9 +130,11 @@ fn draw_duty(state: State, viewer_id: Str) -> Html {
     """
 }
 
-fn draw_row(tunnel: Tunnel) -> Html {
+fn draw_row(tunnel: Tunnel, is_refused: Bool) -> Html {
   episode = tunnel.watch.episode else panic("the index has only tunnels that disagree")
-  alert: Html = if episode.is_alerted {
+  alert: Html = if is_refused {
+    "<td class='refused'>Alert refused</td>"
+  } else if episode.is_alerted {
     "<td class='alerted'>Alerted</td>"
   } else {
     "<td class='warning'>Due {wording.when(episode.grace_ends)}</td>"

@@ -1,5 +1,6 @@
 import server/saved_state
 import ./merge { Event }
+import ./refusals { Refusals }
 import ./state { News, Operator }
 
 const grace = 60s
@@ -74,6 +75,30 @@ test "an alert is raised again only if it was waiting for the last of its recipi
   run_timer(edit state, at: 63)
   expected: List<News> = if was_sent { [] } else { [:alert] }
   expect news_for(state, "cy") == expected
+}
+
+fn refuse_for(edit state: State, name: Str, length: Duration) {
+  so_far = Refusals { last_at: Moment.epoch(), in_all: length }
+  deliveries.count_refusal(edit state, Moment.epoch(), name, "t", :outright, so_far)
+}
+
+test "an alert fails as the last recipient whose copy wasn't being refused is removed" {
+  var state = disagreeing(), tx = tx_at(61)
+  set_duty(edit state, "bo", true)
+  set_duty(edit state, "cy", false)
+  run_timer(edit state, at: 60)
+  refuse_for(edit state, "ann", 15m)
+  refuse_for(edit state, "bo", 15m - 1ms)
+  expect not state.is_alert_refused("t")
+
+  remove_operator(edit state, edit tx, "bo")
+  expect state.is_alert_refused("t")
+  pass_on_alert(edit state, edit tx, "t")
+  expect news_for(state, "ann") == [:alert] and news_for(state, "cy") == [:passed_on]
+
+  remove_tunnel(edit state, edit tx, "t")
+  expect news_for(state, "cy") == [:passed_on, :removed]
+  expect state.deliveries.size() == 0 and state.alert_refusals.size() == 0
 }
 
 test "a report that beats a late timer still brings both emails" {

@@ -28,6 +28,25 @@ fn Team.disagree(self) -> Checkpoint {
 
 fn Team.agree(self) { _ = report(@north.a, "established", 5) }
 
+// The page and both routes have to say the same.
+fn is_refused(viewer: TestClient, tunnel: Ends) -> Bool {
+  refused = viewer.get("/tunnels/{tunnel.id}").json_at("disagreement.refused")
+  expect viewer.get("/tunnels").json_at("tunnels.0.disagreement.refused") == refused
+  board = viewer.get("/board")
+  expect board.contains("Alert refused") == (refused == "true")
+  expect board.contains("Alerted") == (refused == "false")
+  refused == "true"
+}
+
+fn Team.is_refused(self) -> Bool { is_refused(@admin, @north) }
+
+fn Team.wait_unrefused(self, minutes: Int) {
+  for _ in 0..minutes {
+    wait(1m)
+    expect not @is_refused()
+  }
+}
+
 test "an alert that's refused for 15 minutes goes to the others, and so does its resolution" {
   set_time_limit(5m)
   with_server(() => {
@@ -41,8 +60,9 @@ test "an alert that's refused for 15 minutes goes to the others, and so does its
     }
 
     wait(4m)
-    expect since.outgoing_calls("MAIL").is_empty()
+    expect since.outgoing_calls("MAIL").is_empty() and not team.is_refused()
     wait(7m)
+    expect not team.is_refused()
     for name in ["bo", "admin"] { expect news_for(since, name) == ["ALERT"] }
     alert = last_as_reply(since.outgoing_calls("MAIL bo@example.com"))
     expect alert.header("subject") == "ALERT: the ends of tunnel north disagree"
@@ -51,6 +71,76 @@ test "an alert that's refused for 15 minutes goes to the others, and so does its
     team.agree()
     wait(1m)
     for name in ["bo", "admin"] { expect news_for(since, name) == ["ALERT", "RESOLVED"] }
+  })
+}
+
+test "an alert that one recipient has had never fails, even if they're then removed" {
+  with_server(() => {
+    team = set_up()
+    team.bo.set_duty(true)
+    refuse("ann", 550)
+    since = team.disagree()
+    wait(2s)
+    expect news_for(since, "bo") == ["ALERT"]
+    if each(false, true) {
+      expect team.admin.delete("/operators/{team.bo.id}").status() == 204
+    }
+
+    team.wait_unrefused(minutes: 120)
+    expect news_for(since, "admin") == []
+  })
+}
+
+test "an alert is shown as refused until the relay accepts a copy" {
+  with_server(() => {
+    team = set_up()
+    set_peer("smtp", :status(451))
+    since = team.disagree()
+    wait(25m)
+    expect team.is_refused() and team.admin.get("/board").contains("3 emails waiting")
+    wait(15m)
+    set_peer("smtp", :ok)
+    wait(10m)
+    expect not team.is_refused()
+    for name in ["ann", "bo", "admin"] { expect news_for(since, name) == ["ALERT"] }
+    expect not last_as_reply(since.outgoing_calls("MAIL ann@example.com")).contains("refusing")
+  })
+}
+
+test "an outage isn't a refusal" {
+  with_server(() => {
+    team = set_up()
+    set_peer("smtp", :down)
+    since = team.disagree()
+    team.wait_unrefused(minutes: 120)
+    set_peer("smtp", :ok)
+    team.wait_unrefused(minutes: 20)
+    expect news_for(since, "ann") == ["ALERT"] and since.outgoing_calls("MAIL").size == 1
+  })
+}
+
+test "an alert with nobody to go to is shown as refused, and goes to the next operator" {
+  with_server(() => {
+    admin = log_in("admin")
+    north = established_tunnel(admin, "north")
+    refuse("admin", 550)
+    since = checkpoint()
+    _ = report(north.a, "closed", 5)
+    wait(15m)
+    live = admin.stream("/board/events")
+    expect live.read_for(2s).size == 1 and not is_refused(admin, north)
+    expect live.read_for(3m).size == 1 and is_refused(admin, north)
+    live.close()
+    wait(2h)
+    expect since.was_logged("dropped an email") and is_refused(admin, north)
+
+    _ = add_operator(admin, "cy")
+    wait(1m)
+    expect news_for(since, "cy") == ["ALERT"] and not is_refused(admin, north)
+    _ = add_operator(admin, "di")
+    _ = report(north.b, "closed", 5)
+    wait(2m)
+    expect news_for(since, "cy") == ["ALERT", "RESOLVED"] and news_for(since, "di") == []
   })
 }
 

@@ -82,6 +82,11 @@ pub State is store.Tables
 // A number that rises with each change to what the operators' page shows.
 pub fn State.revision(self) -> Int { @revisions.get("board") else 0 }
 
+// From the failure of the tunnel's alert until the relay accepts some copy.
+pub fn State.is_alert_refused(self, tunnel_id: Str) -> Bool {
+  @deliveries.get(tunnel_id) is some(:failed | :passed_on)
+}
+
 pub const database = saved_state.Database<State>.new()
 
 pub const admin_role = 1
@@ -217,6 +222,9 @@ fn shows_the_same(before: State, after: State) -> Bool {
   after.tunnels.size() == before.tunnels.size()
     and after.outbox.size() == before.outbox.size()
     and after.operators.all_changes(before.operators, (_, was, is_now) => was == is_now)
+    and after.deliveries.all_changes(before.deliveries, (id, _, _) => {
+      after.is_alert_refused(id) == before.is_alert_refused(id)
+    })
     and after.tunnels.all_changes(before.tunnels, (_, was, is_now) => {
       was == is_now or (was?.watch.episode is none and is_now?.watch.episode is none)
     })

@@ -84,6 +84,12 @@ test "an alert is queued only as the grace period ends" {
   expect not may_become(alerted(), alerted(), at: 61, news: :alert)
 }
 
+test "an alert is passed on only while its episode is open and alerted" {
+  expect may_become(alerted(), alerted(), at: 61, news: :passed_on)
+  expect not may_become(disagreeing(), alerted(), at: 60, news: :passed_on)
+  expect not may_become(alerted(), agreeing(), at: 61, news: :passed_on)
+}
+
 test "a resolution is queued only as an overdue episode ends" {
   expect may_become(alerted(), agreeing(), at: 61, news: :agreed)
   expect not may_become(disagreeing(), agreeing(), at: 59, news: :agreed)

@@ -6,7 +6,7 @@ import server/verbs { Verbs }
 import ./endpoints
 import ./episodes
 import ./merge { Report }
-import ./state { Label, Tunnel, database }
+import ./state { Label, State, Tunnel, database }
 
 pub fn add_routes(edit router: http.Router<Text>) {
   router.read("GET /tunnels", list)
@@ -16,7 +16,7 @@ pub fn add_routes(edit router: http.Router<Text>) {
 }
 
 data EndReply { site: Text, report: Report? }
-data DisagreementReply { since: Moment, grace_ends: Moment, alerted: Bool }
+data DisagreementReply { since: Moment, grace_ends: Moment, alerted: Bool, refused: Bool }
 
 data TunnelReply {
   id: Text,
@@ -31,7 +31,7 @@ EndReply is Json { writes_null = true }
 TunnelReply is Json { writes_null = true }
 TunnelsReply is Json { writes_null = true }
 
-fn reply_for(id: Str, tunnel: Tunnel) -> TunnelReply {
+fn reply_for(state: State, id: Str, tunnel: Tunnel) -> TunnelReply {
   TunnelReply {
     id,
     name: tunnel.name,
@@ -41,6 +41,7 @@ fn reply_for(id: Str, tunnel: Tunnel) -> TunnelReply {
       since: episode.since,
       grace_ends: episode.grace_ends,
       alerted: episode.is_alerted,
+      refused: state.is_alert_refused(id),
     }),
   }
 }
@@ -50,13 +51,15 @@ data Wanted is http.Query { from: Text = "", limit: PageSize = 200 }
 
 fn list(_: SignedIn<Text>, request: Request, wanted: Wanted) -> TunnelsReply {
   database.read(request, state => {
-    page = state.tunnels.all().page(wanted.from, wanted.limit, (id, row) => reply_for(id, row))
+    page =
+      state.tunnels.all().page(wanted.from, wanted.limit, (id, row) => reply_for(state, id, row))
     TunnelsReply { tunnels: page.items, next: page.next }
   })
 }
 
 fn show(_: SignedIn<Text>, id: Str) -> TunnelReply {
-  reply_for(id, error.found(database.state().tunnels.get(id)))
+  state = database.state()
+  reply_for(state, id, error.found(state.tunnels.get(id)))
 }
 
 data NewTunnel is Json { name: Label, site_a: Label, site_b: Label }
@@ -70,7 +73,7 @@ fn add(admin: Staff<Text>, request: Request, new: NewTunnel) -> Response {
     }
 
     state.tunnels.insert(id, tunnel)
-    Created(reply_for(id, tunnel)).respond()
+    Created(reply_for(state, id, tunnel)).respond()
   })
 }
 
