@@ -18,13 +18,20 @@ ID and KEY come from the replies before them. Ten seconds later, the alert is pr
 
 | Setting | Meaning |
 |-|-|
-| `ADMIN_EMAIL`, `ADMIN_PASSWORD` | Adds an admin, who is also an operator. Each address is added only once |
+| `ADMIN_EMAIL`, `ADMIN_PASSWORD` | Adds an admin, who is also an operator. Each address is added only once. The admin whom it names may remove the others |
 | `SMTP` | Required. The mail relay's HOST:PORT, which has to offer TLS, or `log` to print emails instead |
 | `SMTP_LOGIN` | `user:password@HOST`, if the relay needs a login |
 | `MAIL_FROM` | Required. The sender's address |
 | `GRACE_PERIOD` | How long ends may disagree without an alert. The default is `5m` |
 | `HOST`, `PORT`, `DATA` | The defaults are 127.0.0.1, 8080 and the folder `data` |
 | `HOSTS`, `STET_BEHIND_PROXY` | To serve other machines, put it behind a TLS proxy, and set these to its host names and `https` |
+
+### Replacing an admin
+1. Restart with a new `ADMIN_EMAIL` and `ADMIN_PASSWORD`. The address can't be an operator's, or one that an admin has ever had. If the admin can't be added, as with a very common password, the server logs a warning and starts without them.
+2. Log in as the new admin, and find the old one's `id` in `GET /operators`.
+3. Send `DELETE /operators/ID`. The old admin is logged out at once, and no later start brings them back.
+
+If another admin already exists, restart with their address instead. The ends' keys keep working, and the old admin may still know them, and any first password that an operator hasn't changed.
 
 ## Reports
 An end sends `POST /reports` with its own key, which says which end it is. `generation` counts from 0 or more, goes up by one at each rekey, and is always the end's **newest** key, even while it drains the one before.
@@ -48,7 +55,7 @@ Bodies are JSON, and these routes use the cookie from `POST /login`.
 | `POST /tunnels`, `DELETE /tunnels/:id` | Admins | The first takes `name`, `site_a` and `site_b` |
 | `POST`, `DELETE /tunnels/:id/ends/:side/key` | Admins | Issues or revokes the key of end `a` or `b`. To issue one over ten minutes after logging in, send `password` |
 | `GET /operators` | Operators | Who is on duty |
-| `POST /operators`, `DELETE /operators/:id` | Admins | The first takes `email` and `password` |
+| `POST /operators`, `DELETE /operators/:id` | Admins | The first takes `email` and `password`. Only the admin whom `ADMIN_EMAIL` names can remove an admin, and never themselves |
 | `PUT /operators/:id/duty` | That operator, or an admin | Takes `on_duty` |
 
 ## What's proved and what's tested
@@ -73,7 +80,7 @@ Bodies are JSON, and these routes use the cookie from `POST /login`.
 
 **Checked on every change,** and not proved:
 - An end's report changes only in a request made with that end's key. The proof above doesn't cover code that copies one tunnel's state to another.
-- Only an admin adds or removes a tunnel, or changes another operator. The last operator can't be removed, so there's someone to alert.
+- Only an admin adds or removes a tunnel, or changes another operator. An admin who removes an operator isn't removed with them, so there's always an admin left, and someone to alert.
 - A signed-in caller drops a waiting email only by removing its operator.
 - The limits on tunnels and operators.
 
@@ -81,6 +88,7 @@ Bodies are JSON, and these routes use the cookie from `POST /login`.
 - That queued emails are sent, to the right address and in order, through crashes, power failures and relay outages. The whole server is compared with a slow model. If it stops just as the relay accepts an email, that's sent again with the same Message-ID.
 - The emails' wording, and reading `GRACE_PERIOD`.
 - That a key stops working once it's replaced or revoked, and a session and its open stream once its operator is removed.
+- That only the named admin can remove an admin, and that a start neither changes an operator nor brings back a removed admin.
 - That a retried report isn't applied again.
 - That no status or refusal tells a stranger, a removed operator or another end about a disagreement. Timing isn't compared.
 - What the page shows, and when it's told to refresh.

@@ -14,7 +14,7 @@ import ./accounts
 import ./board
 import ./endpoints
 import ./episodes
-import ./operators
+import ./operators { NamedAdmin }
 import ./outbox { Mailer }
 import ./state { Grace, admin_role, database }
 import ./tunnels
@@ -84,12 +84,13 @@ fn main() {
   host = settings.host("HOST") else "127.0.0.1"
   port = settings.port("PORT") else 8080
   grace = Grace { period: settings.duration("GRACE_PERIOD") else 5m }
+  named_admin = NamedAdmin { email: settings.text("ADMIN_EMAIL").map(email => "{email}") }
   http_config = http.Config { max_body: 65_536, staff_role: admin_role, logged_params: ["id"] }
 
   // Check the settings first, since opening the data may upgrade it, and that can't be undone.
   http_config.validate(host)
   _ = Mailer.from_settings()
-  with settings.Given = settings.give(grace) {
+  with settings.Given = settings.give(grace), settings.Given = settings.give(named_admin) {
     with saved_state.Store = database.open(store_options) {
       operators.add_admin()
       cores.each(config.core_count(port), _ => {

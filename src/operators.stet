@@ -1,9 +1,11 @@
 // The routes for the people who watch the tunnels.
 import error
 import json { Json }
+import settings
 import smtp
 import server/http { Created, Reply, Request, Response, SignedIn, Staff }
 import server/members
+import server/saved_state { Tx }
 import server/verbs { Verbs }
 import ./episodes
 import ./state { Operator, admin_role, database }
@@ -14,6 +16,9 @@ pub fn add_routes(edit router: http.Router<Text>) {
   router.write("PUT /operators/:id/duty", set_duty)
   router.write("DELETE /operators/:id", remove)
 }
+
+// The setting ADMIN_EMAIL at this start, which main gives to the routes.
+pub data NamedAdmin { email: Text? }
 
 // Adds the admin whom the settings name, unless an earlier start did.
 pub fn add_admin() {
@@ -66,12 +71,23 @@ fn set_duty(caller: SignedIn<Text>, request: Request, id: Str, duty: Duty) -> Re
   })
 }
 
-// An admin can't remove an admin, so there's always an operator to alert.
+// An admin's own permission covers no admin, so only the named one can remove another.
 fn remove(admin: Staff<Text>, request: Request, id: Str) -> Response {
   database.write(request, admin, (state, tx) => {
     if not state.operators.has(id) { fail error.not_found() }
-    members.remove_account(edit tx, id, members.as_staff(admin), database)
+    permission = if id != tx.user_id and is_named_admin(tx) {
+      members.allowed_by_app()
+    } else {
+      members.as_staff(admin)
+    }
+
+    members.remove_account(edit tx, id, permission, database)
     episodes.remove_operator(edit state, edit tx, id)
     http.empty(204)
   })
+}
+
+fn is_named_admin(tx: Tx) -> Bool {
+  email = settings.Given<NamedAdmin>.get().email else return false
+  tx.members.by_name(email)?.id == tx.user_id
 }

@@ -1,5 +1,9 @@
-import server/scenarios { anonymous, kill, start }
-import ./scenes { add_operator, log_in, with_server }
+import tasks
+import server/scenarios { anonymous, checkpoint, kill, set_peer, start, wait }
+import ./scenes {
+  Person, add_operator, add_tunnel, established_tunnel, key_for, log_in, news_for, refuse, report,
+  with_server,
+}
 
 with scenarios
 
@@ -63,5 +67,126 @@ test "an operator replaces the password that the admin chose" {
     login = `{"name":"ann@example.com","password":`
     expect anonymous().post("/login", login + `"ann password"}`).status() == 401
     expect anonymous().post("/login", login + `"known only to ann"}`).status() == 200
+  })
+}
+
+// ## Replacing an admin
+
+fn start_with_admin(name: Str) {
+  start(["ADMIN_EMAIL={name}@example.com", "ADMIN_PASSWORD={name} password"])
+}
+
+// Restarts the server with this admin named, and logs them in.
+fn add_admin_named(name: Str) -> Person {
+  start_with_admin(name)
+  find_operator(name)
+}
+
+fn find_operator(name: Str) -> Person {
+  client = log_in(name)
+  list = client.get("/operators")
+  for at in 0..list.int_at("operators.size") {
+    if list.text_at("operators.{at}.email") == "{name}@example.com" {
+      return Person { id: list.text_at("operators.{at}.id"), client }
+    }
+  }
+
+  panic("whoever can log in is an operator")
+}
+
+fn Person.remove(self, other: Person) -> Int { @client.delete("/operators/{other.id}").status() }
+
+fn can_log_in(name: Str, password: Str) -> Bool {
+  login = json.object().put("name", "{name}@example.com").put("password", password)
+  anonymous().post("/login", login.finish()).status() == 200
+}
+
+test "the named admin removes the old one for good, and the ends' keys go on working" {
+  with_server(() => {
+    former = find_operator("admin")
+    north = add_tunnel(former.client, "north")
+    end = key_for(former.client, north, "a")
+    named = add_admin_named("successor")
+    live = former.client.stream("/board/events")
+    expect live.read_for(2s).size == 1
+    expect former.remove(named) == 403 and named.remove(named) == 403
+    expect named.remove(former) == 204
+    expect former.client.get("/tunnels").status() == 401
+    expect former.client.delete("/tunnels/{north}").status() == 401
+    expect not can_log_in("admin", "admin password")
+    expect report(end, "established", 1).json_at("applied") == "true"
+    expect live.next(1m).end is :truncated
+
+    spelling = each("admin", "ADMIN")
+    start_with_admin(spelling)
+    expect not can_log_in("admin", "{spelling} password")
+    _ = add_tunnel(named.client, "south")
+    expect named.client.get("/operators").int_at("operators.size") == 1
+  })
+}
+
+test "whatever the setting names, just that admin can remove another" {
+  with_server(() => {
+    first = find_operator("admin")
+    ann = add_operator(first.client, "ann")
+    (second, third) = (add_admin_named("second"), add_admin_named("third"))
+    (setting, named) = each(
+      ("admin@example.com", first.id),
+      ("Second@Example.COM", second.id),
+      ("ann@example.com", ""),
+      ("", ""),
+    )
+
+    start(["ADMIN_EMAIL={setting}", "ADMIN_PASSWORD=another password"])
+    expect can_log_in("admin", "admin password") and can_log_in("ann", "ann password")
+    for caller in [first, second, third, ann] {
+      for target in [first, second, third] {
+        if caller.id != named or target.id == named { expect caller.remove(target) == 403 }
+      }
+    }
+
+    expect third.remove(ann) == 204
+    for caller in [first, second] {
+      if caller.id == named { expect caller.remove(third) == 204 }
+    }
+  })
+}
+
+test "a removed admin who's added again is an ordinary operator, even if they're named" {
+  with_server(() => {
+    former = find_operator("admin")
+    named = add_admin_named("successor")
+    expect named.remove(former) == 204
+    again = add_operator(named.client, "admin")
+    start_with_admin("admin")
+    expect again.remove(named) == 403 and former.remove(named) == 401
+  })
+}
+
+test "an alert that was waiting only for a removed admin goes to the new one" {
+  with_server(() => {
+    former = find_operator("admin")
+    north = established_tunnel(former.client, "north")
+    since = checkpoint()
+    refuse("admin", 554)
+    _ = report(north.a, "closed", 5)
+    wait(each(2m, 30m))  // The second is after the alert has failed.
+    expect add_admin_named("successor").remove(former) == 204
+    set_peer("smtp", :ok)
+    wait(10m)
+    expect news_for(since, "successor") == ["ALERT"] and news_for(since, "admin") == []
+  })
+}
+
+test "admins who remove each other at once leave the named one" {
+  with_server(() => {
+    former = find_operator("admin")
+    named = add_admin_named("successor")
+    (removal, answer, own) = simulate(only: [], () => {
+      tasks.all(() => named.remove(former), () => former.remove(named), () => named.remove(named))
+    })
+
+    expect removal == 204 and (answer == 401 or answer == 403) and own == 403
+    expect named.client.get("/operators").int_at("operators.size") == 1
   })
 }

@@ -196,6 +196,10 @@ pub State is saved_state.Stored {
 
     tx.guard_rule("only an admin changes another operator", may_change_operators)
     tx.guard_rule(
+      "the admin who removes an operator is left",
+      not removes_operator or (tx.role >= admin_role and operators.has(tx.user_id)),
+    )
+    tx.guard_rule(
       "an operator is left to alert",
       operators.size() > 0 or before.operators.size() == 0,
     )

@@ -143,8 +143,9 @@ test "a waiting email stays until it's sent or its operator is removed" {
   })
 }
 
-test "an operator is left to alert" {
-  expect is_allowed_with_backlog("ann", state => state.operators.remove("ann"))
+test "an admin is left, and so an operator to alert" {
+  expect is_allowed_with_backlog("bo", state => state.operators.remove("ann"))
+  expect not is_allowed_with_backlog("ann", state => state.operators.remove("ann"))
   expect not is_allowed_with_backlog("ann", state => {
     for name in ["ann", "bo"] { state.operators.remove(name) }
   })
