@@ -15,6 +15,50 @@ const [CONNECTING, OPEN, CLOSED] = [0, 1, 2];
 
 // ## The stand-in for a browser
 
+// Just enough of a document to tell whether an element has been replaced. As in a browser, setting
+// innerHTML or textContent discards all that was inside, even if it's the same.
+class Element {
+  children = []; // Elements, and texts as { text }
+  listeners = {};
+  dataset = {};
+
+  constructor(tag, attributes, parent) {
+    Object.assign(this, { tag, attributes, parent, hidden: /\bhidden\b/.test(attributes) });
+    for (const [, name, , value] of attributes.matchAll(/([\w-]+)=(["'])(.*?)\2/g)) {
+      if (name === "id") this.id = value;
+      if (name.startsWith("data-")) this.dataset[name.slice("data-".length)] = value;
+    }
+  }
+
+  get descendants() { return this.children.flatMap((node) => [node, ...(node.descendants ?? [])]); }
+  get textContent() { return this.descendants.map((node) => node.text ?? "").join(""); }
+  set textContent(text) { this.children = [{ text }]; }
+
+  get innerHTML() {
+    const html = (node) => node.text ?? `<${node.tag}${node.attributes}>${node.innerHTML}</${node.tag}>`;
+    return this.children.map(html).join("");
+  }
+
+  set innerHTML(html) {
+    this.children = [];
+    let open = this;
+    for (const [text, slash, tag, attributes] of html.matchAll(/<(\/?)(\w+)([^>]*)>|[^<]+/g)) {
+      if (!tag) open.children.push({ text });
+      else if (slash) open = open.closest(tag)?.parent ?? open;
+      else {
+        open.children.push(new Element(tag, attributes, open));
+        if (!["input", "link", "meta"].includes(tag)) open = open.children.at(-1);
+      }
+    }
+  }
+
+  getElementById(id) { return this.descendants.find((node) => node.id === id) ?? null; }
+  closest(tag) { return this.tag === tag ? this : this.parent?.closest(tag); }
+  addEventListener(type, listener) { this.listeners[type] = listener; }
+}
+
+const parse = (html) => Object.assign(new Element("document", ""), { innerHTML: html });
+
 class Tab {
   network = "up"; // or "down", "bad gateway", or "silent", which loses everything with no error
   replyDelay = 0;
@@ -28,33 +72,28 @@ class Tab {
 
   async load() {
     const html = await (await this.#fetch("/")).text();
-    this.elements = {};
-    for (const [, tag, id, rest] of html.matchAll(/<(\w+) id=["'](\w+)["']([^>]*)>/g)) {
-      const innerHTML = html.match(new RegExp(`id=["']${id}["'][^>]*>(.*?)</${tag}>`, "s"))[1];
-      const listeners = {};
-      const addEventListener = (type, listener) => (listeners[type] = listener);
-      this.elements[id] = { innerHTML, hidden: rest.includes("hidden"), listeners, addEventListener };
-    }
+    this.document = parse(html);
 
     const script = await (await this.#fetch(html.match(/<script .*src="(.*?)"/)[1])).text();
     vm.runInNewContext(`"use strict";${script}`, this.#globals());
     return this;
   }
 
-  get board() { return this.elements.board.innerHTML; }
-  get isWarning() { return !this.elements.offline.hidden; }
-  get problem() { return this.elements.problem.hidden ? null : this.elements.problem.textContent; }
+  element(id) { return this.document.getElementById(id); }
+  get board() { return this.element("board").innerHTML; }
+  get buttons() { return this.document.descendants.filter((node) => node.tag === "button"); }
+  get isWarning() { return !this.element("offline").hidden; }
+  get problem() { return this.element("problem").hidden ? null : this.element("problem").textContent; }
 
   async click(label) {
-    const [, action] = this.board.match(new RegExp(`data-action=["']([\\w-]+)["']>${label}<`));
-    const [, operator] = this.board.match(/<nav data-operator="(.*?)"/);
-    const closest = (tag) => (tag === "nav" ? { dataset: { operator } } : null);
-    await this.elements.board.listeners.click({ target: { dataset: { action }, closest } });
+    const target = this.buttons.find((button) => button.textContent === label);
+    assert(target, `no button says ${label}`);
+    for (let node = target; node; node = node.parent) await node.listeners.click?.({ target });
   }
 
   // The values go in the form's inputs, in order.
   async logIn(...values) {
-    const form = this.elements.login;
+    const form = this.element("login");
     const inputs = [...form.innerHTML.matchAll(/<input name="(\w+)"/g)];
     form.fields = inputs.map(([, name], i) => [name, values[i]]);
     let isPrevented = false;
@@ -146,7 +185,7 @@ class Tab {
   #globals() {
     const tab = this;
     return {
-      document: { getElementById: (id) => this.elements[id] ?? null },
+      document: this.document,
       location: { reload: () => void (this.reloads += 1) },
       fetch: (path, options) => this.#fetch(path, options),
       setTimeout: this.#setTimeout,
@@ -320,7 +359,7 @@ test("a session that has ended elsewhere takes the board away", async () => {
   await post("/logout", undefined, { cookie: tab.cookie });
   await tab.pass(30 * SECOND);
   assert.equal(tab.reloads, 1);
-  assert(!(await tab.load()).elements.board);
+  assert(!(await tab.load()).element("board"));
 });
 
 test("the form logs in, or says why it didn't", async () => {
@@ -347,5 +386,5 @@ test("the buttons change duty and log out, or say that they couldn't", async () 
 
   tab.network = "up";
   await tab.click("Log out");
-  assert(tab.reloads > 0 && (await tab.load()).elements.login);
+  assert(tab.reloads > 0 && (await tab.load()).element("login"));
 });
