@@ -244,14 +244,15 @@ async function killServer() {
   await once(server, "exit");
 }
 
-async function post(path, body, credential = { cookie: adminCookie }) {
+async function call(method, path, body, credential = { cookie: adminCookie }) {
   const headers = { "content-type": "application/json", ...credential };
-  const reply = await fetch(ORIGIN + path, { method: "POST", headers, body: JSON.stringify(body) });
+  const reply = await fetch(ORIGIN + path, { method, headers, body: JSON.stringify(body) });
   assert(reply.ok, `${path} gave ${reply.status}`);
   return reply;
 }
 
-const newSession = async () => (await post("/login", ADMIN, {})).headers.get("set-cookie").split(";")[0];
+const post = (...request) => call("POST", ...request);
+const newSession = async (login = ADMIN) => (await post("/login", login, {})).headers.get("set-cookie").split(";")[0];
 
 // Returns a function that reports for the tunnel's end A. End B stays silent.
 async function addTunnel(name) {
@@ -387,4 +388,27 @@ test("the buttons change duty and log out, or say that they couldn't", async () 
   tab.network = "up";
   await tab.click("Log out");
   assert(tab.reloads > 0 && (await tab.load()).element("login"));
+});
+
+test("a refresh leaves the buttons in place, and keeps the duty button current", async () => {
+  const ann = { name: "ann@example.com", password: ADMIN.password };
+  const { id } = await (await post("/operators", { email: ann.name, password: ann.password })).json();
+  const report = await addTunnel("steady");
+  await openBoard(await newSession(ann));
+  const [duty, logOut] = tab.buttons;
+  const follow = async (act) => {
+    await tab.hear(act);
+    await tab.pass(SECOND);
+    assert(tab.buttons[0] === duty && tab.buttons[1] === logOut, "a button was replaced");
+  };
+
+  for (const event of ["established", "closed"]) {
+    await follow(() => report(event));
+    assert.equal(tab.board.includes("steady"), event === "established");
+  }
+
+  await follow(() => call("PUT", `/operators/${id}/duty`, { on_duty: true }));
+  assert(duty.textContent === "Go off duty" && tab.board.includes(`On duty: ${ann.name}`));
+  await follow(() => tab.click("Go off duty"));
+  assert(duty.textContent === "Go on duty" && tab.board.includes("On duty: nobody"));
 });
