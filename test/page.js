@@ -69,10 +69,12 @@ class Tab {
   #now = 0;
   #timers = [];
   #inFlight = new Set();
+  #controls = [];
 
   async load() {
     const html = await (await this.#fetch("/")).text();
     this.document = parse(html);
+    this.#controls = this.#findControls();
 
     const script = await (await this.#fetch(html.match(/<script .*src="(.*?)"/)[1])).text();
     vm.runInNewContext(`"use strict";${script}`, this.#globals());
@@ -114,6 +116,10 @@ class Tab {
       timer.run();
     }
     this.#now = end;
+
+    // Whatever a test has put the page through, nothing that can have the focus was replaced.
+    const controls = this.#findControls();
+    assert(this.#controls.every((control) => controls.includes(control)), "a control was replaced");
   }
 
   // Does something, and waits until the server has announced it.
@@ -125,6 +131,11 @@ class Tab {
   }
 
   close() { for (const stream of this.streams) stream.close(); }
+
+  #findControls() {
+    const tags = ["a", "button", "input", "select", "textarea"];
+    return this.document.descendants.filter((node) => tags.includes(node.tag));
+  }
 
   #setTimeout = (run, ms) => this.#timers.push({ run, at: this.#now + ms });
 
