@@ -92,5 +92,5 @@ Bodies are JSON, and these routes use the cookie from `POST /login`.
 - That a retried report isn't applied again.
 - That no status or refusal tells a stranger, a removed operator or another end about a disagreement. Timing isn't compared.
 - What the page shows, and when it's told to refresh.
-- That the page's script refreshes it, warns within 40 seconds if the server can't be reached, and recovers. test/page.js runs it against the built server with a stand-in for the browser, and needs Node.js 20 or later as `nodejs`. No test renders the page.
+- That the page's script refreshes it without replacing its buttons, warns within 40 seconds if the server can't be reached, and recovers. test/page.js runs it against the built server with a stand-in for the browser, and needs Node.js 20 or later as `nodejs`. No test renders the page.
 - 10,000 tunnels that all disagree at once, and removing the operator whom their alerts wait for, on the built program.

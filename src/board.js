@@ -19,6 +19,16 @@ async function send(method, path, body) {
   return problem.hidden;
 }
 
+// The buttons stay in place, since one that's replaced can lose the keyboard's focus or a click.
+function show(html) {
+  const fresh = new DOMParser().parseFromString(html, "text/html");
+  for (const id of ["roster", "duty", "status"]) {
+    const [shown, latest] = [document.getElementById(id), fresh.getElementById(id)];
+    if (shown.innerHTML !== latest.innerHTML) shown.innerHTML = latest.innerHTML;
+    Object.assign(shown.dataset, latest.dataset);
+  }
+}
+
 let events;
 let isStale = false;
 let isRefreshing = false;
@@ -34,7 +44,7 @@ async function refresh() {
       const reply = await fetch("/board", { signal: AbortSignal.timeout(10_000) });
       if (reply.status === 401) return location.reload();
       if (!reply.ok) throw new Error(reply.statusText);
-      board.innerHTML = await reply.text();
+      show(await reply.text());
       offline.hidden = events.readyState === EventSource.OPEN;
     } catch {
       offline.hidden = false;

@@ -76,6 +76,7 @@ const login_form: Html = """
   </form>
   """
 
+// board.js refreshes only the parts that have an id.
 fn draw_board(state: State, viewer_id: Str) -> Html {
   rows = state.tunnels
     .all_by(it => it.disagreeing_since)
@@ -100,9 +101,11 @@ fn draw_board(state: State, viewer_id: Str) -> Html {
   }
 
   """
-    {draw_duty(state, viewer_id)}{backlog}
+    {draw_duty(state, viewer_id)}
+    <div id="status">{backlog}
     <h2>Disagreements: {rows.size} of {state.tunnels.size().with_noun("tunnel", "tunnels")}</h2>
     {listing}
+    </div>
     """
 }
 
@@ -116,14 +119,14 @@ fn draw_duty(state: State, viewer_id: Str) -> Html {
   }
 
   toggle: Html = if viewer.is_on_duty {
-    "<button data-action='off-duty'>Go off duty</button>"
+    "<button id='duty' data-action='off-duty'>Go off duty</button>"
   } else {
-    "<button data-action='on-duty'>Go on duty</button>"
+    "<button id='duty' data-action='on-duty'>Go on duty</button>"
   }
 
   """
     <nav data-operator="{markup.attribute_text(viewer_id)}">
-    <span>On duty: {roster}</span>
+    <span id="roster">On duty: {roster}</span>
     {toggle}
     <button data-action="log-out">Log out</button>
     </nav>

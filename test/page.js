@@ -197,6 +197,7 @@ class Tab {
     const tab = this;
     return {
       document: this.document,
+      DOMParser: class { parseFromString = parse; },
       location: { reload: () => void (this.reloads += 1) },
       fetch: (path, options) => this.#fetch(path, options),
       setTimeout: this.#setTimeout,
