@@ -44,6 +44,13 @@ An end sends `POST /reports` with its own key, which says which end it is. `gene
 
 The ends agree if they share a key, or if neither has one. The reply is `{"applied": true}`, or `false` if the generation is lower than one that this end has already reported. Give each report a random `idempotency-key` header, and send the same one with its retries. Then for a day, a late retry can't undo a newer report of the same generation, even if the end has a new key.
 
+## When an alert is refused
+If the relay has accepted no copy of an alert, and has refused each recipient's for 15 minutes, it's passed on to all the other operators. Until the relay accepts a copy, the page says "Alert refused", and the tunnel's `disagreement` has `"refused": true`.
+
+- **A relay's sending limit can look the same as a bad address,** and the server doesn't try to tell them apart. So a limit that lasts 15 minutes can bring the alert to everyone, on duty or not. One that's worded as a bad address and lasts an hour loses the emails that it refuses, even those that were passed on.
+- Refused emails are tried about four a second in all. With over about 1,200 waiting, the 15 minutes take longer to count, and with 10,000 they take about two hours.
+- Only the relay's own answer counts. An email that it accepts and later bounces isn't noticed.
+
 ## Other routes
 Bodies are JSON, and these routes use the cookie from `POST /login`.
 
@@ -68,9 +75,11 @@ Bodies are JSON, and these routes use the cookie from `POST /login`.
 *Emails*
 - A disagreement's deadline is one grace period after the change that opened it, and nothing moves it. No email about it is queued before then.
 - A disagreement can't end after its deadline without its alert. The change that marks it as alerted queues exactly one alert for each operator on duty, or for every operator if nobody is.
-- It's alerted a second time only if the last of those operators is removed with an email about the tunnel still waiting, and then the alert is always due again.
+- Its alert is raised a second time only if the last of its recipients is removed with an email about the tunnel still waiting, and then it's always due again.
+- An alert fails exactly when 15 minutes of refusals have been counted for each remaining recipient, unless a copy has been noted as accepted. It stays failed until one is, or until it's resolved or raised again. An email that's dropped is never noted as accepted. Counting each copy's refusals, and noting each acceptance, are only tested.
+- A failed alert is due to be passed on until every operator has been sent it. Passing it on queues exactly one copy for each operator who hasn't, and only while the disagreement is open. They then count as alerted.
 - The change that ends an alerted or overdue disagreement queues exactly one resolution for each operator who was alerted, or if they've all been removed, for those whom a new alert would go to. No other email is ever queued.
-- Each alert that's still to be raised is in the timer's index, and the timer's step raises it once it's due. That the timer runs on time is only tested.
+- Each alert that's still to be raised or passed on is in a timer's index, and that timer's step does it once it's due. That the timers run on time is only tested.
 - A queued email has its own tunnel's name and its disagreement's start, and is never edited. It doesn't say that the ends agree when the tunnel was removed.
 - The sender finishes with a waiting email only once the relay has accepted it, has refused it outright for an hour, or has turned it away for a day while it holds up another. An outage counts as five minutes of that at most. That each email reaches the sender, and that a refused one is given up in the end, are only tested.
 
@@ -86,6 +95,7 @@ Bodies are JSON, and these routes use the cookie from `POST /login`.
 
 **Only tested:**
 - That queued emails are sent, to the right address and in order, through crashes, power failures and relay outages. The whole server is compared with a slow model. If it stops just as the relay accepts an email, that's sent again with the same Message-ID.
+- That somebody is told whenever any operator's address works, for drawn mailboxes, removals and outages.
 - The emails' wording, and reading `GRACE_PERIOD`.
 - That a key stops working once it's replaced or revoked, and a session and its open stream once its operator is removed.
 - That only the named admin can remove an admin, and that a start neither changes an operator nor brings back a removed admin.

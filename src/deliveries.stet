@@ -1,7 +1,8 @@
 // Follows what the relay does with each open disagreement's alert, and decides when it has failed.
 // A timer in episodes.stet then passes it on.
+import ./owed { is_refused_for_all }
 import ./refusals { Refusal, Refusals }
-import ./state { State }
+import ./state { Delivery, State }
 
 const patience = 15m
 
@@ -29,18 +30,39 @@ pub fn note_acceptance(edit state: State, operator_id: Str, tunnel_id: Str) {
 
 // The operator who has gone may have had the only copy that wasn't being refused.
 pub fn note_removed_operator(edit state: State) {
+  claim every id: Text {
+    was = (old state).deliveries.row(id)
+    state.deliveries.row(id)
+      == if was is none and is_refused_for_all(old state, id) { some(Delivery.failed) } else { was }
+  }
+
   failed = state.alerted.keys_in(:all).filter(id => has_just_failed(state, id))
-  for id in failed { state.deliveries.put(id, :failed) }
+  prove every id: Text { failed.has(id) == has_just_failed(state, id) }
+  mark_as_failed(edit state, failed)
 }
 
 // The new operator hasn't been sent the alerts that the relay is still refusing.
 pub fn note_new_operator(edit state: State) {
   refused = state.deliveries.keys_in(:all).filter(id => state.deliveries.get(id) == :passed_on)
-  for id in refused { state.deliveries.put(id, :failed) }
+  mark_as_failed(edit state, refused)
+}
+
+fn mark_as_failed(edit state: State, tunnel_ids: [Text]) {
+  claim every id: Text {
+    state.deliveries.row(id)
+      == if tunnel_ids.has(id) { some(Delivery.failed) } else { (old state).deliveries.row(id) }
+  }
+
+  for tunnel_id in tunnel_ids { state.deliveries.put(tunnel_id, :failed) }
 }
 
 // Call this as the alert is resolved or taken back.
 pub fn forget(edit state: State, tunnel_id: Str) {
+  claim every id: Text, operator: Text {
+    state.alert_refusals.row((id, operator))
+      == if id == tunnel_id { none } else { (old state).alert_refusals.row((id, operator)) }
+  }
+
   state.alerted.remove(tunnel_id)
   state.deliveries.remove(tunnel_id)
   _ = state.alert_refusals.remove_range(:under(tunnel_id))
@@ -51,6 +73,8 @@ fn was_alerted(state: State, operator_id: Str, tunnel_id: Str) -> Bool {
 }
 
 fn has_just_failed(state: State, tunnel_id: Str) -> Bool {
+  claim result == (state.deliveries.row(tunnel_id) is none and is_refused_for_all(state, tunnel_id))
+
   if state.deliveries.has(tunnel_id) { return false }
   alerted = state.alerted.get(tunnel_id) else return false
   remaining = alerted.filter(id => state.operators.has(id))

@@ -33,14 +33,20 @@ fn end_grace_period(edit state: State, edit tx: Tx, id: Str) {
 }
 
 fn pass_on_alert(edit state: State, edit tx: Tx, id: Str) {
-  require state.deliveries.get(id) == :failed
+  // The store's rules then require its emails.
+  claim state.deliveries.row(id) == :passed_on
 
+  if state.deliveries.get(id) is not some(:failed) { panic("only a failed alert is due") }
   tunnel = state.tunnels.get(id) else panic("an alert is forgotten as its tunnel is removed")
   episode = tunnel.watch.episode else panic("an alert is forgotten as it's resolved")
   if not episode.is_alerted { panic("an alert is forgotten as it's taken back") }
   alerted = state.alerted.get(id) else panic("every alert saves its recipients")
   already_sent = Set.of(alerted)
   others = state.operators.keys_in(:all).filter(operator => not already_sent.has(operator))
+  prove every operator: Text {
+    (alerted + others).has(operator) == (alerted.has(operator) or is_operator(state, operator))
+  }
+
   email = Email { news: :passed_on, at: tx.now, since: episode.since, tunnel }
   outbox.add(edit state, edit tx, Set.of(others), id, email)
   state.alerted.put(id, alerted + others)
@@ -162,11 +168,18 @@ spec fn has_taken_back(before: State, after: State, is_chosen: fn(Text) -> Bool)
         and later.watch.b == was.watch.b
         and later.watch.episode
           == was.watch.episode.map(open => Episode { ..open, is_alerted: false })
+        and after.alerted.row(id) is none
+        and after.deliveries.row(id) is none
     } else {
       identical(after.tunnels.row(id), before.tunnels.row(id))
         and identical(after.alerted.row(id), before.alerted.row(id))
+        and after.deliveries.row(id) == before.deliveries.row(id)
     }
   }
+    and every id: Text, operator: Text {
+      after.alert_refusals.row((id, operator))
+        == if is_chosen(id) { none } else { before.alert_refusals.row((id, operator)) }
+    }
 }
 
 fn alert_if_due(edit state: State, edit tx: Tx, id: Str, edit tunnel: Tunnel) {

@@ -131,6 +131,11 @@ fn send(mailer: Mailer, job: jobs.Job<Slot>) -> Outcome {
       or (mail.try_send_smtp returned :retry(_) and gives_up(job.value, :unclear) returned true)
   }
 
+  // The harm: an alert that was dropped doesn't count as having reached anyone.
+  claim if succeeds {
+    (result is :accepted) == (mail.try_send_smtp returned :done(_))
+  }
+
   (email, to) = look_up(job.value) else return :dropped  // The operator has just been removed.
   message = smtp.Mail {
     sender: smtp.Mailbox { name: "Tunnel watch", address: mailer.sender },
@@ -223,6 +228,7 @@ fn look_up(slot: Slot) -> (Email, smtp.Address)? {
 fn send_next(edit state: State, edit tx: Tx, sent: Slot, outcome: Outcome) {
   claim state.outbox.differs_only_at((old state).outbox, sent.key())
     and state.outbox.row(sent.key()) is none
+  claim if outcome is :dropped { identical(state.deliveries, (old state).deliveries) }
 
   state.outbox.remove(sent.key())
   state.refusals.remove(sent.key())

@@ -1,12 +1,12 @@
 // Exactly which emails a change has to queue, written from NOTES.md and kept apart from the code
 // that queues them. `State.rules` has every route and job prove these, so they never run.
-import ./state { State }
+import ./state { News, State }
 import ./watch { Episode }
 
 pub spec data Change { before: State, after: State, now: Moment }
 
-// Each operator gets one email of each kind about an episode.
-pub type Kind = alert | resolution
+// An operator gets one alert about an episode, as it's raised or passed on, and one resolution.
+pub type Kind = alert | passed_on | resolution
 
 pub spec fn Change.queues_all_that_is_owed(self) -> Bool {
   every operator: Text, tunnel: Text, kind: Kind {
@@ -49,6 +49,52 @@ pub spec fn Change.takes_back_just_the_stranded_alerts(self) -> Bool {
   }
 }
 
+// An alert fails only when it has been refused for everyone, and never once a copy is accepted. It
+// then stays refused until a copy leaves the outbox, or the alert is resolved or taken back.
+pub spec fn Change.fails_only_refused_alerts(self) -> Bool {
+  every tunnel: Text {
+    match (@before.deliveries.row(tunnel), @after.deliveries.row(tunnel)) {
+      (none, none) | (some(:accepted), some(:accepted)) => true
+      (some(:failed | :passed_on), some(:failed | :passed_on)) => true
+      (none, some(:failed)) => is_refused_for_all(@after, tunnel)
+      (_, some(:accepted)) => @finishes_a_copy(tunnel)
+      (_, none) => not is_alerted(@after, tunnel)
+      else => false
+    }
+  }
+}
+
+pub spec fn Change.overlooks_no_failure(self) -> Bool {
+  every tunnel: Text {
+    reuses_an_id = any operator: Text {
+      is_recipient(@after, operator, tunnel) and not is_operator(@before, operator)
+    }
+
+    if is_looked_after(@before, tunnel) and not reuses_an_id { is_looked_after(@after, tunnel) }
+  }
+}
+
+// An alert that's refused for everyone is marked, and is then due until every operator is sent it.
+spec fn is_looked_after(state: State, tunnel: Text) -> Bool {
+  if not is_alerted(state, tunnel) {
+    return state.deliveries.row(tunnel) is none
+      and state.alerted.row(tunnel) is none
+      and every operator: Text { state.alert_refusals.row((tunnel, operator)) is none }
+  }
+
+  match state.deliveries.row(tunnel) {
+    none => not is_refused_for_all(state, tunnel)
+    some(:passed_on) => every operator: Text {
+      if is_operator(state, operator) { is_listed(state, operator, tunnel) }
+    }
+    some(:failed | :accepted) => true
+  }
+}
+
+pub proof fn a_new_server_has_overlooked_nothing(tunnel: Text) {
+  claim is_looked_after(State {}, tunnel)
+}
+
 // ## The harms, which the rules above have to leave no room for
 
 // An episode isn't marked as alerted, and an overdue one doesn't end, without somebody being told.
@@ -74,17 +120,38 @@ pub proof fn no_resolution_lacks_its_alert(change: Change, operator: Text, tunne
     or any alert_id: Text { change.queues(operator, tunnel, alert_id, :alert) }
 }
 
+// Nobody who has been sent an open episode's alert is sent another, and whoever is sent one is
+// remembered.
+pub proof fn no_operator_is_alerted_twice(change: Change, operator: Text, tunnel: Text, id: Text) {
+  require change.queues_only_what_is_owed() and change.remembers_who_was_alerted()
+  require change.queues(operator, tunnel, id, :alert)
+    or change.queues(operator, tunnel, id, :passed_on)
+  claim not (is_alerted(change.before, tunnel) and is_listed(change.before, operator, tunnel))
+  claim if is_alerted(change.after, tunnel) { is_listed(change.after, operator, tunnel) }
+}
+
 // ## Terms
 
 spec fn Change.queues(self, operator: Text, tunnel: Text, id: Text, kind: Kind) -> Bool {
   is_new(@before, @after, operator, tunnel, id)
     and @after.outbox.row((operator, tunnel, id)) is some(email)
-    and (email.news is :alert) == (kind is :alert)
+    and kind_of(email.news) == kind
+}
+
+spec fn kind_of(news: News) -> Kind {
+  match news {
+    :alert => :alert
+    :passed_on => :passed_on
+    :agreed | :removed => :resolution
+  }
 }
 
 spec fn Change.owes(self, operator: Text, tunnel: Text, kind: Kind) -> Bool {
   match kind {
     :alert => @raises_alert(tunnel) and is_on_call(@after, operator)
+    :passed_on => @passes_on(tunnel)
+      and is_operator(@after, operator)
+      and not is_listed(@before, operator, tunnel)
     :resolution => @resolves(tunnel) and @follows_up(operator, tunnel)
   }
 }
@@ -93,6 +160,20 @@ spec fn Change.owes(self, operator: Text, tunnel: Text, kind: Kind) -> Bool {
 spec fn Change.raises_alert(self, tunnel: Text) -> Bool {
   was = episode_of(@before, tunnel) else return false
   not was.is_alerted and (episode_of(@after, tunnel)?.is_alerted == true or @resolves(tunnel))
+}
+
+spec fn Change.passes_on(self, tunnel: Text) -> Bool {
+  is_alerted(@before, tunnel)
+    and @before.deliveries.row(tunnel) == :failed
+    and @after.deliveries.row(tunnel) == :passed_on
+}
+
+// A recipient's copy is the last of their emails about the tunnel.
+spec fn Change.finishes_a_copy(self, tunnel: Text) -> Bool {
+  any operator: Text {
+    is_listed(@before, operator, tunnel)
+      and every id: Text { @after.outbox.row((operator, tunnel, id)) is none }
+  }
 }
 
 spec fn Change.resolves(self, tunnel: Text) -> Bool {
@@ -118,7 +199,7 @@ spec fn Change.has_had_alert(self, operator: Text, tunnel: Text) -> Bool {
   if @raises_alert(tunnel) {
     is_on_call(@after, operator)
   } else {
-    is_listed(@before, operator, tunnel)
+    is_listed(@before, operator, tunnel) or (@passes_on(tunnel) and is_operator(@after, operator))
   }
 }
 
@@ -129,6 +210,20 @@ spec fn Change.follows_up(self, operator: Text, tunnel: Text) -> Bool {
   } else {
     is_on_call(@after, operator)
   }
+}
+
+// The relay has been refusing the copy of each remaining recipient for 15 minutes.
+pub spec fn is_refused_for_all(state: State, tunnel: Text) -> Bool {
+  some_are_left = any operator: Text { is_recipient(state, operator, tunnel) }
+  some_are_left and every operator: Text {
+    if is_recipient(state, operator, tunnel) {
+      state.alert_refusals.row((tunnel, operator)) is some(refusals) and refusals.in_all >= 15m
+    }
+  }
+}
+
+spec fn is_recipient(state: State, operator: Text, tunnel: Text) -> Bool {
+  is_operator(state, operator) and is_listed(state, operator, tunnel)
 }
 
 // On duty, or any operator if nobody is.
@@ -150,6 +245,10 @@ pub spec fn is_on_duty(state: State, id: Text) -> Bool {
 
 pub spec fn is_listed(state: State, operator: Text, tunnel: Text) -> Bool {
   state.alerted.row(tunnel) is some(listed) and listed.has(operator)
+}
+
+spec fn is_alerted(state: State, tunnel: Text) -> Bool {
+  episode_of(state, tunnel)?.is_alerted == true
 }
 
 spec fn episode_of(state: State, tunnel: Text) -> Episode? {

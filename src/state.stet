@@ -47,6 +47,8 @@ pub data DeliveryIndexes { failures: store.Due }
 
 pub DeliveryIndexes is store.Indexes<Text, Delivery> {
   fn add_keys(edit self, _id: Text, delivery: Delivery) {
+    claim if delivery is :failed { @failures.index.has(Moment.epoch()) }
+
     // It's due at once, even if the clock is set back.
     if delivery is :failed { @failures.add(Moment.epoch()) }
   }
@@ -188,6 +190,8 @@ pub State is saved_state.Stored {
       proved require change.queues_nothing_twice()
       proved require change.remembers_who_was_alerted()
       proved require change.takes_back_just_the_stranded_alerts()
+      proved require change.fails_only_refused_alerts()
+      proved require change.overlooks_no_failure()
     }
 
     may_change_operators = operators.all_changes(before.operators, (id, _, _) => {
