@@ -2,7 +2,7 @@
 // what checks the timer, the sending and the page together, for several tunnels and operators.
 import server/scenarios { Checkpoint, checkpoint, power_loss, set_peer, start, wait }
 import ./merge { Event }
-import ./scenes { Person, add_operator, established_tunnel, log_in, report, with_server }
+import ./scenes { Person, add_operator, established_tunnel, log_in, refuse, report, with_server }
 import ./watch { Side }
 
 with scenarios
@@ -18,6 +18,7 @@ type Action =
   | remove_ann
   | set_relay(is_up: Bool)
   | lose_power
+  | refuse_ann_for_a_while
 
 // The grace period of 60 s ends during a disagreement's second pause.
 const pause = 40s
@@ -66,6 +67,13 @@ fn Model.alert(edit self, name: Name) {
   }
 }
 
+fn Model.pass_on(edit self, name: Name) {
+  for who in @operators.filter(who => not @tunnels[Int(name)].alerted.has(who)) {
+    @tunnels[Int(name)].alerted.push(who)
+    @subjects.push((who, "ALERT: the ends of tunnel {name} disagree"))
+  }
+}
+
 fn Model.end_disagreement(edit self, name: Name, subject: Str) {
   if @tunnels[Int(name)].pauses_apart >= 2 {
     remaining = @tunnels[Int(name)].alerted.filter(who => @operators.has(who))
@@ -108,7 +116,7 @@ fn Model.act(edit self, action: Action) {
       @tunnels[Int(name)].is_removed = true
     }
     :remove_ann => @operators.retain(who => who != :ann)
-    :set_relay(_) | :lose_power => {}
+    :set_relay(_) | :lose_power | :refuse_ann_for_a_while => {}
   }
 }
 
@@ -121,15 +129,34 @@ fn subjects_sent(since: Checkpoint, who: Who, name: Name) -> List<Text> {
 }
 
 // The model doesn't know when the relay is tried, so this looks at what Ann had been sent.
+fn Model.waits_only_for_ann(self, since: Checkpoint, name: Name) -> Bool {
+  tunnel = @tunnels[Int(name)]
+  tunnel.pauses_apart >= 2
+    and tunnel.alerted == [:ann]
+    and subjects_sent(since, :ann, name) != @owed(:ann, name)
+}
+
 fn alert_in_place_of_ann(edit model: Model, since: Checkpoint) {
   for name in Name.all {
-    tunnel = model.tunnels[Int(name)]
-    was_hers_alone = tunnel.pauses_apart >= 2 and tunnel.alerted == [:ann]
-    if was_hers_alone and subjects_sent(since, :ann, name) != model.owed(:ann, name) {
+    if model.waits_only_for_ann(since, name) {
       model.alert(name)
       wait(100ms)  // for the timer
     }
   }
+}
+
+// It lasts long enough for an alert to fail, and the relay then takes all that's waiting.
+fn refuse_ann_for_a_while(edit model: Model, since: Checkpoint) {
+  set_peer("smtp", :ok)
+  refuse("ann", 554)
+  wait(25m, jumps: 25)
+  for _ in 0..2 { model.pass_time() }
+  for name in Name.all {
+    if model.waits_only_for_ann(since, name) { model.pass_on(name) }
+  }
+
+  set_peer("smtp", :ok)
+  wait(3m)
 }
 
 fn compare_with_model(steps: [Step]) {
@@ -158,6 +185,10 @@ fn compare_with_model(steps: [Step]) {
         :remove_tunnel(name) => _ = admin.delete("/tunnels/{tunnels[Int(name)].id}")
         :remove_ann => _ = admin.delete("/operators/{ids[Int(Who.ann)]}")
         :set_relay(is_up) => set_peer("smtp", if is_up { :ok } else { :down })
+        :refuse_ann_for_a_while => {
+          refuse_ann_for_a_while(edit model, since)
+          live = admin.stream("/board/events")
+        }
         :lose_power => {
           power_loss()
           start([])
@@ -234,6 +265,20 @@ test "an operator is removed with one of their two alerts still waiting" {
     :lose_power,
     :hear(:north, :b, :closed, 5),
     :hear(:south, :b, :closed, 5),
+  ]
+  compare_with_model(actions.map(action => Step { action, then_pauses: true }))
+}
+
+test "of two alerts, the one that the relay never took is passed on" {
+  actions: [Action] = [
+    :set_duty(:ann, true),
+    :hear(:north, :a, :closed, 5),
+    :hear(:south, :a, :closed, 5),
+    :set_relay(is_up: false),
+    :refuse_ann_for_a_while,
+    each(Action.remove_ann, Action.lose_power),
+    :hear(:north, :b, :closed, 5),
+    :remove_tunnel(:south),
   ]
   compare_with_model(actions.map(action => Step { action, then_pauses: true }))
 }
