@@ -289,3 +289,20 @@ test "if anyone can be reached, somebody is told, and nobody twice or without th
   set_time_limit(5m)
   check_that_somebody_is_told(mailboxes, steps)
 }
+
+test "whatever fails as an alert is passed on, the others get it once, and then its resolution" {
+  set_time_limit(5m)
+  with_server(() => {
+    team = set_up()
+    refuse("ann", 550)
+    since = team.disagree()
+    wait(14m + 50s, jumps: 15)
+    simulate(() => wait(80s))
+    wait(10m, jumps: 20)
+    team.agree()
+    wait(2m)
+    for who in [Who.bo, Who.admin] {
+      for news in ["ALERT", "RESOLVED"] { expect copies_sent(since, who, news, 5) == 1 }
+    }
+  })
+}
