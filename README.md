@@ -66,7 +66,7 @@ Bodies are JSON, and these routes use the cookie from `POST /login`.
 | `PUT /operators/:id/duty` | That operator, or an admin | Takes `on_duty` |
 
 ## What's proved and what's tested
-**Proved,** for every route and job. The proofs assume that the server library stores rows and identifies callers as it says. They don't rule out a panic, which saves nothing.
+**Proved,** for every route and job. The proofs assume that the server library stores rows and identifies callers as it says, and never reuses an operator's id. They don't rule out a panic, which saves nothing.
 
 *Agreement and reports*
 - Two ends agree exactly when they share a key and their newest generations are at most one apart, or when neither has a key. A tunnel has an open disagreement exactly when its ends don't agree.

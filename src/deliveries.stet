@@ -37,7 +37,6 @@ pub fn note_removed_operator(edit state: State) {
   }
 
   failed = state.alerted.keys_in(:all).filter(id => has_just_failed(state, id))
-  prove every id: Text { failed.has(id) == has_just_failed(state, id) }
   mark_as_failed(edit state, failed)
 }
 

@@ -64,6 +64,7 @@ pub spec fn Change.fails_only_refused_alerts(self) -> Bool {
   }
 }
 
+// The library never gives a new operator a removed one's id, but the prover doesn't know that.
 pub spec fn Change.overlooks_no_failure(self) -> Bool {
   every tunnel: Text {
     reuses_an_id = any operator: Text {
