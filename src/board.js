@@ -22,9 +22,11 @@ async function send(method, path, body) {
 // The buttons stay in place, since one that's replaced can lose the keyboard's focus or a click.
 function show(html) {
   const fresh = new DOMParser().parseFromString(html, "text/html");
-  for (const id of ["roster", "duty", "status"]) {
-    const [shown, latest] = [document.getElementById(id), fresh.getElementById(id)];
+  const both = (id) => [document.getElementById(id), fresh.getElementById(id)];
+  for (const [shown, latest] of ["roster", "duty", "status"].map(both)) {
     if (shown.innerHTML !== latest.innerHTML) shown.innerHTML = latest.innerHTML;
+  }
+  for (const [shown, latest] of ["controls", "duty"].map(both)) {
     Object.assign(shown.dataset, latest.dataset);
   }
 }

@@ -125,7 +125,7 @@ fn draw_duty(state: State, viewer_id: Str) -> Html {
   }
 
   """
-    <nav data-operator="{markup.attribute_text(viewer_id)}">
+    <nav id="controls" data-operator="{markup.attribute_text(viewer_id)}">
     <span id="roster">On duty: {roster}</span>
     {toggle}
     <button data-action="log-out">Log out</button>

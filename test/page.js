@@ -424,3 +424,14 @@ test("a refresh leaves the buttons in place, and keeps the duty button current",
   await follow(() => tab.click("Go off duty"));
   assert(duty.textContent === "Go on duty" && tab.board.includes("On duty: nobody"));
 });
+
+test("the duty button is for whoever is logged in now", async () => {
+  const bo = { name: "bo@example.com", password: ADMIN.password };
+  await post("/operators", { email: bo.name, password: bo.password });
+  await openBoard(await newSession(bo));
+  tab.cookie = adminCookie; // as when another tab logs in
+  await tab.pass(31 * SECOND);
+  await tab.hear(() => tab.click("Go on duty"));
+  await tab.pass(SECOND);
+  assert(tab.board.includes(`On duty: ${ADMIN.name}<`));
+});
