@@ -2,6 +2,7 @@
 
 ## Open questions
 - **Does an operator who's added after an alert has failed get it?** Here they do, for as long as the relay has accepted no copy, so "once" means once to each operator. Otherwise an alert that had nobody to go to would stay untold, though there's now someone to tell.
+- **Should a large backlog of refused emails fail sooner?** Each is counted only as it's tried, as it is for dropping one, and the sender slows down while the relay refuses. So with thousands waiting, the 15 minutes take much longer (README.md). A refusal could instead count for all of that operator's emails.
 
 ## Rules that must always hold
 1. A normal rekey is never called a disagreement, and ends that share no key always are, unless neither has one.
@@ -23,7 +24,7 @@
 - An end can't start counting generations again, even after `closed`. Its lower reports are ignored, with no sign on the page, as they are after one that was too high by mistake. An admin has to remove the tunnel and add it again.
 - Of two reports with the same generation, the one that arrives last wins, so an end has to send them one at a time.
 - An alert goes to those on duty as it's raised, or to every operator if nobody is. Whoever comes on duty later sees it only on the page.
-- An open disagreement's alert has *failed* when the relay has accepted no copy, and has been refusing the copy of each remaining recipient for 15 minutes. Any wording of a refusal counts, and a copy that waits behind a refused email is being refused too. The time is counted as it is for dropping an email, below.
+- An open disagreement's alert has *failed* when the relay has accepted no copy, and has been refusing the copy of each remaining recipient for 15 minutes. Any wording of a refusal counts, and a copy that waits behind a refused email is being refused too. The time is counted as it is for dropping an email, below, so an outage isn't a refusal. Nor is a 530, which says that the relay wants a login.
 - A failed alert is passed on to every operator who hasn't been sent it, on duty or not, with a line that says why. Nothing is passed on once the disagreement has ended.
 - From the failure until the relay accepts some copy, the tunnel's row says "Alert refused" in place of "Alerted", and its `disagreement` has `"refused": true`, even if there's nobody to pass it to.
 - The resolution goes to those who got the alert, even if they're now off duty. If they've all been removed, it goes to those whom a new alert would.
