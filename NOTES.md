@@ -1,31 +1,38 @@
 # Notes
 
 ## Open questions
-- **Does an operator who's added after an alert has failed get it?** Here they do, for as long as the relay has accepted no copy, so "once" means once to each operator. Otherwise an alert that had nobody to go to would stay untold, though there's now someone to tell.
-- **Should a large backlog of refused emails fail sooner?** Each is counted only as it's tried, as it is for dropping one, and the sender slows down while the relay refuses. So with thousands waiting, the 15 minutes take much longer (README.md). A refusal could instead count for all of that operator's emails.
+- **When does the grace period start if the server is late to save a silence,** as when its disk is full, it's paused, or its clock jumps forward? Here the end is silent, and the disagreement open, since the end's clock ran out, but the grace period starts as that's saved. So a silence that ends before then brings no email. Otherwise one pause of the server could email an alert for every tunnel.
 
 ## Rules that must always hold
-1. A normal rekey is never called a disagreement, and ends that share no key always are, unless neither has one.
+1. A normal rekey is never called a disagreement unless an end is silent, and ends that share no key always are, unless neither has one.
 2. Nobody is emailed about a disagreement that's resolved within the grace period.
-3. A disagreement that outlasts the grace period gets one alert, and one resolution email after it, even if the server restarts or the mail relay is down.
-4. A report with a lower generation than the end's last report never changes the tunnel's state.
+3. A disagreement that outlasts the grace period gets one alert, and one resolution email after it, even if the server restarts or the mail relay is down, and whatever mix of silence, reports and resets keeps it open.
+4. A report with a lower generation than the end's last report never changes the tunnel's state. Only an admin's reset makes the server forget that last report.
 5. A key can report only for its own end of its own tunnel, and only operators can see the tunnels.
 6. A removed admin can do and see nothing, and there's always an admin left.
 7. While the relay would take some operator's email, one bad address never leaves an open disagreement untold.
 8. No operator gets two alerts for one disagreement, and everyone who's sent its alert is sent its resolution, unless removed.
+9. A tunnel with a silence limit never looks well once an end's clock has run out, and an end that's always heard in time is never called silent.
+10. A heartbeat never changes a report.
 
 ## Other rules
-- A disagreement lasts until the ends agree, however their reports change meanwhile. If it starts again, it's a new one, with a new grace period.
+- A disagreement lasts until neither end is silent and the reports agree, however they change meanwhile. If it starts again, it's a new one, with a new grace period.
 - Times are the server's, as each report arrives. One that arrives exactly as the grace period ends is too late, and the period keeps running while the server is down.
 - A new `GRACE_PERIOD` applies only to disagreements that open afterward.
 - Two closed ends agree, whatever their generations.
 - "Differ by at most one generation" compares each end's newest. So an end on keys 1 and 2 agrees with one on keys 2 and 3.
-- A rekey has no time limit, and there's no heartbeat. An end's last report stands until its next, so neither an unfinished rekey nor silence raises an alert.
-- An end can't start counting generations again, even after `closed`. Its lower reports are ignored, with no sign on the page, as they are after one that was too high by mistake. An admin has to remove the tunnel and add it again.
+- A rekey has no time limit. An end's last report stands until its next or a reset, so an unfinished rekey raises no alert, and nor does silence if the tunnel has no limit.
+- An end is *heard* when its heartbeat is current or its report is applied. It goes *silent* when its tunnel's whole limit passes without that, even if it's closed or has never reported, and stays so until it's heard or the limit is taken off.
+- An end's clock starts again when it's heard, when the limit is set to a different value, and when the server starts. None of those but the first ends a silence.
+- A tunnel with a silent end is in disagreement, whatever the reports say. If one is already open, it continues with the deadline that it had.
+- A heartbeat's `idempotency-key` is ignored, so each one counts. A heartbeat refreshes the page only if it ends a silence.
+- An end can't start counting generations again by itself, even after `closed`. Its lower reports are ignored, as they are after one that was too high by mistake, and the page shows that only as silence. An admin has to reset the end.
+- A reset forgets one end's last report, and leaves its key, silence and clock alone. A retry of a report from before the reset still gets its first answer, and isn't applied.
+- If a reset, or taking the limit off, ends a disagreement that has outlasted its grace period, the resolution has the usual subject, and says that an admin's change ended it.
 - Of two reports with the same generation, the one that arrives last wins, so an end has to send them one at a time.
 - An alert goes to those on duty as it's raised, or to every operator if nobody is. Whoever comes on duty later sees it only on the page.
-- An open disagreement's alert has *failed* when the relay has accepted no copy, and has been refusing the copy of each remaining recipient for 15 minutes. Any wording of a refusal counts, and a copy that waits behind a refused email is being refused too. The time is counted as it is for dropping an email, below, so an outage isn't a refusal. Nor is a 530, which says that the relay wants a login.
-- A failed alert is passed on to every operator who hasn't been sent it, on duty or not, with a line that says why. Nothing is passed on once the disagreement has ended.
+- An open disagreement's alert has *failed* when the relay has accepted no copy, and has been refusing the copy of each remaining recipient for 15 minutes. Any wording of a refusal counts, and a copy that waits behind a refused email is being refused too. The time is counted as it is for dropping an email, below, so an outage isn't a refusal. Nor is a 530, which says that the relay wants a login. Each copy's refusals are counted only as it's tried, so a large backlog takes longer to fail.
+- A failed alert is passed on to every operator who hasn't been sent it, on duty or not, with a line that says why. That includes one who's added later, for as long as the relay has accepted no copy. Nothing is passed on once the disagreement has ended.
 - From the failure until the relay accepts some copy, the tunnel's row says "Alert refused" in place of "Alerted", and its `disagreement` has `"refused": true`, even if there's nobody to pass it to.
 - The resolution goes to those who got the alert, even if they're now off duty. If they've all been removed, it goes to those whom a new alert would.
 - Removing a tunnel revokes its keys, and sends the resolution if its disagreement has outlasted the grace period.
