@@ -9,7 +9,7 @@ import ./merge { Report }
 import ./outbox
 import ./owed { is_listed, is_on_call, is_on_duty, is_operator }
 import ./state { Email, Operator, State, Tunnel, database }
-import ./watch { Episode, Side }
+import ./watch { Episode, Side, SilenceLimit }
 
 pub fn add_timers(edit router: http.Router<Text>) {
   router.background(() => {
@@ -99,6 +99,12 @@ pub fn record_report(
 spec fn last_report(state: State, id: Str, side: Side) -> Report? {
   tunnel = try state.tunnels.row(id)
   if side is :a { tunnel.watch.a } else { tunnel.watch.b }
+}
+
+pub fn set_silence_limit(edit state: State, id: Str, limit: SilenceLimit?) {
+  var tunnel = error.found(state.tunnels.get(id))
+  tunnel.watch.set_limit(limit)
+  state.tunnels.put(id, tunnel)
 }
 
 // Removing a tunnel ends its disagreement, so whoever was alerted is told.

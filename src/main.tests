@@ -20,7 +20,7 @@ fn set_up_tunnel(name: Str) -> Customer {
     people: [ends.a, ends.b, anonymous()],
     staff: [admin, on_duty],
     staff_only: ["/tunnels/*", "/operators/*", "/board/*", "/password", "/logout"],
-    refused: [(on_duty, "POST DELETE /tunnels/*"), (on_duty, "POST DELETE /operators/*")],
+    refused: [(on_duty, "POST PUT DELETE /tunnels/*"), (on_duty, "POST DELETE /operators/*")],
     leavers: [(spare.client, admin.new_request("DELETE", "/operators/{spare.id}", ""))],
   }
 }

@@ -62,6 +62,10 @@ pub fn established_tunnel(admin: TestClient, name: Str) -> Ends {
   Ends { id, a, b }
 }
 
+pub fn set_limit(admin: TestClient, id: Str, seconds: Int) -> Reply {
+  admin.put("/tunnels/{id}/silence_limit", json.object().put("seconds", seconds).finish())
+}
+
 // The relay answers this operator's address with the code, until the next `set_peer`.
 pub fn refuse(name: Str, code: Int) {
   behavior = Behavior { response: :status(code), path: "{name}@example.com" }

@@ -128,6 +128,12 @@ pub State is saved_state.Stored {
       message: "There are too many tunnels.",
     )
 
+    may_change_limits = tunnels.all_changes(before.tunnels, (_, was, is_now) => {
+      tx.role >= admin_role or is_now?.watch.silence_limit == was?.watch.silence_limit
+    })
+
+    tx.guard_rule("only an admin changes a silence limit", may_change_limits)
+
     never_goes_back = tunnels.all_changes(before.tunnels, (_, was, is_now) => {
       (some(earlier), some(later)) = (was, is_now) else return true
       is_no_older(later.watch.a, earlier.watch.a) and is_no_older(later.watch.b, earlier.watch.b)

@@ -6,11 +6,11 @@ with settings.Given = settings.give(Grace { period: 60s })
 
 fn second(n: Int) -> Moment { Moment.epoch() + 1s * n }
 
-fn silent() -> Tunnel { Tunnel { name: "north", site_a: "Oslo", site_b: "Bergen" } }
+fn unreported() -> Tunnel { Tunnel { name: "north", site_a: "Oslo", site_b: "Bergen" } }
 
 // Only end A is up, and the grace period ends at second 60.
 fn disagreeing(generation: u8 = 5, since: Int = 0, grace: Duration = 60s) -> Tunnel {
-  var tunnel = silent()
+  var tunnel = unreported()
   _ = tunnel.watch.apply(:a, Report { event: :established, generation }, second(since), grace)
   tunnel
 }
@@ -71,10 +71,10 @@ test "an episode is alerted once, after its grace" {
 }
 
 test "a new episode gets the grace period, from now" {
-  expect may_become(silent(), disagreeing(since: 30), at: 30)
-  expect not may_become(silent(), disagreeing(grace: 90s), at: 30)
-  expect not may_become(silent(), disagreeing(since: 31, grace: 59s), at: 30)
-  expect not may_become(silent(), disagreeing(since: 30, grace: each(0s, 59s, 61s)), at: 30)
+  expect may_become(unreported(), disagreeing(since: 30), at: 30)
+  expect not may_become(unreported(), disagreeing(grace: 90s), at: 30)
+  expect not may_become(unreported(), disagreeing(since: 31, grace: 59s), at: 30)
+  expect not may_become(unreported(), disagreeing(since: 30, grace: each(0s, 59s, 61s)), at: 30)
 }
 
 test "an alert is queued only as the grace period ends" {
@@ -156,6 +156,12 @@ test "only an admin removes a tunnel or changes another operator" {
   expect is_allowed(agreeing(), 0, state => state.operators.put("ann", operator))
   expect not is_allowed(agreeing(), 0, state => state.operators.put("bo", operator))
   expect not is_allowed(agreeing(), 0, state => state.tunnels.remove("t"))
+}
+
+test "only an admin changes a silence limit" {
+  var limited = agreeing()
+  limited.watch.set_limit(60)
+  expect not may_become(agreeing(), limited, at: 1) and not may_become(limited, agreeing(), at: 1)
 }
 
 test "nobody reports for an end without its key" {

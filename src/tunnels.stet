@@ -7,12 +7,15 @@ import ./endpoints
 import ./episodes
 import ./merge { Report }
 import ./state { Label, State, Tunnel, database }
+import ./watch { SilenceLimit }
 
 pub fn add_routes(edit router: http.Router<Text>) {
   router.read("GET /tunnels", list)
   router.read("GET /tunnels/:id", show)
   router.write("POST /tunnels", add)
   router.write("DELETE /tunnels/:id", remove)
+  router.write("PUT /tunnels/:id/silence_limit", put_limit)
+  router.write("DELETE /tunnels/:id/silence_limit", remove_limit)
 }
 
 data EndReply { site: Text, report: Report? }
@@ -23,6 +26,7 @@ data TunnelReply {
   name: Text,
   a: EndReply,
   b: EndReply,
+  silence_limit: SilenceLimit?,
   disagreement: DisagreementReply?,
 }
 
@@ -37,6 +41,7 @@ fn reply_for(state: State, id: Str, tunnel: Tunnel) -> TunnelReply {
     name: tunnel.name,
     a: EndReply { site: tunnel.site_a, report: tunnel.watch.a },
     b: EndReply { site: tunnel.site_b, report: tunnel.watch.b },
+    silence_limit: tunnel.watch.silence_limit,
     disagreement: tunnel.watch.episode.map(episode => DisagreementReply {
       since: episode.since,
       grace_ends: episode.grace_ends,
@@ -82,5 +87,22 @@ fn remove(admin: Staff<Text>, request: Request, id: Str) -> Response {
     episodes.remove_tunnel(edit state, edit tx, id)
     endpoints.revoke_keys(edit tx, id)
     http.empty(204)
+  })
+}
+
+data NewLimit is Json { seconds: SilenceLimit }
+
+fn put_limit(admin: Staff<Text>, request: Request, id: Str, new: NewLimit) -> Response {
+  change_limit(admin, request, id, new.seconds)
+}
+
+fn remove_limit(admin: Staff<Text>, request: Request, id: Str) -> Response {
+  change_limit(admin, request, id, none)
+}
+
+fn change_limit(admin: Staff<Text>, request: Request, id: Str, limit: SilenceLimit?) -> Response {
+  database.write(request, admin, (state, _) => {
+    episodes.set_silence_limit(edit state, id, limit)
+    http.json_of(200, reply_for(state, id, error.found(state.tunnels.get(id))))
   })
 }

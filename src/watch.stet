@@ -10,10 +10,14 @@ pub Side is Json
 // An unbroken stretch of disagreement, however the reports change during it.
 pub data Episode { since: Moment, grace_ends: Moment, is_alerted: Bool = false }
 
+// How many seconds an end may go unheard.
+pub type SilenceLimit = Int where 1 <= it <= 86_400
+
 pub type Watch {
   pub readonly a: Report? = none,
   pub readonly b: Report? = none,
   pub readonly episode: Episode? = none,
+  pub readonly silence_limit: SilenceLimit? = none,
 }
   claim (@episode is none) == ends_agree(@a, @b)
 
@@ -105,3 +109,5 @@ pub fn Watch.apply(edit self, side: Side, report: Report, now: Moment, grace: Du
   if @episode is none { @episode = Episode { since: now, grace_ends: now + grace } }
   false
 }
+
+pub fn Watch.set_limit(edit self, limit: SilenceLimit?) { @silence_limit = limit }
