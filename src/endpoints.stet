@@ -1,5 +1,5 @@
-// Each end of a tunnel has one API key, and posts its reports with it. The key alone says which end
-// is reporting, so a report can't name another.
+// Each end of a tunnel has one API key, and posts its reports and heartbeats with it. The key alone
+// says which end is reporting, so a report can't name another.
 import error
 import json { Json }
 import settings
@@ -21,12 +21,15 @@ pub fn add_routes(edit router: http.Router<Text>) {
   router.write("DELETE /tunnels/:id/ends/:side/key", revoke_key)
 }
 
-pub fn add_report_route(edit router: http.Router<Text>) {
-  claim never uses saved_state.Store except [post_report]
+pub fn add_key_routes(edit router: http.Router<Text>) {
+  claim never uses saved_state.Store except [post_report, post_heartbeat]
 
-  // A report counts even if its sender hangs up on a busy server.
+  // Each counts even if its sender hangs up on a busy server.
   for_keys = http.Options { caller_kinds: ["team_key"], slow: :finish }
-  router.with(for_keys, group => group.write("POST /reports", post_report))
+  router.with(for_keys, group => {
+    group.write("POST /reports", post_report)
+    group.write("POST /heartbeats", post_heartbeat)
+  })
 }
 
 // Call this in the change that removes the tunnel.
@@ -111,5 +114,32 @@ fn post_report(key: SignedIn<Text>, request: Request, report: Report) -> Respons
     end = End.from_team(team) else panic("every key is issued for an end")
     applied = episodes.record_report(edit state, edit tx, end.tunnel_id, end.side, report, grace)
     http.json_of(200, ReportReply { applied })
+  })
+}
+
+data HeartbeatReply is Json { current: Bool }
+
+// Unlike `write`, `change` ignores an idempotency key, so every heartbeat counts.
+fn post_heartbeat(key: SignedIn<Text>, beat: Report) -> HeartbeatReply {
+  claim never uses saved_state.Store except [saved_state.Database.change]
+  claim saved_state.Database.change.calls.size <= 1
+
+  claim before episodes.record_heartbeat(id: tunnel_id, side: side, beat: recorded) {
+    recorded == beat and any api_keys.team_of(_, caller) returned some(team) {
+      caller.id == key.id and team == End { tunnel_id, side }.team()
+    }
+  }
+
+  database.change(key, (state, tx) => {
+    // As with a report, neither the reply nor a refusal says anything of the other end.
+    claim if succeeds {
+      any episodes.record_heartbeat returned current { result.current == current }
+    }
+
+    claim fails == (api_keys.team_of returned none)
+
+    team = api_keys.team_of(tx.members, key) else fail error.new(401)
+    end = End.from_team(team) else panic("every key is issued for an end")
+    HeartbeatReply { current: episodes.record_heartbeat(state, end.tunnel_id, end.side, beat) }
   })
 }

@@ -2,7 +2,7 @@ import tasks
 import server/scenarios { TestClient, anonymous, day, move_clock, power_loss, start, wait }
 import ./merge { Event }
 import ./scenes {
-  add_operator, add_tunnel, established_tunnel, key_for, log_in, report, with_server,
+  add_operator, add_tunnel, established_tunnel, heartbeat, key_for, log_in, report, with_server,
 }
 
 with scenarios
@@ -94,6 +94,50 @@ test "a key stops working once it's replaced or revoked, or its tunnel is remove
 
     expect admin.delete("/tunnels/{north.id}").status() == 204
     expect report(north.b, "closed", 5).status() == 401
+  })
+}
+
+test "a heartbeat is current only if it repeats its own end's last report, and changes none" {
+  with_server(() => {
+    admin = log_in("admin")
+    north = established_tunnel(admin, "north")
+    _ = report(north.b, "rekeyed", 6)
+    before = admin.get("/tunnels/{north.id}").body
+
+    // One idempotency key for them all makes no difference.
+    end = north.a.with_header("idempotency-key", "same")
+    for event in Event.all {
+      for generation in 4..=6 {
+        is_current = event is :established and generation == 5
+        expect heartbeat(end, event.name, generation).body == "\{\"current\":{is_current}}"
+      }
+    }
+
+    expect heartbeat(end, "established", -1).status() == 400
+    expect admin.get("/tunnels/{north.id}").body == before
+
+    unreported = key_for(admin, add_tunnel(admin, "south"), "a")
+    expect heartbeat(unreported, "closed", 0).json_at("current") == "false"
+  })
+}
+
+test "only a key that still works sends a heartbeat" {
+  with_server(() => {
+    admin = log_in("admin")
+    north = established_tunnel(admin, "north")
+    expect admin.delete("/tunnels/{north.id}/ends/a/key").status() == 204
+    for client in [north.a, admin, anonymous()] {
+      expect heartbeat(client, "established", 5).status() == 401
+    }
+
+    (removed, beat) = simulate(only: [], () => {
+      tasks.all(
+        () => admin.delete("/tunnels/{north.id}"),
+        () => heartbeat(north.b, "established", 5),
+      )
+    })
+
+    expect removed.status() == 204 and beat.status() is 200 | 401
   })
 }
 

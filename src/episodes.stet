@@ -96,6 +96,14 @@ pub fn record_report(
   true
 }
 
+// Returns whether the heartbeat is current.
+pub fn record_heartbeat(state: State, id: Str, side: Side, beat: Report) -> Bool {
+  claim result == (last_report(state, id, side) == beat)
+
+  tunnel = state.tunnels.get(id) else panic("a tunnel's keys are revoked as it's removed")
+  tunnel.watch.end(side) == beat
+}
+
 spec fn last_report(state: State, id: Str, side: Side) -> Report? {
   tunnel = try state.tunnels.row(id)
   if side is :a { tunnel.watch.a } else { tunnel.watch.b }

@@ -23,6 +23,7 @@ import ./watch
 // The claims on these functions cover every report and every key, since there's no way round them.
 claim never uses watch.Watch.apply except [episodes.record_report]
 claim never uses episodes.record_report except [endpoints.post_report]
+claim never uses episodes.record_heartbeat except [endpoints.post_heartbeat]
 claim never uses api_keys.add except [endpoints.issue_key]
 claim never uses api_keys.create
 
@@ -34,19 +35,19 @@ fn add_routes(edit router: http.Router<Text>, mailer: Mailer) {
     add_operator_routes,
     accounts.add_login_route,
     board.add_public_routes,
-    endpoints.add_report_route,
+    endpoints.add_key_routes,
     add_health_check,
   ]
   claim never uses http.Router.with except [
     add_operator_routes,
     accounts.add_login_route,
-    endpoints.add_report_route,
+    endpoints.add_key_routes,
   ]
 
   add_operator_routes(edit router)
   accounts.add_login_route(edit router)
   board.add_public_routes(edit router)
-  endpoints.add_report_route(edit router)
+  endpoints.add_key_routes(edit router)
   add_health_check(edit router)
   episodes.add_timers(edit router)
   outbox.add_sender(edit router, mailer)

@@ -52,6 +52,10 @@ pub fn report(end: TestClient, event: Str, generation: Int) -> Reply {
   end.post("/reports", json.object().put("event", event).put("generation", generation).finish())
 }
 
+pub fn heartbeat(end: TestClient, event: Str, generation: Int) -> Reply {
+  end.post("/heartbeats", json.object().put("event", event).put("generation", generation).finish())
+}
+
 pub data Ends { id: Text, a: TestClient, b: TestClient }
 
 // Adds a tunnel whose ends are both established on generation 5.
