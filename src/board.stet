@@ -145,8 +145,8 @@ fn draw_row(tunnel: Tunnel, is_refused: Bool) -> Html {
 
   """
     <tr><th>{tunnel.name}</th>
-    <td><b>{tunnel.site_a}</b> {wording.end_status(tunnel.watch.a)}</td>
-    <td><b>{tunnel.site_b}</b> {wording.end_status(tunnel.watch.b)}</td>
+    <td><b>{tunnel.site_a}</b> {wording.end_status(tunnel.watch, :a)}</td>
+    <td><b>{tunnel.site_b}</b> {wording.end_status(tunnel.watch, :b)}</td>
     <td>{wording.when(episode.since)}</td>{alert}</tr>
     """
 }

@@ -138,8 +138,10 @@ fn post_heartbeat(key: SignedIn<Text>, beat: Report) -> HeartbeatReply {
 
     claim fails == (api_keys.team_of returned none)
 
+    grace = settings.Given<Grace>.get().period
     team = api_keys.team_of(tx.members, key) else fail error.new(401)
     end = End.from_team(team) else panic("every key is issued for an end")
-    HeartbeatReply { current: episodes.record_heartbeat(state, end.tunnel_id, end.side, beat) }
+    current = episodes.record_heartbeat(edit state, edit tx, end.tunnel_id, end.side, beat, grace)
+    HeartbeatReply { current }
   })
 }

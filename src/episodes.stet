@@ -1,14 +1,16 @@
 // The changes that open, alert and end a stored tunnel's disagreements. Each email goes into the
 // outbox in the change that causes it, so a crash can't lose one or add a second.
 import error
+import settings
 import server/http
 import server/jobs
 import server/saved_state { Tx }
+import ./clocks
 import ./deliveries
 import ./merge { Report }
 import ./outbox
 import ./owed { is_listed, is_on_call, is_on_duty, is_operator }
-import ./state { Email, Operator, State, Tunnel, database }
+import ./state { Email, Grace, News, Operator, State, Tunnel, database }
 import ./watch { Episode, Side, SilenceLimit }
 
 pub fn add_timers(edit router: http.Router<Text>) {
@@ -19,6 +21,22 @@ pub fn add_timers(edit router: http.Router<Text>) {
   router.background(() => {
     jobs.when_due(database, state => state.deliveries.times(it => it.failures), pass_on_alert)
   })
+
+  router.background(() => {
+    jobs.when_due(
+      database,
+      state => state.clocks.times(it => it.runs_out),
+      (state, tx, id) => {
+        go_silent(edit state, tx.now, id, settings.Given<Grace>.get().period)
+      },
+    )
+  })
+}
+
+fn go_silent(edit state: State, now: Moment, id: Str, grace: Duration) {
+  var tunnel = state.tunnels.get(id) else panic("a tunnel's clocks go as it's removed")
+  clocks.note_silence(edit state, id, edit tunnel.watch, now, grace)
+  state.tunnels.put(id, tunnel)
 }
 
 fn end_grace_period(edit state: State, edit tx: Tx, id: Str) {
@@ -80,28 +98,36 @@ pub fn record_report(
   var tunnel = state.tunnels.get(id) else panic("a tunnel's keys are revoked as it's removed")
   if tunnel.watch.is_stale(side, report) { return false }
 
-  // The timer may be late, as it is just after a restart.
-  alert_if_due(edit state, edit tx, id, edit tunnel)
-  episode = tunnel.watch.episode
-  if tunnel.watch.apply(side, report, tx.now, grace) and episode is some(ended) {
-    resolve(edit state, edit tx, id, Email {
-      news: :agreed,
-      at: tx.now,
-      since: ended.since,
-      tunnel,
-    })
+  clocks.restart(edit state, id, side, tunnel.watch, tx.now)
+  catch_up(edit state, edit tx, id, edit tunnel, grace)
+  if tunnel.watch.apply(side, report, tx.now, grace) {
+    resolve(edit state, edit tx, id, :agreed, tunnel)
   }
 
   state.tunnels.put(id, tunnel)
   true
 }
 
-// Returns whether the heartbeat is current.
-pub fn record_heartbeat(state: State, id: Str, side: Side, beat: Report) -> Bool {
-  claim result == (last_report(state, id, side) == beat)
+// Returns false if the heartbeat isn't current, and then changes nothing.
+pub fn record_heartbeat(
+  edit state: State,
+  edit tx: Tx,
+  id: Str,
+  side: Side,
+  beat: Report,
+  grace: Duration,
+) -> Bool {
+  claim result == (last_report(old state, id, side) == beat)
 
-  tunnel = state.tunnels.get(id) else panic("a tunnel's keys are revoked as it's removed")
-  tunnel.watch.end(side) == beat
+  var tunnel = state.tunnels.get(id) else panic("a tunnel's keys are revoked as it's removed")
+  if tunnel.watch.end(side) != beat { return false }
+  clocks.restart(edit state, id, side, tunnel.watch, tx.now)
+  if not tunnel.watch.is_silent(side) { return true }
+
+  catch_up(edit state, edit tx, id, edit tunnel, grace)
+  if tunnel.watch.end_silence(side) { resolve(edit state, edit tx, id, :agreed, tunnel) }
+  state.tunnels.put(id, tunnel)
+  true
 }
 
 spec fn last_report(state: State, id: Str, side: Side) -> Report? {
@@ -109,9 +135,19 @@ spec fn last_report(state: State, id: Str, side: Side) -> Report? {
   if side is :a { tunnel.watch.a } else { tunnel.watch.b }
 }
 
-pub fn set_silence_limit(edit state: State, id: Str, limit: SilenceLimit?) {
+pub fn set_silence_limit(
+  edit state: State,
+  edit tx: Tx,
+  id: Str,
+  limit: SilenceLimit?,
+  grace: Duration,
+) {
   var tunnel = error.found(state.tunnels.get(id))
-  tunnel.watch.set_limit(limit)
+  if limit == tunnel.watch.silence_limit { return }
+  if limit is none { state.clocks.remove(id) }
+  catch_up(edit state, edit tx, id, edit tunnel, grace)
+  if tunnel.watch.set_limit(limit) { resolve(edit state, edit tx, id, :ended_by_admin, tunnel) }
+  for side in Side.all { clocks.restart(edit state, id, side, tunnel.watch, tx.now) }
   state.tunnels.put(id, tunnel)
 }
 
@@ -119,16 +155,9 @@ pub fn set_silence_limit(edit state: State, id: Str, limit: SilenceLimit?) {
 pub fn remove_tunnel(edit state: State, edit tx: Tx, id: Str) {
   var tunnel = error.found(state.tunnels.get(id))
   alert_if_due(edit state, edit tx, id, edit tunnel)
-  if tunnel.watch.episode is some(ended) and ended.is_alerted {
-    resolve(edit state, edit tx, id, Email {
-      news: :removed,
-      at: tx.now,
-      since: ended.since,
-      tunnel,
-    })
-  }
-
+  if tunnel.watch.is_alerted() { resolve(edit state, edit tx, id, :removed, tunnel) }
   state.tunnels.remove(id)
+  state.clocks.remove(id)
 }
 
 pub fn add_operator(edit state: State, operator_id: Str, operator: Operator) {
@@ -196,6 +225,12 @@ spec fn has_taken_back(before: State, after: State, is_chosen: fn(Text) -> Bool)
     }
 }
 
+// The timers may be late, as they are just after a restart, so a change first does what's due.
+fn catch_up(edit state: State, edit tx: Tx, id: Str, edit tunnel: Tunnel, grace: Duration) {
+  alert_if_due(edit state, edit tx, id, edit tunnel)
+  clocks.note_silence(edit state, id, edit tunnel.watch, tx.now, grace)
+}
+
 fn alert_if_due(edit state: State, edit tx: Tx, id: Str, edit tunnel: Tunnel) {
   episode = tunnel.watch.episode else return
   if not tunnel.watch.raise_alert_if_due(tx.now) { return }
@@ -205,7 +240,10 @@ fn alert_if_due(edit state: State, edit tx: Tx, id: Str, edit tunnel: Tunnel) {
   state.alerted.put(id, recipients)
 }
 
-fn resolve(edit state: State, edit tx: Tx, id: Str, email: Email) {
+// Call this before the tunnel is saved, while its row still has the episode.
+fn resolve(edit state: State, edit tx: Tx, id: Str, news: News, tunnel: Tunnel) {
+  ended = state.tunnels.get(id)?.watch.episode else panic("only a saved episode is alerted")
+  email = Email { news, at: tx.now, since: ended.since, tunnel }
   outbox.add(edit state, edit tx, Set.of(whom_to_follow_up(state, id)), id, email)
   deliveries.forget(edit state, id)
 }

@@ -9,9 +9,11 @@ import server/auth
 import server/config
 import server/http
 import server/members
+import server/rules
 import server/saved_state
 import ./accounts
 import ./board
+import ./clocks
 import ./endpoints
 import ./episodes
 import ./operators { NamedAdmin }
@@ -94,6 +96,7 @@ fn main() {
   with settings.Given = settings.give(grace), settings.Given = settings.give(named_admin) {
     with saved_state.Store = database.open(store_options) {
       operators.add_admin()
+      database.change(rules.no_caller(), (state, tx) => clocks.restart_all(edit state, tx.now))
       cores.each(config.core_count(port), _ => {
         mailer = Mailer.from_settings()
         http.serve(

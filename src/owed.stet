@@ -143,7 +143,7 @@ spec fn kind_of(news: News) -> Kind {
   match news {
     :alert => :alert
     :passed_on => :passed_on
-    :agreed | :removed => :resolution
+    :agreed | :removed | :ended_by_admin => :resolution
   }
 }
 

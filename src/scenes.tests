@@ -6,11 +6,13 @@ import server/scenarios {
 }
 import ./main
 
-pub fn with_server(scene: fn()) {
+pub fn with_server(scene: fn()) { with_grace_period(60s, scene) }
+
+pub fn with_grace_period(grace: Duration, scene: fn()) {
   settings = [
     "ADMIN_EMAIL=admin@example.com",
     "ADMIN_PASSWORD=admin password",
-    "GRACE_PERIOD=60s",
+    "GRACE_PERIOD={grace.seconds()}s",
     "MAIL_FROM=watch@example.com",
     "SMTP={mail_relay_address("smtp")}",
   ]

@@ -6,7 +6,7 @@ import ./ends { End }
 import ./merge { Report }
 import ./owed { Change }
 import ./refusals { Refusals }
-import ./watch { Episode, Side, Watch }
+import ./watch { Episode, Side, Times, Watch }
 
 pub data Operator { email: Text, is_on_duty: Bool = false }
 
@@ -54,8 +54,14 @@ pub DeliveryIndexes is store.Indexes<Text, Delivery> {
   }
 }
 
-// An alert, one of the two ways in which it's resolved, or a failed alert that's being passed on.
-pub type News = alert | agreed | removed | passed_on
+pub data ClockIndexes { runs_out: store.Due }
+
+pub ClockIndexes is store.Indexes<Text, Times> {
+  fn add_keys(edit self, _id: Text, clocks: Times) { @runs_out.add(clocks.earliest()) }
+}
+
+// An alert, one of the three ways in which it's resolved, or a failed alert that's being passed on.
+pub type News = alert | agreed | removed | passed_on | ended_by_admin
 
 // It has the tunnel as it was `at` that time, so that every try sends the same text. The
 // disagreement began at `since`.
@@ -63,6 +69,8 @@ pub data Email { news: News, at: Moment, since: Moment, tunnel: Tunnel }
 
 pub type State {
   pub tunnels: store.Table<Text, Tunnel, store.InMemory, TunnelIndexes> = store.Table(),
+  // By tunnel, for those that have a silence limit: when each end's clock runs out.
+  pub clocks: store.Table<Text, Times, store.Unsaved, ClockIndexes> = store.Table(),
   pub operators: store.Table<Text, Operator> = store.Table(),  // by member id
   // The operators who were alerted to each tunnel's open disagreement.
   pub alerted: store.Table<Text, List<Text>> = store.Table(),
@@ -108,6 +116,7 @@ pub State is saved_state.Stored {
     // A new table won't compile until it's listed here.
     State {
       tunnels,
+      clocks: _,
       operators,
       alerted: _,
       deliveries: _,
@@ -153,7 +162,9 @@ pub State is saved_state.Stored {
     grace = settings.Given<Grace>.get().period
     grace_is_whole = tunnels.all_changes(before.tunnels, (_, was, is_now) => {
       (none, some(opened)) = (was?.watch.episode, is_now?.watch.episode) else return true
-      opened.since == tx.now and opened.grace_ends == tx.now + grace
+      opened.since == (is_now?.watch.silent_since.earliest() else tx.now)
+        and opened.since <= tx.now
+        and opened.grace_ends == tx.now + grace
     })
 
     kept_grace = tx.keeps_rule("a new episode gets the grace period, from now", grace_is_whole)
@@ -174,7 +185,7 @@ pub State is saved_state.Stored {
       was is none
         and email.tunnel.name == tunnel.name
         and email.since == tunnel.watch.episode?.since
-        and (email.news is :alert | :passed_on or (email.news is :agreed) == tunnels.has(id))
+        and (email.news is :alert | :passed_on or (email.news is :removed) != tunnels.has(id))
     })
 
     kept_words =
@@ -264,6 +275,7 @@ fn is_due(news: News, was: Episode, later: Episode?, now: Moment) -> Bool {
   match news {
     :alert => not was.is_alerted and was.grace_ends <= now and later?.is_alerted != false
     :passed_on => was.is_alerted and later == was
-    :agreed | :removed => (was.is_alerted or was.grace_ends <= now) and later is none
+    :agreed | :removed | :ended_by_admin =>
+      (was.is_alerted or was.grace_ends <= now) and later is none
   }
 }

@@ -160,7 +160,7 @@ test "only an admin removes a tunnel or changes another operator" {
 
 test "only an admin changes a silence limit" {
   var limited = agreeing()
-  limited.watch.set_limit(60)
+  _ = limited.watch.set_limit(60)
   expect not may_become(agreeing(), limited, at: 1) and not may_become(limited, agreeing(), at: 1)
 }
 

@@ -1,12 +1,13 @@
 // The routes that register tunnels and show what their ends have reported.
 import error
 import json { Json }
+import settings
 import server/http { Created, Reply, Request, Response, SignedIn, Staff }
 import server/verbs { Verbs }
 import ./endpoints
 import ./episodes
 import ./merge { Report }
-import ./state { Label, State, Tunnel, database }
+import ./state { Grace, Label, State, Tunnel, database }
 import ./watch { SilenceLimit }
 
 pub fn add_routes(edit router: http.Router<Text>) {
@@ -18,7 +19,7 @@ pub fn add_routes(edit router: http.Router<Text>) {
   router.write("DELETE /tunnels/:id/silence_limit", remove_limit)
 }
 
-data EndReply { site: Text, report: Report? }
+data EndReply { site: Text, report: Report?, silent_since: Moment? }
 data DisagreementReply { since: Moment, grace_ends: Moment, alerted: Bool, refused: Bool }
 
 data TunnelReply {
@@ -36,11 +37,12 @@ TunnelReply is Json { writes_null = true }
 TunnelsReply is Json { writes_null = true }
 
 fn reply_for(state: State, id: Str, tunnel: Tunnel) -> TunnelReply {
+  silent_since = tunnel.watch.silent_since
   TunnelReply {
     id,
     name: tunnel.name,
-    a: EndReply { site: tunnel.site_a, report: tunnel.watch.a },
-    b: EndReply { site: tunnel.site_b, report: tunnel.watch.b },
+    a: EndReply { site: tunnel.site_a, report: tunnel.watch.a, silent_since: silent_since.a },
+    b: EndReply { site: tunnel.site_b, report: tunnel.watch.b, silent_since: silent_since.b },
     silence_limit: tunnel.watch.silence_limit,
     disagreement: tunnel.watch.episode.map(episode => DisagreementReply {
       since: episode.since,
@@ -101,8 +103,8 @@ fn remove_limit(admin: Staff<Text>, request: Request, id: Str) -> Response {
 }
 
 fn change_limit(admin: Staff<Text>, request: Request, id: Str, limit: SilenceLimit?) -> Response {
-  database.write(request, admin, (state, _) => {
-    episodes.set_silence_limit(edit state, id, limit)
+  database.write(request, admin, (state, tx) => {
+    episodes.set_silence_limit(edit state, edit tx, id, limit, settings.Given<Grace>.get().period)
     http.json_of(200, reply_for(state, id, error.found(state.tunnels.get(id))))
   })
 }

@@ -8,7 +8,7 @@ test "an admin adds and removes a tunnel, which any operator can see" {
     admin = log_in("admin")
     ann = add_operator(admin, "ann").client
     path = "/tunnels/{add_tunnel(admin, "north")}"
-    expect ann.get(path).json_at("a") == `{"site":"Oslo","report":null}`
+    expect ann.get(path).json_at("a") == `{"site":"Oslo","report":null,"silent_since":null}`
     expect ann.get(path).json_at("disagreement") == "null"
     expect anonymous().get(path).status() == 401
 

@@ -1,5 +1,5 @@
-// One tunnel's life: the last report of each end, and any disagreement between them. This decides
-// when an alert or a resolution is due, and uses no clock, store or mail.
+// One tunnel's life: the last report of each end, its silence, and any disagreement between them.
+// This decides when an alert or a resolution is due, and uses no clock, store or mail.
 import json { Json }
 import server/store
 import ./merge { Report, ends_agree }
@@ -7,19 +7,41 @@ import ./merge { Report, ends_agree }
 pub type Side = a | b
 pub Side is Json
 
-// An unbroken stretch of disagreement, however the reports change during it.
+// An unbroken stretch of disagreement, however the reports or the silences change during it.
 pub data Episode { since: Moment, grace_ends: Moment, is_alerted: Bool = false }
 
 // How many seconds an end may go unheard.
 pub type SilenceLimit = Int where 1 <= it <= 86_400
+
+// A time for each end that has one.
+pub data Times { a: Moment? = none, b: Moment? = none }
+
+pub fn Times.at(self, side: Side) -> Moment? {
+  if side is :a { @a } else { @b }
+}
+
+pub fn Times.set(edit self, side: Side, time: Moment?) {
+  if side is :a { @a = time } else { @b = time }
+}
+
+pub fn Times.has_come(self, side: Side, now: Moment) -> Bool {
+  @at(side) is some(time) and time <= now
+}
+
+pub fn Times.earliest(self) -> Moment? {
+  (some(a), some(b)) = (@a, @b) else return @a else @b
+  min(a, b)
+}
 
 pub type Watch {
   pub readonly a: Report? = none,
   pub readonly b: Report? = none,
   pub readonly episode: Episode? = none,
   pub readonly silence_limit: SilenceLimit? = none,
+  pub readonly silent_since: Times = Times {},
 }
-  claim (@episode is none) == ends_agree(@a, @b)
+  claim (@episode is none) == (ends_agree(@a, @b) and @silent_since == Times {})
+  claim if @silence_limit is none { @silent_since == Times {} }
 
 pub Watch is Equal
 pub Watch is store.Row
@@ -34,6 +56,8 @@ pub fn Watch.end(self, side: Side) -> Report? {
 }
 
 pub fn Watch.is_alerted(self) -> Bool { @episode is some(episode) and episode.is_alerted }
+
+pub fn Watch.is_silent(self, side: Side) -> Bool { @silent_since.at(side) is not none }
 
 // When the alert is due, if there's one still to raise.
 pub fn Watch.alert_time(self) -> Moment? {
@@ -101,7 +125,8 @@ pub fn Watch.apply(edit self, side: Side, report: Report, now: Moment, grace: Du
     :b => @b = report
   }
 
-  if ends_agree(@a, @b) {
+  @silent_since.set(side, none)
+  if is_well(@a, @b, @silent_since) {
     @episode = none
     return was_alerted
   }
@@ -110,4 +135,39 @@ pub fn Watch.apply(edit self, side: Side, report: Report, now: Moment, grace: Du
   false
 }
 
-pub fn Watch.set_limit(edit self, limit: SilenceLimit?) { @silence_limit = limit }
+fn is_well(a: Report?, b: Report?, silent_since: Times) -> Bool {
+  ends_agree(a, b) and silent_since == Times {}
+}
+
+// An end is silent from the time that its clock ran out. If that's noticed late, the grace period
+// still starts only now, or a pause of the server could bring an alert for every tunnel.
+pub fn Watch.note_silence(edit self, runs_out: Times, now: Moment, grace: Duration) {
+  if @silence_limit is none { return }
+  var silent_since = @silent_since
+  for side in Side.all {
+    if runs_out.has_come(side, now) and not @is_silent(side) {
+      silent_since.set(side, runs_out.at(side))
+    }
+  }
+
+  since = silent_since.earliest() else return
+  @silent_since = silent_since
+  if @episode is none { @episode = Episode { since, grace_ends: now + grace } }
+}
+
+// Returns true if this resolves an episode whose alert was raised.
+pub fn Watch.end_silence(edit self, side: Side) -> Bool {
+  was_alerted = @is_alerted()
+  @silent_since.set(side, none)
+  if is_well(@a, @b, @silent_since) { @episode = none }
+  was_alerted and @episode is none
+}
+
+// Returns true if this resolves an episode whose alert was raised, as taking the limit off can.
+pub fn Watch.set_limit(edit self, limit: SilenceLimit?) -> Bool {
+  was_alerted = @is_alerted()
+  @silence_limit = limit
+  if limit is none { @silent_since = Times {} }
+  if is_well(@a, @b, @silent_since) { @episode = none }
+  was_alerted and @episode is none
+}

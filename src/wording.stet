@@ -2,8 +2,15 @@
 import time
 import ./merge { Report }
 import ./state { Email }
+import ./watch { Side, Watch }
 
-pub fn end_status(end: Report?) -> Text {
+pub fn end_status(watch: Watch, side: Side) -> Text {
+  report = last_report(watch.end(side))
+  since = watch.silent_since.at(side) else return report
+  "{report}, silent since {when(since)}"
+}
+
+fn last_report(end: Report?) -> Text {
   Report { event, generation } = end else return "has not reported"
   match event {
     :established => "established on generation {generation}"
@@ -21,7 +28,7 @@ expect when(Moment.epoch() + 1999ms) == "1970-01-01 00:00:01 UTC"
 pub fn subject(email: Email) -> Text {
   match email.news {
     :alert | :passed_on => "ALERT: the ends of tunnel {email.tunnel.name} disagree"
-    :agreed => "RESOLVED: the ends of tunnel {email.tunnel.name} agree again"
+    :agreed | :ended_by_admin => "RESOLVED: the ends of tunnel {email.tunnel.name} agree again"
     :removed => "RESOLVED: tunnel {email.tunnel.name} was removed"
   }
 }
@@ -32,6 +39,7 @@ pub fn body(email: Email) -> Text {
     :alert | :passed_on => "have disagreed since {since}, and the grace period has passed"
     :agreed => "disagreed from {since} until {at}"
     :removed => "disagreed from {since} until an admin removed the tunnel"
+    :ended_by_admin => "disagreed from {since} until {at}, when an admin's change ended it"
   }
 
   reason = if email.news is :passed_on {
@@ -44,8 +52,8 @@ pub fn body(email: Email) -> Text {
     The ends of tunnel {tunnel.name} {summary}.{reason}
 
     Their last reports, as of {at}:
-    End A ({tunnel.site_a}): {end_status(tunnel.watch.a)}
-    End B ({tunnel.site_b}): {end_status(tunnel.watch.b)}
+    End A ({tunnel.site_a}): {end_status(tunnel.watch, :a)}
+    End B ({tunnel.site_b}): {end_status(tunnel.watch, :b)}
 
     """
 }

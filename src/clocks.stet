@@ -1,0 +1,29 @@
+// Each end's clock, which runs out a whole silence limit after it was last started. Clocks aren't
+// saved, so a heartbeat that's in time writes nothing to the disk.
+import ./state { State }
+import ./watch { Side, Times, Watch }
+
+pub fn restart(edit state: State, id: Str, side: Side, watch: Watch, now: Moment) {
+  limit = watch.silence_limit else return
+  var runs_out = state.clocks.get(id) else Times {}
+  runs_out.set(side, now + 1s * limit)
+  state.clocks.put(id, runs_out)
+}
+
+// The server's own downtime isn't an end's silence, so main calls this at each start.
+pub fn restart_all(edit state: State, now: Moment) {
+  for id, tunnel in state.tunnels.all().to_map() {
+    for side in Side.all { restart(edit state, id, side, tunnel.watch, now) }
+  }
+}
+
+// Marks each end whose clock has run out as silent, and stops that clock.
+pub fn note_silence(edit state: State, id: Str, edit watch: Watch, now: Moment, grace: Duration) {
+  var runs_out = state.clocks.get(id) else return
+  watch.note_silence(runs_out, now, grace)
+  for side in Side.all {
+    if runs_out.has_come(side, now) { runs_out.set(side, none) }
+  }
+
+  state.clocks.put(id, runs_out)
+}

@@ -1,0 +1,143 @@
+// Ends that go silent, on the whole server. Times are in seconds from the setting of the limit.
+import time
+import server/scenarios { Checkpoint, TestClient, checkpoint, day, last_as_reply, wait }
+import ./scenes {
+  Ends, add_operator, established_tunnel, heartbeat, log_in, news_for, report, set_limit,
+  with_grace_period,
+}
+import ./watch { Side }
+import ./wording
+
+with scenarios
+
+data Scene { admin: TestClient, north: Ends, began: Moment, mail: Checkpoint }
+
+// The grace period is 100, Ann alone is on duty, both ends are established on 7, and the limit
+// is 60.
+fn with_limit(run: fn(Scene)) {
+  with_grace_period(100s, () => {
+    admin = log_in("admin")
+    add_operator(admin, "ann").set_duty(true)
+    north = established_tunnel(admin, "north")
+    for end in [north.a, north.b] { _ = report(end, "established", 7) }
+    expect set_limit(admin, north.id, 60).status() == 200
+    run(Scene { admin, north, began: Clock.now(), mail: checkpoint() })
+  })
+}
+
+fn Scene.end(self, side: Side) -> TestClient {
+  if side is :a { @north.a } else { @north.b }
+}
+
+fn Scene.beat(self, side: Side, event: Str = "established", generation: Int = 7) {
+  expect heartbeat(@end(side), event, generation).json_at("current") == "true"
+}
+
+// Waits until that second. Those that are `beating` send a heartbeat at each multiple of 20.
+fn Scene.until(self, second: Int, beating: [Side] = []) {
+  for at in (Clock.now() - @began).seconds() + 1..=second {
+    if at % 20 != 0 or beating.is_empty() { continue }
+    wait(@began + 1s * at - Clock.now())
+    for side in beating { @beat(side) }
+  }
+
+  wait(max(@began + 1s * second - Clock.now(), 0s))
+}
+
+fn Scene.time_at(self, path: Str) -> Moment {
+  time.parse(@admin.get("/tunnels/{@north.id}").text_at(path)) else panic("it's a time")
+}
+
+fn Scene.second_at(self, path: Str) -> Int { (@time_at(path) - @began + 500ms).seconds() }
+
+fn Scene.is_null(self, path: Str) -> Bool {
+  @admin.get("/tunnels/{@north.id}").json_at(path) == "null"
+}
+
+fn Scene.are_both_silent_since(self, second: Int) -> Bool {
+  Side.all.all(side => @second_at("{side}.silent_since") == second)
+}
+
+fn Scene.news(self) -> List<Text> { news_for(@mail, "ann") }
+
+fn Scene.last_email(self) -> scenarios.Reply { last_as_reply(@mail.outgoing_calls("MAIL")) }
+
+test "an end that stops beating goes silent, which brings an alert unless it's back in time" {
+  with_limit(scene => {
+    scene.until(20, beating: [:a, :b])
+    scene.until(79, beating: [:a])
+    expect scene.is_null("disagreement")
+    scene.until(81, beating: [:a])
+    expect scene.second_at("b.silent_since") == 80 and scene.is_null("a.silent_since")
+    expect scene.time_at("disagreement.since") == scene.time_at("b.silent_since")
+    since = wording.when(scene.time_at("b.silent_since"))
+    status = "established on generation 7, silent since {since}"
+    expect scene.admin.get("/board").contains("<b>Bergen</b> {status}</td>")
+
+    scene.until(170, beating: [:a])
+    if each(true, false) {
+      scene.beat(:b)
+      scene.until(400, beating: [:a, :b])
+      expect scene.news() == [] and scene.is_null("disagreement")
+      return
+    }
+
+    scene.until(179, beating: [:a])
+    expect scene.news() == []
+    scene.until(181, beating: [:a])
+    expect scene.news() == ["ALERT"]
+    expect scene.last_email()
+      .contains("(Oslo): established on generation 7\nEnd B (Bergen): {status}")
+
+    scene.until(200, beating: [:a])
+    scene.beat(:b)
+    scene.until(400, beating: [:a, :b])
+    expect scene.news() == ["ALERT", "RESOLVED"] and scene.is_null("b.silent_since")
+    expect not scene.last_email().contains("admin") and not scene.last_email().contains("silent")
+  })
+}
+
+test "with no limit, nothing happens in a day" {
+  with_grace_period(100s, () => {
+    admin = log_in("admin")
+    north = established_tunnel(admin, "north")
+    (since, before) = (checkpoint(), admin.get("/tunnels/{north.id}").body)
+    wait(day)
+    expect admin.get("/tunnels/{north.id}").body == before
+    expect since.outgoing_calls("MAIL").is_empty()
+  })
+}
+
+test "only a different limit starts the clocks again, and only taking it off ends a silence" {
+  with_limit(scene => {
+    scene.until(30)
+    _ = set_limit(scene.admin, scene.north.id, 60)
+    scene.until(70)
+    expect scene.are_both_silent_since(60)
+    _ = set_limit(scene.admin, scene.north.id, 600)
+    scene.until(159)
+    expect scene.are_both_silent_since(60) and scene.news() == []
+    scene.until(161)
+    expect scene.news() == ["ALERT"]
+
+    scene.until(200)
+    reply = scene.admin.delete("/tunnels/{scene.north.id}/silence_limit")
+    expect reply.json_at("a.silent_since") == "null" and reply.json_at("disagreement") == "null"
+    scene.until(2_000)
+    expect scene.news() == ["ALERT", "RESOLVED"] and scene.is_null("disagreement")
+    email = scene.last_email()
+    expect email.header("subject") == "RESOLVED: the ends of tunnel north agree again"
+    expect email.contains("an admin's change ended it")
+  })
+}
+
+test "a shorter limit counts from when it's set" {
+  with_limit(scene => {
+    scene.until(30)
+    _ = set_limit(scene.admin, scene.north.id, 10)
+    scene.until(39)
+    expect scene.is_null("disagreement")
+    scene.until(41)
+    expect scene.are_both_silent_since(40)
+  })
+}
