@@ -1,9 +1,11 @@
 // Ends that go silent, on the whole server. Times are in seconds from the setting of the limit.
 import time
-import server/scenarios { Checkpoint, TestClient, checkpoint, day, last_as_reply, wait }
+import server/scenarios {
+  Checkpoint, TestClient, checkpoint, day, kill, last_as_reply, power_loss, start, wait,
+}
 import ./scenes {
-  Ends, add_operator, established_tunnel, heartbeat, log_in, news_for, report, set_limit,
-  with_grace_period,
+  Ends, add_operator, add_tunnel, established_tunnel, heartbeat, log_in, news_for, report,
+  set_limit, with_grace_period,
 }
 import ./watch { Side }
 import ./wording
@@ -139,5 +141,107 @@ test "a shorter limit counts from when it's set" {
     expect scene.is_null("disagreement")
     scene.until(41)
     expect scene.are_both_silent_since(40)
+  })
+}
+
+test "a disagreement lasts until neither end is silent and the reports agree" {
+  with_limit(scene => {
+    scene.until(159)
+    expect scene.are_both_silent_since(60) and scene.news() == []
+    scene.until(170)
+    expect scene.news() == ["ALERT"]
+    scene.beat(:a)
+    scene.until(180)
+    _ = report(scene.north.b, "closed", 7)
+    scene.until(190)
+    expect scene.is_null("a.silent_since") and scene.is_null("b.silent_since")
+    expect scene.second_at("disagreement.since") == 60 and scene.news() == ["ALERT"]
+
+    _ = report(scene.north.a, "closed", 7)
+    scene.until(239)
+    expect scene.news() == ["ALERT", "RESOLVED"] and scene.is_null("disagreement")
+    scene.until(341)
+    expect scene.second_at("b.silent_since") == 240 and scene.second_at("a.silent_since") == 250
+    expect scene.second_at("disagreement.since") == 240
+    expect scene.news() == ["ALERT", "RESOLVED", "ALERT"]
+  })
+}
+
+test "neither a heartbeat that isn't current nor a retried report is heard" {
+  with_limit(scene => {
+    first = scene.north.a.with_header("idempotency-key", "first")
+    _ = report(first, "established", 7)
+    for second in [20, 40] {
+      scene.until(second, beating: [:b])
+      for (event, generation) in [("established", 8), ("established", 6), ("closed", 7)] {
+        expect heartbeat(scene.north.a, event, generation).json_at("current") == "false"
+      }
+    }
+
+    expect report(first, "established", 7).status() == 200
+    scene.until(61, beating: [:b])
+    expect scene.second_at("a.silent_since") == 60 and scene.is_null("b.silent_since")
+    expect scene.admin.get("/tunnels/{scene.north.id}").json_at("a.report")
+      == `{"event":"established","generation":7}`
+  })
+}
+
+test "every heartbeat is heard, though they all have one idempotency key" {
+  with_limit(scene => {
+    for second in 50..=200 by 50 {
+      scene.until(second)
+      for side in Side.all {
+        _ = heartbeat(scene.end(side).with_header("idempotency-key", "same"), "established", 7)
+      }
+
+      expect scene.is_null("disagreement")
+    }
+  })
+}
+
+test "the server's downtime isn't silence, and a restart doesn't end one" {
+  with_limit(scene => {
+    scene.until(30)
+    kill()
+    scene.until(1_000)
+    start([])
+    scene.until(1_059)
+    expect scene.is_null("disagreement")
+    scene.until(1_100)
+    power_loss()
+    start([])
+    expect scene.are_both_silent_since(1_060)
+    scene.until(1_159)
+    expect scene.news() == []
+    scene.until(1_161)
+    expect scene.news() == ["ALERT"]
+    scene.until(5_000)
+    expect scene.are_both_silent_since(1_060) and scene.mail.outgoing_calls("MAIL").size == 1
+  })
+}
+
+test "an end that has never reported goes silent too, and a removed tunnel's doesn't" {
+  with_limit(scene => {
+    _ = set_limit(scene.admin, add_tunnel(scene.admin, "south"), 60)
+    expect scene.admin.delete("/tunnels/{scene.north.id}").status() == 204
+    scene.until(161)
+    expect scene.news() == ["ALERT"] and not scene.mail.was_logged("panic")
+    expect scene.last_email().contains("End A (Oslo): has not reported, silent since 2027-03-01")
+  })
+}
+
+test "a heartbeat refreshes the page only if it ends a silence" {
+  with_limit(scene => {
+    live = scene.admin.stream("/board/events")
+    expect live.read_for(1s).size == 1
+    scene.until(58, beating: [:a])
+    expect live.read_for(1s).is_empty()
+    expect live.read_for(2s).size == 1
+
+    scene.beat(:a)
+    _ = heartbeat(scene.north.b, "closed", 7)
+    expect live.read_for(2s).is_empty()
+    scene.beat(:b)
+    expect live.read_for(2s).size == 1
   })
 }
