@@ -2,13 +2,15 @@
 // whenever /board/events says that it has changed.
 import error
 import markup
+import settings
 import server/http { Anyone, IfSignedIn, Request, Response, SignedIn }
 import server/page
 import server/rules
 import server/saved_state
 import server/updates
 import server/verbs { Verbs }
-import ./state { State, Tunnel, database }
+import ./clocks
+import ./state { Grace, State, Tunnel, database }
 import ./wording
 
 const script: Literal = embed "board.js"
@@ -33,12 +35,14 @@ fn home(visitor: IfSignedIn<Text>, request: Request) -> Response {
   claim before saved_state.Database.read(_, _, _) { visitor.caller is not none }
 
   caller = visitor.caller else return page.html(200, layout(login_form))
-  content = database.read(request, state => draw_board(state, caller.id))
+  now = Clock.now()
+  content = database.read(request, state => draw_board(state, caller.id, now))
   page.html(200, layout("<main id='board'>{content}</main>"))
 }
 
 fn board(caller: SignedIn<Text>, request: Request) -> Response {
-  page.html(200, database.read(request, state => draw_board(state, caller.id)))
+  now = Clock.now()
+  page.html(200, database.read(request, state => draw_board(state, caller.id, now)))
 }
 
 fn events(caller: SignedIn<Text>, edit out: http.Stream, request: Request) {
@@ -77,10 +81,8 @@ const login_form: Html = """
   """
 
 // board.js refreshes only the parts that have an id.
-fn draw_board(state: State, viewer_id: Str) -> Html {
-  rows = state.tunnels
-    .all_by(it => it.disagreeing_since)
-    .to_list()
+fn draw_board(state: State, viewer_id: Str, now: Moment) -> Html {
+  rows = clocks.disagreeing(state, now, settings.Given<Grace>.get().period)
     .map(((id, tunnel)) => draw_row(tunnel, state.is_alert_refused(id)))
   listing: Html = if rows.is_empty() {
     "<p class='calm'>No tunnel's ends disagree.</p>"
@@ -134,7 +136,7 @@ fn draw_duty(state: State, viewer_id: Str) -> Html {
 }
 
 fn draw_row(tunnel: Tunnel, is_refused: Bool) -> Html {
-  episode = tunnel.watch.episode else panic("the index has only tunnels that disagree")
+  episode = tunnel.watch.episode else panic("only tunnels that disagree are listed")
   alert: Html = if is_refused {
     "<td class='refused'>Alert refused</td>"
   } else if episode.is_alerted {

@@ -1,6 +1,6 @@
 // Each end's clock, which runs out a whole silence limit after it was last started. Clocks aren't
 // saved, so a heartbeat that's in time writes nothing to the disk.
-import ./state { State }
+import ./state { State, Tunnel }
 import ./watch { Side, Times, Watch }
 
 pub fn restart(edit state: State, id: Str, side: Side, watch: Watch, now: Moment) {
@@ -26,4 +26,24 @@ pub fn note_silence(edit state: State, id: Str, edit watch: Watch, now: Moment, 
   }
 
   state.clocks.put(id, runs_out)
+}
+
+// The tunnel as operators should see it. Its row may not have a silence yet, since the timer can be
+// late, and saves nothing while the disk is full.
+pub fn as_of(state: State, id: Str, now: Moment, grace: Duration) -> Tunnel? {
+  var tunnel = try state.tunnels.get(id)
+  if state.clocks.get(id) is some(runs_out) { tunnel.watch.note_silence(runs_out, now, grace) }
+  tunnel
+}
+
+// Those that are in disagreement by that reckoning, with the oldest first.
+pub fn disagreeing(state: State, now: Moment, grace: Duration) -> List<(Text, Tunnel)> {
+  var ids = Set.of(state.tunnels.all_by(it => it.disagreeing_since).keys())
+  ids.extend(state.clocks.all_by(it => it.runs_out.index).through(now).keys())
+  var found = ids.map(id => {
+    (copy id, as_of(state, id, now, grace) else panic("a tunnel's clocks go as it's removed"))
+  })
+
+  found.sort_by(((_, tunnel)) => tunnel.watch.episode?.since else now)
+  found
 }

@@ -1,7 +1,8 @@
 // Ends that go silent, on the whole server. Times are in seconds from the setting of the limit.
 import time
 import server/scenarios {
-  Checkpoint, TestClient, checkpoint, day, kill, last_as_reply, power_loss, start, wait,
+  Checkpoint, TestClient, checkpoint, day, kill, last_as_reply, power_loss, set_disk_fault, start,
+  wait,
 }
 import ./scenes {
   Ends, add_operator, add_tunnel, established_tunnel, heartbeat, log_in, news_for, report,
@@ -243,5 +244,41 @@ test "a heartbeat refreshes the page only if it ends a silence" {
     expect live.read_for(2s).is_empty()
     scene.beat(:b)
     expect live.read_for(2s).size == 1
+  })
+}
+
+test "while the disk is full, a silence still shows, and an end that beats isn't called silent" {
+  with_limit(scene => {
+    if each(false, true) {
+      kill()
+      set_disk_fault(:full)
+      start([])
+    } else {
+      set_disk_fault(:full)
+    }
+
+    scene.until(400, beating: [:a])
+    expect scene.second_at("b.silent_since") == 60 and scene.is_null("a.silent_since")
+    expect scene.admin.get("/tunnels").json_at("tunnels.0.disagreement") != "null"
+    for path in ["/", "/board"] { expect scene.admin.get(path).body.count("silent since") == 1 }
+
+    set_disk_fault(:ok)
+    scene.until(499, beating: [:a])
+    expect scene.news() == []
+    scene.until(600, beating: [:a])
+    expect scene.second_at("disagreement.since") == 60 and scene.is_null("a.silent_since")
+    expect scene.news() == ["ALERT"]
+  })
+}
+
+test "a jump of the server's clock brings no email for ends that go on beating" {
+  with_limit(scene => {
+    scenarios.move_clock(1h)
+    for _ in 0..10 {
+      wait(20s)
+      for side in Side.all { scene.beat(side) }
+    }
+
+    expect scene.is_null("disagreement") and scene.news() == []
   })
 }

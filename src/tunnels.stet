@@ -4,6 +4,7 @@ import json { Json }
 import settings
 import server/http { Created, Reply, Request, Response, SignedIn, Staff }
 import server/verbs { Verbs }
+import ./clocks
 import ./endpoints
 import ./episodes
 import ./merge { Report }
@@ -36,7 +37,8 @@ EndReply is Json { writes_null = true }
 TunnelReply is Json { writes_null = true }
 TunnelsReply is Json { writes_null = true }
 
-fn reply_for(state: State, id: Str, tunnel: Tunnel) -> TunnelReply {
+fn reply_for(state: State, id: Str, now: Moment) -> TunnelReply {
+  tunnel = error.found(clocks.as_of(state, id, now, settings.Given<Grace>.get().period))
   silent_since = tunnel.watch.silent_since
   TunnelReply {
     id,
@@ -57,16 +59,16 @@ type PageSize = Int where 1 <= it <= 1_000
 data Wanted is http.Query { from: Text = "", limit: PageSize = 200 }
 
 fn list(_: SignedIn<Text>, request: Request, wanted: Wanted) -> TunnelsReply {
+  now = Clock.now()
   database.read(request, state => {
-    page =
-      state.tunnels.all().page(wanted.from, wanted.limit, (id, row) => reply_for(state, id, row))
+    page = state.tunnels.all().page(wanted.from, wanted.limit, (id, _) => reply_for(state, id, now))
     TunnelsReply { tunnels: page.items, next: page.next }
   })
 }
 
 fn show(_: SignedIn<Text>, id: Str) -> TunnelReply {
-  state = database.state()
-  reply_for(state, id, error.found(state.tunnels.get(id)))
+  now = Clock.now()
+  reply_for(database.state(), id, now)
 }
 
 data NewTunnel is Json { name: Label, site_a: Label, site_b: Label }
@@ -80,7 +82,7 @@ fn add(admin: Staff<Text>, request: Request, new: NewTunnel) -> Response {
     }
 
     state.tunnels.insert(id, tunnel)
-    Created(reply_for(state, id, tunnel)).respond()
+    Created(reply_for(state, id, tx.now)).respond()
   })
 }
 
@@ -105,6 +107,6 @@ fn remove_limit(admin: Staff<Text>, request: Request, id: Str) -> Response {
 fn change_limit(admin: Staff<Text>, request: Request, id: Str, limit: SilenceLimit?) -> Response {
   database.write(request, admin, (state, tx) => {
     episodes.set_silence_limit(edit state, edit tx, id, limit, settings.Given<Grace>.get().period)
-    http.json_of(200, reply_for(state, id, error.found(state.tunnels.get(id))))
+    http.json_of(200, reply_for(state, id, tx.now))
   })
 }
