@@ -130,6 +130,16 @@ pub fn record_heartbeat(
   true
 }
 
+pub fn reset_end(edit state: State, edit tx: Tx, id: Str, side: Side, grace: Duration) {
+  var tunnel = error.found(state.tunnels.get(id))
+  catch_up(edit state, edit tx, id, edit tunnel, grace)
+  if tunnel.watch.forget_report(side, tx.now, grace) {
+    resolve(edit state, edit tx, id, :ended_by_admin, tunnel)
+  }
+
+  state.tunnels.put(id, tunnel)
+}
+
 spec fn last_report(state: State, id: Str, side: Side) -> Report? {
   tunnel = try state.tunnels.row(id)
   if side is :a { tunnel.watch.a } else { tunnel.watch.b }

@@ -26,6 +26,8 @@ import ./watch
 claim never uses watch.Watch.apply except [episodes.record_report]
 claim never uses episodes.record_report except [endpoints.post_report]
 claim never uses episodes.record_heartbeat except [endpoints.post_heartbeat]
+claim never uses watch.Watch.forget_report except [episodes.reset_end]
+claim never uses episodes.reset_end except [tunnels.reset_end]
 claim never uses api_keys.add except [endpoints.issue_key]
 claim never uses api_keys.create
 

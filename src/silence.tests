@@ -282,3 +282,91 @@ test "a jump of the server's clock brings no email for ends that go on beating" 
     expect scene.is_null("disagreement") and scene.news() == []
   })
 }
+
+// ## Resets
+
+fn Scene.reset(self, side: Side) -> scenarios.Reply {
+  reply = @admin.post("/tunnels/{@north.id}/ends/{side}/reset", "")
+  expect reply.status() == 200 and reply.json_at("{side}.report") == "null"
+  reply
+}
+
+test "ends that reboot and count from 1 go silent, and are heard again once they're reset" {
+  with_limit(scene => {
+    for second in 10..=170 by 20 {
+      scene.until(second)
+      expect scene.news().size == if second < 160 { 0 } else { 1 }
+      for side in Side.all {
+        expect heartbeat(scene.end(side), "established", 1).json_at("current") == "false"
+        expect report(scene.end(side), "established", 1).json_at("applied") == "false"
+      }
+    }
+
+    scene.until(175)
+    for side in Side.all { _ = scene.reset(side) }
+    scene.until(190)
+    expect scene.are_both_silent_since(60) and scene.news() == ["ALERT"]
+    for side in Side.all {
+      expect report(scene.end(side), "established", 1).json_at("applied") == "true"
+    }
+
+    scene.until(200)
+    expect scene.news() == ["ALERT", "RESOLVED"] and not scene.last_email().contains("admin")
+  })
+}
+
+test "a reset opens a disagreement, which the end's next report ends" {
+  with_limit(scene => {
+    _ = scene.admin.delete("/tunnels/{scene.north.id}/silence_limit")
+    scene.until(10)
+    expect scene.reset(:a).int_at("b.report.generation") == 7
+    expect scene.second_at("disagreement.since") == 10
+    expect heartbeat(scene.north.a, "established", 7).json_at("current") == "false"
+    scene.until(20)
+    _ = report(scene.north.a, "established", 7)
+    scene.until(400)
+    expect scene.is_null("disagreement") and scene.news() == []
+  })
+}
+
+test "a reset leaves the end's clock running, and a retry from before it isn't applied" {
+  with_limit(scene => {
+    first = scene.north.a.with_header("idempotency-key", "first")
+    _ = report(first, "established", 7)
+    scene.until(30)
+    _ = scene.reset(:a)
+    expect report(first, "established", 7).status() == 200 and scene.is_null("a.report")
+    scene.until(61)
+    expect scene.are_both_silent_since(60) and scene.second_at("disagreement.since") == 30
+  })
+}
+
+test "a reset that ends a disagreement is news only after the grace period" {
+  with_limit(scene => {
+    _ = set_limit(scene.admin, scene.north.id, 600)
+    _ = report(scene.north.a, "closed", 7)
+    second = each(99, 101)
+    scene.until(second)
+    expect scene.reset(:b).json_at("disagreement") == "null"
+    scene.until(300)
+    if second < 100 {
+      expect scene.news() == []
+    } else {
+      expect scene.news() == ["ALERT", "RESOLVED"]
+      email = scene.last_email()
+      expect email.header("subject") == "RESOLVED: the ends of tunnel north agree again"
+      expect email.contains("an admin's change ended it")
+    }
+  })
+}
+
+test "only an admin resets an end, and only a known one" {
+  with_limit(scene => {
+    path = "/tunnels/{scene.north.id}/ends/a/reset"
+    expect log_in("ann").post(path, "").status() == 403
+    for side in Side.all { expect scene.end(side).post(path, "").status() == 401 }
+    expect scene.admin.post("/tunnels/other/ends/a/reset", "").status() == 404
+    expect scene.admin.post("/tunnels/{scene.north.id}/ends/c/reset", "").status() == 404
+    expect not scene.is_null("a.report")
+  })
+}

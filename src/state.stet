@@ -145,10 +145,12 @@ pub State is saved_state.Stored {
 
     never_goes_back = tunnels.all_changes(before.tunnels, (_, was, is_now) => {
       (some(earlier), some(later)) = (was, is_now) else return true
-      is_no_older(later.watch.a, earlier.watch.a) and is_no_older(later.watch.b, earlier.watch.b)
+      Side.all.all(side => {
+        is_no_older(later.watch.end(side), earlier.watch.end(side)) or is_reset(later, side, tx)
+      })
     })
 
-    kept_generations = tx.keeps_rule("an end's generation never goes down", never_goes_back)
+    kept_generations = tx.keeps_rule("only a reset lowers an end's generation", never_goes_back)
     proved require kept_generations
 
     removes_operator = operators.size() < before.operators.size()
@@ -234,7 +236,9 @@ pub State is saved_state.Stored {
     reports_are_own = tunnels.all_changes(before.tunnels, (id, was, is_now) => {
       later = is_now else return true
       Side.all.all(side => {
-        later.watch.end(side) == was?.watch.end(side) or End { tunnel_id: id, side }.is_caller(tx)
+        later.watch.end(side) == was?.watch.end(side)
+          or is_reset(later, side, tx)
+          or End { tunnel_id: id, side }.is_caller(tx)
       })
     })
 
@@ -253,6 +257,11 @@ fn shows_the_same(before: State, after: State) -> Bool {
     and after.tunnels.all_changes(before.tunnels, (_, was, is_now) => {
       was == is_now or (was?.watch.episode is none and is_now?.watch.episode is none)
     })
+}
+
+// An admin can have an end's report forgotten, but can't put another in its place.
+fn is_reset(later: Tunnel, side: Side, tx: Tx) -> Bool {
+  later.watch.end(side) is none and tx.role >= admin_role
 }
 
 fn is_no_older(later: Report?, earlier: Report?) -> Bool {

@@ -63,6 +63,19 @@ test "an end's generation never goes down" {
   expect not may_become(disagreeing(), disagreeing(generation: 4), at: 1)
 }
 
+test "only an admin has a report forgotten, and can't lower it" {
+  var before = State {}
+  before.tunnels.put("t", disagreeing())
+  for later in [unreported(), disagreeing(generation: 4)] {
+    admin = saved_state.fake_tx("admin", second(1), admin_role)
+    broken = first_broken_rule(before, admin, state => state.tunnels.put("t", later))
+    expect broken
+      == if later == unreported() { none } else { "only a reset lowers an end's generation" }
+  }
+
+  expect not may_become(disagreeing(), unreported(), at: 1)
+}
+
 test "an episode is alerted once, after its grace" {
   expect may_become(disagreeing(), alerted(), at: 60)
   expect not may_become(disagreeing(), alerted(), at: 59)

@@ -9,7 +9,7 @@ import ./endpoints
 import ./episodes
 import ./merge { Report }
 import ./state { Grace, Label, State, Tunnel, database }
-import ./watch { SilenceLimit }
+import ./watch { Side, SilenceLimit }
 
 pub fn add_routes(edit router: http.Router<Text>) {
   router.read("GET /tunnels", list)
@@ -18,6 +18,7 @@ pub fn add_routes(edit router: http.Router<Text>) {
   router.write("DELETE /tunnels/:id", remove)
   router.write("PUT /tunnels/:id/silence_limit", put_limit)
   router.write("DELETE /tunnels/:id/silence_limit", remove_limit)
+  router.write("POST /tunnels/:id/ends/:side/reset", reset_end)
 }
 
 data EndReply { site: Text, report: Report?, silent_since: Moment? }
@@ -107,6 +108,13 @@ fn remove_limit(admin: Staff<Text>, request: Request, id: Str) -> Response {
 fn change_limit(admin: Staff<Text>, request: Request, id: Str, limit: SilenceLimit?) -> Response {
   database.write(request, admin, (state, tx) => {
     episodes.set_silence_limit(edit state, edit tx, id, limit, settings.Given<Grace>.get().period)
+    http.json_of(200, reply_for(state, id, tx.now))
+  })
+}
+
+fn reset_end(admin: Staff<Text>, request: Request, id: Str, side: Side) -> Response {
+  database.write(request, admin, (state, tx) => {
+    episodes.reset_end(edit state, edit tx, id, side, settings.Given<Grace>.get().period)
     http.json_of(200, reply_for(state, id, tx.now))
   })
 }

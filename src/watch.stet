@@ -135,6 +135,24 @@ pub fn Watch.apply(edit self, side: Side, report: Report, now: Moment, grace: Du
   false
 }
 
+// The end is then as if it had never reported, but stays silent if it was. Returns true if this
+// resolves an episode whose alert was raised.
+pub fn Watch.forget_report(edit self, side: Side, now: Moment, grace: Duration) -> Bool {
+  was_alerted = @is_alerted()
+  match side {
+    :a => @a = none
+    :b => @b = none
+  }
+
+  if is_well(@a, @b, @silent_since) {
+    @episode = none
+    return was_alerted
+  }
+
+  if @episode is none { @episode = Episode { since: now, grace_ends: now + grace } }
+  false
+}
+
 fn is_well(a: Report?, b: Report?, silent_since: Times) -> Bool {
   ends_agree(a, b) and silent_since == Times {}
 }
