@@ -116,6 +116,45 @@ test "removing a tunnel is news only after the grace period" {
   expect news_for(state, "ann") == expected and state.alerted.size() == 0
 }
 
+// The ends have disagreed since second 0, and both clocks run out at 100.
+fn alerted_with_limit() -> State {
+  var state = disagreeing(), tx = tx_at(0)
+  hear(edit state, :b, :closed, 1, at: 0)
+  set_silence_limit(edit state, edit tx, "t", 100, grace)
+  run_timer(edit state, at: 60)
+  state
+}
+
+type LateChange = report | reset | new_limit
+
+test "a change that beats a late timer neither ends the disagreement nor escapes the silence" {
+  var state = alerted_with_limit(), tx = tx_at(100)
+  match each(LateChange.all) {
+    :report => hear(edit state, :a, :closed, 1, at: 100)
+    :reset => reset_end(edit state, edit tx, "t", :a, grace)
+    :new_limit => set_silence_limit(edit state, edit tx, "t", 600, grace)
+  }
+
+  expect state.tunnels.get("t")?.watch.silent_since.b == tx.now
+  expect news_for(state, "ann") == [:alert]
+}
+
+test "a heartbeat that beats a late timer doesn't end the disagreement while the other is silent" {
+  var state = alerted_with_limit(), tx = tx_at(170)
+  hear(edit state, :b, :established, 1, at: 70)
+  go_silent(edit state, Moment.epoch() + 100s, "t", grace)
+  expect record_heartbeat(
+    edit state,
+    edit tx,
+    "t",
+    :a,
+    Report { event: :established, generation: 1 },
+    grace,
+  )
+  expect state.tunnels.get("t")?.watch.silent_since == watch.Times { b: tx.now }
+  expect news_for(state, "ann") == [:alert, :agreed, :alert]
+}
+
 // ## A slow model, written from the spec
 
 const model_grace = 3  // in seconds

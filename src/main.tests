@@ -2,9 +2,11 @@
 import json
 import server/access_test { Customer }
 import server/request_search
-import server/scenarios { anonymous }
+import server/scenarios { anonymous, wait }
 import server/two_worlds
-import ./scenes { add_operator, established_tunnel, log_in, report, with_server }
+import ./scenes {
+  add_operator, established_tunnel, heartbeat, log_in, report, set_limit, with_server,
+}
 
 // To these tests, a customer is one tunnel's two ends, and the operators are staff. A stranger is
 // listed with the ends because `GET /` refuses a key, and a route that works for nobody is skipped.
@@ -13,6 +15,10 @@ fn set_up_tunnel(name: Str) -> Customer {
   (operator, spare) = (add_operator(admin, name), add_operator(admin, "{name}-spare"))
   operator.set_duty(true)
   ends = established_tunnel(admin, name)
+  _ = set_limit(admin, ends.id, 1)
+  wait(2s)
+  _ = set_limit(admin, ends.id, 3_600)
+  _ = heartbeat(ends.b, "established", 5)
   _ = report(ends.a, "closed", 5)
   change = json.object().put("password", "{name} password").put("new_password", "{name} passphrase")
   on_duty = operator.client.with_login(operator.client.post("/password", change.finish()))
@@ -50,6 +56,9 @@ test "only operators can tell that a tunnel disagrees, and not even its other en
       () => report(north.a, "established", 9),
     )
 
-    for generation in [4, 5, 9] { _ = report(north.b, "draining", generation) }
+    for generation in [4, 5, 9] {
+      _ = heartbeat(north.b, "established", generation)
+      _ = report(north.b, "draining", generation)
+    }
   })
 }

@@ -2,7 +2,10 @@
 // what checks the timer, the sending and the page together, for several tunnels and operators.
 import server/scenarios { Checkpoint, checkpoint, power_loss, set_peer, start, wait }
 import ./merge { Event }
-import ./scenes { Person, add_operator, established_tunnel, log_in, refuse, report, with_server }
+import ./scenes {
+  Person, add_operator, established_tunnel, heartbeat, log_in, refuse, report, set_limit,
+  with_server,
+}
 import ./watch { Side }
 
 with scenarios
@@ -11,8 +14,17 @@ type Name = north | south
 type Who = admin | ann | bo
 type NearFive = Int where 4 <= it <= 7
 
+// Each runs out just before a pause ends, so the grace period then ends in the second pause after.
+table Limit | seconds: Int | pauses: Int {
+  short     | 35           | 1
+  long      | 75           | 2
+}
+
 type Action =
   | hear(Name, Side, Event, NearFive)
+  | beat(Name, Side, is_current: Bool)
+  | set_limit(Name, Limit?)
+  | reset(Name, Side)
   | set_duty(Who, Bool)
   | remove_tunnel(Name)
   | remove_ann
@@ -26,18 +38,39 @@ const pause = 40s
 data Step { action: Action, then_pauses: Bool }
 type Steps = List<Step> where it.size <= 24
 
-data ModelEnd { highest: Int = 5, keys: List<Int> = [5] }
+data ModelEnd {
+  event: Event? = :established,
+  highest: Int = 5,
+  keys: List<Int> = [5],
+  pauses_unheard: Int = 0,
+  is_silent: Bool = false,
+}
 
 data ModelTunnel {
   ends: [ModelEnd; 2] = [ModelEnd {}, ModelEnd {}],
+  limit: Limit? = none,
   is_removed: Bool = false,
   pauses_apart: Int = 0,
   alerted: List<Who> = [],
 }
 
 fn ModelTunnel.disagrees(self) -> Bool {
+  if @is_removed { return false }
+  if @ends.any(end => end.is_silent) { return true }
   (a, b) = (@ends[0].keys, @ends[1].keys)
-  not @is_removed and not (a.is_empty() and b.is_empty()) and not a.any(key => b.has(key))
+  not (a.is_empty() and b.is_empty()) and not a.any(key => b.has(key))
+}
+
+fn ModelTunnel.start_clocks(edit self) {
+  for edit end in @ends { end.pauses_unheard = 0 }
+}
+
+fn ModelTunnel.run_clocks(edit self) {
+  limit = @limit else return
+  for edit end in @ends {
+    end.pauses_unheard += 1
+    if end.pauses_unheard >= limit.pauses { end.is_silent = true }
+  }
 }
 
 data Model {
@@ -54,7 +87,9 @@ fn Model.on_call(self) -> List<Who> {
 
 fn Model.pass_time(edit self) {
   for name in Name.all {
-    if not @tunnels[Int(name)].disagrees() { continue }
+    disagreed = @tunnels[Int(name)].disagrees()
+    @tunnels[Int(name)].run_clocks()
+    if not disagreed { continue }
     @tunnels[Int(name)].pauses_apart += 1
     if @tunnels[Int(name)].pauses_apart == 2 { @alert(name) }
   }
@@ -85,6 +120,12 @@ fn Model.end_disagreement(edit self, name: Name, subject: Str) {
   @tunnels[Int(name)].pauses_apart = 0
 }
 
+fn Model.end_if_well(edit self, name: Name) {
+  if not @tunnels[Int(name)].disagrees() {
+    @end_disagreement(name, "RESOLVED: the ends of tunnel {name} agree again")
+  }
+}
+
 fn Model.owed(self, who: Who, name: Name) -> List<Text> {
   @subjects
     .filter(((to, subject)) => to == who and subject.contains(name.name))
@@ -101,10 +142,29 @@ fn Model.act(edit self, action: Action) {
         :closed => []
       }
 
-      @tunnels[Int(name)].ends[Int(side)] = ModelEnd { highest: generation, keys }
-      if not @tunnels[Int(name)].disagrees() {
-        @end_disagreement(name, "RESOLVED: the ends of tunnel {name} agree again")
+      @tunnels[Int(name)].ends[Int(side)] = ModelEnd { event, highest: generation, keys }
+      @end_if_well(name)
+    }
+    :beat(name, side, is_current) => {
+      edit end = @tunnels[Int(name)].ends[Int(side)]
+      if not is_current or end.event is none { return }
+      end = ModelEnd { ..end, pauses_unheard: 0, is_silent: false }
+      @end_if_well(name)
+    }
+    :set_limit(name, limit) => {
+      edit tunnel = @tunnels[Int(name)]
+      if limit != tunnel.limit { tunnel.start_clocks() }
+      tunnel.limit = limit
+      if limit is none {
+        for edit end in tunnel.ends { end.is_silent = false }
       }
+
+      @end_if_well(name)
+    }
+    :reset(name, side) => {
+      edit end = @tunnels[Int(name)].ends[Int(side)]
+      end = ModelEnd { ..end, event: none, highest: 0, keys: [] }
+      @end_if_well(name)
     }
     :set_duty(who, is_on) => if is_on {
       @on_duty.push(who)
@@ -116,7 +176,8 @@ fn Model.act(edit self, action: Action) {
       @tunnels[Int(name)].is_removed = true
     }
     :remove_ann => @operators.retain(who => who != :ann)
-    :set_relay(_) | :lose_power | :refuse_ann_for_a_while => {}
+    :lose_power => for edit tunnel in @tunnels { tunnel.start_clocks() }
+    :set_relay(_) | :refuse_ann_for_a_while => {}
   }
 }
 
@@ -150,7 +211,7 @@ fn refuse_ann_for_a_while(edit model: Model, since: Checkpoint) {
   set_peer("smtp", :ok)
   refuse("ann", 554)
   wait(25m, jumps: 25)
-  for _ in 0..2 { model.pass_time() }
+  for _ in 0..4 { model.pass_time() }
   for name in Name.all {
     if model.waits_only_for_ann(since, name) { model.pass_on(name) }
   }
@@ -179,6 +240,21 @@ fn compare_with_model(steps: [Step]) {
           status = report(end, event.name, generation).status()
           expect status == if model.tunnels[Int(name)].is_removed { 401 } else { 200 }
         }
+        :beat(name, side, is_current) => {
+          end = if side is :a { tunnels[Int(name)].a } else { tunnels[Int(name)].b }
+          last = model.tunnels[Int(name)].ends[Int(side)]
+          generation = if is_current { last.highest } else { last.highest + 1 }
+          reply = heartbeat(end, (last.event else :closed).name, generation)
+          if model.tunnels[Int(name)].is_removed {
+            expect reply.status() == 401
+          } else {
+            expect reply.json_at("current") == "{is_current and last.event is not none}"
+          }
+        }
+        :set_limit(name, some(limit)) => _ = set_limit(admin, tunnels[Int(name)].id, limit.seconds)
+        :set_limit(name, none) => _ = admin.delete("/tunnels/{tunnels[Int(name)].id}/silence_limit")
+        :reset(name, side) =>
+          _ = admin.post("/tunnels/{tunnels[Int(name)].id}/ends/{side}/reset", "")
         :set_duty(who, is_on) => if model.operators.has(who) {
           Person { id: ids[Int(who)], client: admin }.set_duty(is_on)
         }
@@ -212,11 +288,15 @@ fn compare_with_model(steps: [Step]) {
       }
 
       expect board.count("Alerted") == model.tunnels.count(tunnel => tunnel.pauses_apart >= 2)
+      expect board.count("silent since")
+        == model.tunnels
+          .filter(tunnel => not tunnel.is_removed)
+          .sum(tunnel => tunnel.ends.count(end => end.is_silent))
     }
 
     set_peer("smtp", :ok)
     wait(3m)
-    for _ in 0..2 { model.pass_time() }
+    for _ in 0..4 { model.pass_time() }
     for who in Who.all {
       for name in Name.all {
         owed = model.owed(who, name)
@@ -279,6 +359,24 @@ test "of two alerts, the one that the relay never took is passed on" {
     each(Action.remove_ann, Action.lose_power),
     :hear(:north, :b, :closed, 5),
     :remove_tunnel(:south),
+  ]
+  compare_with_model(actions.map(action => Step { action, then_pauses: true }))
+}
+
+test "silence, reports and resets take turns to keep one disagreement open" {
+  actions: [Action] = [
+    :set_limit(:north, each(Limit.all)),
+    :beat(:north, :a, is_current: true),
+    :hear(:north, :a, :closed, 6),
+    each(Action.lose_power, Action.refuse_ann_for_a_while),
+    :beat(:north, :b, is_current: true),
+    :reset(:north, :a),
+    :set_limit(:north, none),
+    each(Action.reset(:north, :b), Action.hear(:north, :a, :draining, 5)),
+    :set_limit(:north, :short),
+    :set_duty(:bo, true),
+    :beat(:north, :a, is_current: false),
+    each(Action.set_limit(:north, none), Action.remove_tunnel(:north)),
   ]
   compare_with_model(actions.map(action => Step { action, then_pauses: true }))
 }

@@ -1,4 +1,5 @@
 // Ends that go silent, on the whole server. Times are in seconds from the setting of the limit.
+import tasks
 import time
 import server/scenarios {
   Checkpoint, TestClient, checkpoint, day, kill, last_as_reply, power_loss, set_disk_fault, start,
@@ -280,6 +281,31 @@ test "a jump of the server's clock brings no email for ends that go on beating" 
     }
 
     expect scene.is_null("disagreement") and scene.news() == []
+  })
+}
+
+test "heartbeats that race with the timer and an admin leave just the other end silent" {
+  with_limit(scene => {
+    wait(scene.began + 60s - each(20ms, 5ms, 0s) - Clock.now())
+    _ = simulate(only: [], () => tasks.map_index(4, i => {
+      if i == 0 { _ = scene.reset(:b) } else { scene.beat(:a) }
+    }))
+
+    scene.until(400, beating: [:a])
+    expect scene.is_null("a.silent_since") and scene.second_at("b.silent_since") == 60
+    expect scene.news() == ["ALERT"]
+  })
+}
+
+test "whatever fails as the ends go silent, there's one alert and one resolution" {
+  set_time_limit(5m)
+  with_limit(scene => {
+    scene.until(59)
+    simulate(() => wait(3s))
+    wait(10m, jumps: 20)
+    for side in Side.all { scene.beat(side) }
+    wait(30s)
+    expect scene.news() == ["ALERT", "RESOLVED"]
   })
 }
 
