@@ -1,6 +1,7 @@
 // Each end's clock, which runs out a whole silence limit after it was last started. Clocks aren't
 // saved, so a heartbeat that's in time writes nothing to the disk.
 import ./state { State, Tunnel }
+import ./unheard { has_just_started, is_due_to_be_silent }
 import ./watch { Side, Times, Watch }
 
 pub fn restart(edit state: State, id: Str, side: Side, watch: Watch, now: Moment) {
@@ -12,6 +13,8 @@ pub fn restart(edit state: State, id: Str, side: Side, watch: Watch, now: Moment
 
 // The server's own downtime isn't an end's silence, so main calls this at each start.
 pub fn restart_all(edit state: State, now: Moment) {
+  claim every id: Text, side: Side { has_just_started(state, id, side, now) }
+
   for id, tunnel in state.tunnels.all().to_map() {
     for side in Side.all { restart(edit state, id, side, tunnel.watch, now) }
   }
@@ -31,6 +34,16 @@ pub fn note_silence(edit state: State, id: Str, edit watch: Watch, now: Moment, 
 // The tunnel as operators should see it. Its row may not have a silence yet, since the timer can be
 // late, and saves nothing while the disk is full.
 pub fn as_of(state: State, id: Str, now: Moment, grace: Duration) -> Tunnel? {
+  claim (result is none) == (state.tunnels.row(id) is none)
+
+  // The harm: it never looks well once a clock has run out, and no other end is called silent.
+  claim every side: Side {
+    if result is some(shown) {
+      shown.watch.is_silent(side) == is_due_to_be_silent(state, id, side, now)
+        and (shown.watch.episode is not none or not shown.watch.is_silent(side))
+    }
+  }
+
   var tunnel = try state.tunnels.get(id)
   if state.clocks.get(id) is some(runs_out) { tunnel.watch.note_silence(runs_out, now, grace) }
   tunnel

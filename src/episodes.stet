@@ -11,6 +11,7 @@ import ./merge { Report }
 import ./outbox
 import ./owed { is_listed, is_on_call, is_on_duty, is_operator }
 import ./state { Email, Grace, News, Operator, State, Tunnel, database }
+import ./unheard { has_been_heard, is_due_to_be_silent, is_left_alone, silent_since }
 import ./watch { Episode, Side, SilenceLimit }
 
 pub fn add_timers(edit router: http.Router<Text>) {
@@ -34,6 +35,10 @@ pub fn add_timers(edit router: http.Router<Text>) {
 }
 
 fn go_silent(edit state: State, now: Moment, id: Str, grace: Duration) {
+  claim every side: Side {
+    (silent_since(state, id, side) is not none) == is_due_to_be_silent(old state, id, side, now)
+  }
+
   var tunnel = state.tunnels.get(id) else panic("a tunnel's clocks go as it's removed")
   clocks.note_silence(edit state, id, edit tunnel.watch, now, grace)
   state.tunnels.put(id, tunnel)
@@ -83,7 +88,11 @@ pub fn record_report(
   spec is_lower =
     last_report(old state, id, side) is some(last) and report.generation < last.generation
   claim result == not is_lower
-  claim if is_lower { identical(state, old state) }
+  claim if is_lower {
+    identical(state, old state)
+  } else {
+    hears_just(old state, state, id, side, tx.now)
+  }
 
   // A report is saved for its own end, and no other end of any tunnel changes.
   claim every tunnel_id: Text, end: Side {
@@ -118,6 +127,16 @@ pub fn record_heartbeat(
   grace: Duration,
 ) -> Bool {
   claim result == (last_report(old state, id, side) == beat)
+  claim if result {
+    hears_just(old state, state, id, side, tx.now)
+  } else {
+    identical(state, old state)
+  }
+
+  // The harm: a heartbeat never changes a report.
+  claim every tunnel_id: Text, end: Side {
+    last_report(state, tunnel_id, end) == last_report(old state, tunnel_id, end)
+  }
 
   var tunnel = state.tunnels.get(id) else panic("a tunnel's keys are revoked as it's removed")
   if tunnel.watch.end(side) != beat { return false }
@@ -131,6 +150,17 @@ pub fn record_heartbeat(
 }
 
 pub fn reset_end(edit state: State, edit tx: Tx, id: Str, side: Side, grace: Duration) {
+  claim fails == ((old state).tunnels.row(id) is none)
+  claim every tunnel_id: Text, end: Side {
+    is_left_alone(old state, state, tunnel_id, end, tx.now)
+      and last_report(state, tunnel_id, end)
+        == if tunnel_id == id and end == side {
+          none
+        } else {
+          last_report(old state, tunnel_id, end)
+        }
+  }
+
   var tunnel = error.found(state.tunnels.get(id))
   catch_up(edit state, edit tx, id, edit tunnel, grace)
   if tunnel.watch.forget_report(side, tx.now, grace) {
@@ -138,6 +168,12 @@ pub fn reset_end(edit state: State, edit tx: Tx, id: Str, side: Side, grace: Dur
   }
 
   state.tunnels.put(id, tunnel)
+}
+
+spec fn hears_just(before: State, after: State, id: Str, side: Side, now: Moment) -> Bool {
+  has_been_heard(after, id, side, now) and every tunnel_id: Text, end: Side {
+    (tunnel_id == id and end == side) or is_left_alone(before, after, tunnel_id, end, now)
+  }
 }
 
 spec fn last_report(state: State, id: Str, side: Side) -> Report? {
@@ -152,10 +188,27 @@ pub fn set_silence_limit(
   limit: SilenceLimit?,
   grace: Duration,
 ) {
+  claim if succeeds { state.tunnels.row(id)?.watch.silence_limit == limit }
+  claim if (old state).tunnels.row(id)?.watch.silence_limit == limit { identical(state, old state) }
+
+  // Only taking the limit off ends a silence, and a new one comes too late for a clock that has run
+  // out.
+  claim every side: Side {
+    if limit is not none and is_due_to_be_silent(old state, id, side, tx.now) {
+      is_due_to_be_silent(state, id, side, tx.now)
+    }
+  }
+
   var tunnel = error.found(state.tunnels.get(id))
   if limit == tunnel.watch.silence_limit { return }
   if limit is none { state.clocks.remove(id) }
   catch_up(edit state, edit tx, id, edit tunnel, grace)
+  prove every side: Side {
+    if limit is not none and is_due_to_be_silent(old state, id, side, tx.now) {
+      tunnel.watch.is_silent(side)
+    }
+  }
+
   if tunnel.watch.set_limit(limit) { resolve(edit state, edit tx, id, :ended_by_admin, tunnel) }
   for side in Side.all { clocks.restart(edit state, id, side, tunnel.watch, tx.now) }
   state.tunnels.put(id, tunnel)

@@ -22,12 +22,23 @@ import ./state { Grace, admin_role, database }
 import ./tunnels
 import ./watch
 
-// The claims on these functions cover every report and every key, since there's no way round them.
+// The claims on these functions cover every report, silence and key, since there's no way round
+// them.
 claim never uses watch.Watch.apply except [episodes.record_report]
 claim never uses episodes.record_report except [endpoints.post_report]
 claim never uses episodes.record_heartbeat except [endpoints.post_heartbeat]
 claim never uses watch.Watch.forget_report except [episodes.reset_end]
 claim never uses episodes.reset_end except [tunnels.reset_end]
+claim never uses watch.Watch.end_silence except [episodes.record_heartbeat]
+claim never uses watch.Watch.set_limit except [episodes.set_silence_limit]
+
+claim never uses clocks.restart except [
+  episodes.record_report,
+  episodes.record_heartbeat,
+  episodes.set_silence_limit,
+  clocks.restart_all,
+]
+
 claim never uses api_keys.add except [endpoints.issue_key]
 claim never uses api_keys.create
 

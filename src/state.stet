@@ -6,6 +6,7 @@ import ./ends { End }
 import ./merge { Report }
 import ./owed { Change }
 import ./refusals { Refusals }
+import ./unheard
 import ./watch { Episode, Side, Times, Watch }
 
 pub data Operator { email: Text, is_on_duty: Bool = false }
@@ -57,7 +58,16 @@ pub DeliveryIndexes is store.Indexes<Text, Delivery> {
 pub data ClockIndexes { runs_out: store.Due }
 
 pub ClockIndexes is store.Indexes<Text, Times> {
-  fn add_keys(edit self, _id: Text, clocks: Times) { @runs_out.add(clocks.earliest()) }
+  fn add_keys(edit self, _id: Text, clocks: Times) {
+    // The timer and the page find a tunnel by the time that either of its clocks runs out.
+    claim every side: Side {
+      if clocks.at(side) is some(time) {
+        clocks.earliest() is some(first) and first <= time and @runs_out.index.has(first)
+      }
+    }
+
+    @runs_out.add(clocks.earliest())
+  }
 }
 
 // An alert, one of the three ways in which it's resolved, or a failed alert that's being passed on.
@@ -211,6 +221,10 @@ pub State is saved_state.Stored {
       proved require change.takes_back_just_the_stranded_alerts()
       proved require change.fails_only_refused_alerts()
       proved require change.overlooks_no_failure()
+      proved require unheard.silences_only_when_run_out(change)
+      proved require unheard.starts_clocks_in_full(change)
+      proved require unheard.loses_no_clock(change)
+      proved require unheard.ends_no_episode_past_a_clock(change)
     }
 
     may_change_operators = operators.all_changes(before.operators, (id, _, _) => {

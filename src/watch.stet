@@ -100,7 +100,10 @@ pub fn Watch.is_stale(self, side: Side, report: Report) -> Bool {
 // Returns true if this resolves an episode whose alert was raised.
 pub fn Watch.apply(edit self, side: Side, report: Report, now: Moment, grace: Duration) -> Bool {
   // An alert that's due has to be raised first, or its episode could end unnoticed.
-  proved require if @episode is some(open) { open.is_alerted or now < open.grace_ends }
+  // It can't end while the other end is silent.
+  proved require if @episode is some(open) {
+    open.is_alerted or now < open.grace_ends or @is_silent(if side is :a { :b } else { :a })
+  }
 
   spec last = if side is :a { old @a } else { old @b }
   claim if last is some(earlier) and report.generation < earlier.generation {
