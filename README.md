@@ -1,6 +1,6 @@
 # Tunnel Lifecycle Disagreement Watch
 
-An HTTP service to which both ends of each tunnel report that they've established, rekeyed, are draining the old key, or have closed. Operators see a live page of the tunnels whose ends disagree. If a disagreement outlasts a grace period, those on duty get one alert by email, and one more email when it's resolved. NOTES.md has the finer rules, and the questions that the spec leaves open.
+An HTTP service to which both ends of each tunnel report that they've established, rekeyed, are draining the old key, or have closed. Operators see a live page of the tunnels whose ends disagree or have gone silent. If a disagreement outlasts a grace period, those on duty get one alert by email, and one more email when it's resolved. NOTES.md has the finer rules, and the questions that the spec leaves open.
 
 ## Running it
     stet build
@@ -42,7 +42,25 @@ An end sends `POST /reports` with its own key, which says which end it is. `gene
 | `rekeyed`, `draining` | 7 and 8 |
 | `closed`, or no report yet | None |
 
-The ends agree if they share a key, or if neither has one. The reply is `{"applied": true}`, or `false` if the generation is lower than one that this end has already reported. Give each report a random `idempotency-key` header, and send the same one with its retries. Then for a day, a late retry can't undo a newer report of the same generation, even if the end has a new key.
+The ends agree if they share a key, or if neither has one. The reply is `{"applied": true}`, or `false` if the generation is lower than that of this end's last report. Give each report a random `idempotency-key` header, and send the same one with its retries. Then for a day, a late retry can't undo a newer report of the same generation, even if the end has a new key.
+
+## Heartbeats and silence
+An end that loses power never reports `closed`. To hear of that, give its tunnel a silence limit, from 1 to 86,400 seconds. A tunnel has none at first, and its ends then never go silent.
+
+    curl -b tmp/cookies -X PUT 127.0.0.1:8080/tunnels/ID/silence_limit --json '{"seconds": 60}'
+    curl -H 'Authorization: Bearer KEY' 127.0.0.1:8080/heartbeats --json '{"event": "established", "generation": 1}'
+
+Each end sends `POST /heartbeats` with its key and a report's body, several times within the limit, even while it's closed. It needs no `idempotency-key`. The reply is `{"current": true}` if that's the end's last report. Otherwise it's `false`, nothing changes, and the end should send a report.
+
+An end is *heard* when its heartbeat is current or its report is applied. If a whole limit passes without that, it's *silent* until it's heard or the limit is taken off. Its `silent_since`, the page and the emails say since when. A tunnel with a silent end is in disagreement, whatever the reports say, with the usual grace period and emails. An end's clock also starts again when the limit is set to a different value, and when the server starts.
+
+- **A server that restarts more often than a tunnel's limit won't notice its silence.**
+- **A cut in the server's own network looks like every end going silent.** So can a pause of the server, a jump forward of its clock, or a disk that fails, since heartbeats then get 503. A disk that's only full doesn't stop a heartbeat that's in time.
+
+### Resetting an end
+An end that reboots and counts from 1 has all its reports ignored, and so goes silent if there's a limit. An admin then sends `POST /tunnels/ID/ends/a/reset`, or the same for `b`. That forgets the end's last report, so its next is applied whatever its generation. That has to be a new report, since a retry with the same `idempotency-key` gets its first answer.
+
+The end keeps its key, its clock and any silence. Until it reports, it has no keys in use, so it disagrees with an end that has. If a reset, or taking the limit off, ends a disagreement that has outlasted its grace period, the resolution says that an admin's change ended it.
 
 ## When an alert is refused
 If the relay has accepted no copy of an alert, and has refused each recipient's for 15 minutes, it's passed on to all the other operators. Until the relay accepts a copy, the page says "Alert refused", and the tunnel's `disagreement` has `"refused": true`.
@@ -58,9 +76,11 @@ Bodies are JSON, and these routes use the cookie from `POST /login`.
 |-|-|-|
 | `GET /` | Operators | The live page, or a login form |
 | `POST /logout`, `POST /password` | Operators | The second takes `password` and `new_password` |
-| `GET /tunnels`, `GET /tunnels/:id` | Operators | Each end's last report, and any disagreement. The list takes `limit`, and its `next` as `from` |
+| `GET /tunnels`, `GET /tunnels/:id` | Operators | Each end's last report and `silent_since`, the `silence_limit`, and any disagreement. The list takes `limit`, and its `next` as `from` |
 | `POST /tunnels`, `DELETE /tunnels/:id` | Admins | The first takes `name`, `site_a` and `site_b` |
 | `POST`, `DELETE /tunnels/:id/ends/:side/key` | Admins | Issues or revokes the key of end `a` or `b`. To issue one over ten minutes after logging in, send `password` |
+| `PUT`, `DELETE /tunnels/:id/silence_limit` | Admins | The first takes `seconds`. Both answer with the tunnel |
+| `POST /tunnels/:id/ends/:side/reset` | Admins | Forgets that end's last report, and answers with the tunnel |
 | `GET /operators` | Operators | Who is on duty |
 | `POST /operators`, `DELETE /operators/:id` | Admins | The first takes `email` and `password`. Only the admin whom `ADMIN_EMAIL` names can remove an admin, and never themselves |
 | `PUT /operators/:id/duty` | That operator, or an admin | Takes `on_duty` |
@@ -69,8 +89,17 @@ Bodies are JSON, and these routes use the cookie from `POST /login`.
 **Proved,** for every route and job. The proofs assume that the server library stores rows and identifies callers as it says, and never reuses an operator's id. They don't rule out a panic, which saves nothing.
 
 *Agreement and reports*
-- Two ends agree exactly when they share a key and their newest generations are at most one apart, or when neither has a key. A tunnel has an open disagreement exactly when its ends don't agree.
-- A report with a lower generation than its end's last changes no tunnel and queues no email. Any other is recorded. Nothing can lower an end's generation.
+- Two ends agree exactly when they share a key and their newest generations are at most one apart, or when neither has a key. A tunnel has an open disagreement exactly when its ends don't agree or one is silent.
+- A report with a lower generation than its end's last changes no tunnel and queues no email. Any other is recorded. Nothing can lower an end's generation, except that an admin's change can forget its report.
+- A reset forgets just that end's report. It starts no clock and ends no silence.
+
+*Silence*
+- A heartbeat is current exactly when it equals its end's last report. It never changes a report, and one that isn't current changes nothing.
+- A current heartbeat or an applied report ends that end's silence and gives its clock a whole limit. It does neither for any other end. A different limit gives both clocks a whole limit, and the same one changes nothing. Neither ends a silence.
+- An end is marked as silent only once its clock has run out, and since that time, which never moves. No end is silent without a limit.
+- No change leaves an end with a limit, but with neither a clock nor a silence. Each tunnel's earliest clock is in a timer's index, and that timer's step marks each end whose clock has run out. That the timer runs on time, and that each start sets the clocks going, are only tested.
+- However late that timer is, no disagreement ends while the clock of an end that's still unheard has run out.
+- The view of a tunnel from which replies and the page are made has an end as silent exactly when it's marked or its clock has run out, and is then in disagreement. That the page lists each such tunnel is only tested.
 
 *Emails*
 - A disagreement's deadline is one grace period after the change that opened it, and nothing moves it. No email about it is queued before then.
@@ -85,22 +114,24 @@ Bodies are JSON, and these routes use the cookie from `POST /login`.
 
 *Access*
 - A report is recorded as it was sent, for the end that its key was issued for, and changes no other end of any tunnel. The change that records it answers only whether it was applied, or that the key has been revoked.
+- A heartbeat is checked as it was sent, for the end that its key was issued for. The change that checks it answers only whether it's current, or that the key has been revoked.
 - Every other route that can read the tunnels needs a login session, which a key isn't. `GET /` reads nothing stored unless it has one. That only operators have sessions, and which of them may use each route, is only tested.
 
 **Checked on every change,** and not proved:
-- An end's report changes only in a request made with that end's key. The proof above doesn't cover code that copies one tunnel's state to another.
-- Only an admin adds or removes a tunnel, or changes another operator. An admin who removes an operator isn't removed with them, so there's always an admin left, and someone to alert.
+- An end's report changes only in a request made with that end's key, or by being forgotten in an admin's. The proof above doesn't cover code that copies one tunnel's state to another.
+- Only an admin adds or removes a tunnel, changes its silence limit, or changes another operator. An admin who removes an operator isn't removed with them, so there's always an admin left, and someone to alert.
 - A signed-in caller drops a waiting email only by removing its operator.
 - The limits on tunnels and operators.
 
 **Only tested:**
 - That queued emails are sent, to the right address and in order, through crashes, power failures and relay outages. The whole server is compared with a slow model. If it stops just as the relay accepts an email, that's sent again with the same Message-ID.
 - That somebody is told whenever any operator's address works, for drawn mailboxes, removals and outages.
-- The emails' wording, and reading `GRACE_PERIOD`.
+- The emails' wording, including which resolutions name an admin's change, and reading `GRACE_PERIOD`.
 - That a key stops working once it's replaced or revoked, and a session and its open stream once its operator is removed.
 - That only the named admin can remove an admin, and that a start neither changes an operator nor brings back a removed admin.
-- That a retried report isn't applied again.
+- That a retried report isn't applied again, and doesn't count as being heard.
+- That a silence outlasts a restart, and still shows while the disk is full.
 - That no status or refusal tells a stranger, a removed operator or another end about a disagreement. Timing isn't compared.
 - What the page shows, and when it's told to refresh.
 - That the page's script refreshes it without replacing its buttons, warns within 40 seconds if the server can't be reached, and recovers. test/page.js runs it against the built server with a stand-in for the browser, and needs Node.js 20 or later as `nodejs`. No test renders the page.
-- 10,000 tunnels that all disagree at once, and removing the operator whom their alerts wait for, on the built program.
+- 10,000 tunnels that all disagree at once, and removing the operator whom their alerts wait for, on the built program. slow/silence.py has them all beat and then go silent. It takes four minutes, so `stet test` doesn't run it.
