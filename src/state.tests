@@ -87,7 +87,18 @@ test "a new episode gets the grace period, from now" {
   expect may_become(unreported(), disagreeing(since: 30), at: 30)
   expect not may_become(unreported(), disagreeing(grace: 90s), at: 30)
   expect not may_become(unreported(), disagreeing(since: 31, grace: 59s), at: 30)
+  expect not may_become(unreported(), disagreeing(since: 20, grace: 70s), at: 30)
   expect not may_become(unreported(), disagreeing(since: 30, grace: each(0s, 59s, 61s)), at: 30)
+}
+
+test "an episode that a silence opens dates from it, and still gets the grace period from now" {
+  var limited = agreeing()
+  _ = limited.watch.set_limit(10)
+  for noticed in [20, 30] {
+    var silent = copy limited
+    silent.watch.note_silence(Times { b: second(20) }, second(noticed), 60s)
+    expect may_become(limited, silent, at: 30) == (noticed == 30)
+  }
 }
 
 test "an alert is queued only as the grace period ends" {
