@@ -23,7 +23,7 @@
 - "Differ by at most one generation" compares each end's newest. So an end on keys 1 and 2 agrees with one on keys 2 and 3.
 - A rekey has no time limit. An end's last report stands until its next or a reset, so an unfinished rekey raises no alert, and nor does silence if the tunnel has no limit.
 - An end is *heard* when its heartbeat is current or its report is applied. It goes *silent* when its tunnel's whole limit passes without that, even if it's closed or has never reported, and stays so until it's heard or the limit is taken off.
-- An end's clock starts again when it's heard, when the limit is set to a different value, and when the server starts. None of those but the first ends a silence.
+- An end's clock starts again when it's heard, when the limit is set to a different value, and when the server starts. Only the first of those ends a silence. It runs by the server's time, so setting that back can delay a silence.
 - A tunnel with a silent end is in disagreement, whatever the reports say. If one is already open, it continues with the deadline that it had.
 - A heartbeat's `idempotency-key` is ignored, so each one counts. A heartbeat refreshes the page only if it ends a silence.
 - An end can't start counting generations again by itself, even after `closed`. Its lower reports are ignored, as they are after one that was too high by mistake, and the page shows that only as silence. An admin has to reset the end.

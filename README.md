@@ -98,7 +98,7 @@ Bodies are JSON, and these routes use the cookie from `POST /login`.
 - A current heartbeat or an applied report ends that end's silence and gives its clock a whole limit. It does neither for any other end. A different limit gives both clocks a whole limit, and the same one changes nothing. Neither ends a silence.
 - An end is marked as silent only once its clock has run out, and since that time, which never moves. No end is silent without a limit.
 - No change leaves an end with a limit, but with neither a clock nor a silence. Each tunnel's earliest clock is in a timer's index, and that timer's step marks each end whose clock has run out. That the timer runs on time, and that each start sets the clocks going, are only tested.
-- However late that timer is, no disagreement ends while the clock of an end that's still unheard has run out.
+- However late that timer is, no disagreement ends while the clock of an end that's still unheard has run out, unless its limit or its tunnel is removed.
 - The view of a tunnel from which replies and the page are made has an end as silent exactly when it's marked or its clock has run out, and is then in disagreement. That the page lists each such tunnel is only tested.
 
 *Emails*
@@ -113,7 +113,7 @@ Bodies are JSON, and these routes use the cookie from `POST /login`.
 - The sender finishes with a waiting email only once the relay has accepted it, has refused it outright for an hour, or has turned it away for a day while it holds up another. An outage counts as five minutes of that at most. That each email reaches the sender, and that a refused one is given up in the end, are only tested.
 
 *Access*
-- A report is recorded as it was sent, for the end that its key was issued for, and changes no other end of any tunnel. The change that records it answers only whether it was applied, or that the key has been revoked.
+- A report is recorded as it was sent, for the end that its key was issued for, and changes no other end's report. The change that records it answers only whether it was applied, or that the key has been revoked.
 - A heartbeat is checked as it was sent, for the end that its key was issued for. The change that checks it answers only whether it's current, or that the key has been revoked.
 - Every other route that can read the tunnels needs a login session, which a key isn't. `GET /` reads nothing stored unless it has one. That only operators have sessions, and which of them may use each route, is only tested.
 
