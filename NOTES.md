@@ -1,7 +1,7 @@
 # Notes
 
 ## Open questions
-- **When does the grace period start if the server is late to save a silence,** as when its disk is full, it's paused, or its clock jumps forward? Here the end is silent, and the disagreement open, since the end's clock ran out, but the grace period starts as that's saved. So a silence that ends before then brings no email. Otherwise one pause of the server could email an alert for every tunnel.
+- **Should an operator who already has a disagreement's alert be sent it again as they come on duty?** The ticket says to send each open alert, but rule 8 says that nobody gets two. Here rule 8 wins, so they're sent nothing if their copy has been accepted or is still waiting, even if it's days old. They're sent a new one if theirs was dropped, since they never got it.
 
 ## Rules that must always hold
 1. A normal rekey is never called a disagreement unless an end is silent, and ends that share no key always are, unless neither has one.
@@ -14,6 +14,8 @@
 8. No operator gets two alerts for one disagreement, and everyone who's sent its alert is sent its resolution, unless removed.
 9. A tunnel with a silence limit never looks well once an end's clock has run out, and an end that's always heard in time is never called silent.
 10. A heartbeat never changes a report.
+11. Nobody comes on duty and is left without the alert of an open disagreement, even if the server restarts or the relay is down.
+12. Coming on duty brings no email about a disagreement that has already ended, and moves no deadline.
 
 ## Other rules
 - A disagreement lasts until neither end is silent and the reports agree, however they change meanwhile. If it starts again, it's a new one, with a new grace period.
@@ -25,12 +27,15 @@
 - An end is *heard* when its heartbeat is current or its report is applied. It goes *silent* when its tunnel's whole limit passes without that, even if it's closed or has never reported, and stays so until it's heard or the limit is taken off.
 - An end's clock starts again when it's heard, when the limit is set to a different value, and when the server starts. Only the first of those ends a silence. It runs by the server's time, so setting that back can delay a silence.
 - A tunnel with a silent end is in disagreement, whatever the reports say. If one is already open, it continues with the deadline that it had.
+- If the server is late to save a silence, as when its disk is full, it's paused, or its clock jumps forward, the end is silent and the disagreement open since the end's clock ran out. But the grace period starts as that's saved, so a silence that ends before then brings no email.
 - A heartbeat's `idempotency-key` is ignored, so each one counts. A heartbeat refreshes the page only if it ends a silence.
 - An end can't start counting generations again by itself, even after `closed`. Its lower reports are ignored, as they are after one that was too high by mistake, and the page shows that only as silence. An admin has to reset the end.
 - A reset forgets one end's last report, and leaves its key, silence and clock alone. A retry of a report from before the reset still gets its first answer, and isn't applied.
 - If a reset, or taking the limit off, ends a disagreement that has outlasted its grace period, the resolution has the usual subject, and says that an admin's change ended it.
 - Of two reports with the same generation, the one that arrives last wins, so an end has to send them one at a time.
-- An alert goes to those on duty as it's raised, or to every operator if nobody is. Whoever comes on duty later sees it only on the page.
+- An alert goes to those on duty as it's raised, or to every operator if nobody is.
+- An operator *comes on duty* when their `on_duty` goes from false to true, whoever sets it. They're then sent the alert of each open disagreement that has outlasted its grace period, unless they have it already. It shows the ends as they are then, and has a line that says why it was sent. It's a copy like any other, so it can be refused or accepted, going off duty doesn't cancel it, and the resolution follows it.
+- An alert that's overdue as someone comes on duty, as just after a restart, is first raised for those who were on duty until then, or for every operator if nobody was.
 - An open disagreement's alert has *failed* when the relay has accepted no copy, and has been refusing the copy of each remaining recipient for 15 minutes. Any wording of a refusal counts, and a copy that waits behind a refused email is being refused too. The time is counted as it is for dropping an email, below, so an outage isn't a refusal. Nor is a 530, which says that the relay wants a login. Each copy's refusals are counted only as it's tried, so a large backlog takes longer to fail.
 - A failed alert is passed on to every operator who hasn't been sent it, on duty or not, with a line that says why. That includes one who's added later, for as long as the relay has accepted no copy. Nothing is passed on once the disagreement has ended.
 - From the failure until the relay accepts some copy, the tunnel's row says "Alert refused" in place of "Alerted", and its `disagreement` has `"refused": true`, even if there's nobody to pass it to.
