@@ -228,6 +228,29 @@ pub fn add_operator(edit state: State, operator_id: Str, operator: Operator) {
   deliveries.note_new_operator(edit state)
 }
 
+// Call this just before the operator comes on duty, so that an alert for which the timer is late
+// still goes to those who were on call.
+pub fn hand_over_alerts(edit state: State, edit tx: Tx, operator_id: Str, grace: Duration) {
+  for id in state.tunnels.keys_in(:all) { hand_over(edit state, edit tx, id, operator_id, grace) }
+}
+
+fn hand_over(edit state: State, edit tx: Tx, id: Str, operator_id: Str, grace: Duration) {
+  saved = state.tunnels.get(id) else panic("a row that's listed is there")
+  if saved.watch.alert_time() is some(due) and due <= tx.now {
+    end_grace_period(edit state, edit tx, id)
+  }
+
+  tunnel = clocks.as_of(state, id, tx.now, grace) else panic("a row that's listed is there")
+  episode = tunnel.watch.episode else return
+  if not episode.is_alerted { return }
+  alerted = state.alerted.get(id) else panic("every alert saves its recipients")
+  if alerted.has(operator_id) { return }
+
+  email = Email { news: :handed_over, at: tx.now, since: episode.since, tunnel }
+  outbox.add(edit state, edit tx, Set.of([operator_id]), id, email)
+  state.alerted.put(id, alerted + [operator_id])
+}
+
 // Their waiting emails go with them. If an alert then reaches nobody, the timer raises it again.
 pub fn remove_operator(edit state: State, edit tx: Tx, operator_id: Str) {
   stranded = state.alerted.keys_in(:all).filter(id => waits_only_for(state, id, operator_id))

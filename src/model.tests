@@ -109,6 +109,17 @@ fn Model.pass_on(edit self, name: Name) {
   }
 }
 
+fn Model.come_on_duty(edit self, who: Who) {
+  if @on_duty.has(who) or not @operators.has(who) { return }
+  @on_duty.push(who)
+  for name in Name.all {
+    if @tunnels[Int(name)].pauses_apart >= 2 and not @tunnels[Int(name)].alerted.has(who) {
+      @tunnels[Int(name)].alerted.push(who)
+      @subjects.push((who, "ALERT: the ends of tunnel {name} disagree"))
+    }
+  }
+}
+
 fn Model.end_disagreement(edit self, name: Name, subject: Str) {
   if @tunnels[Int(name)].pauses_apart >= 2 {
     remaining = @tunnels[Int(name)].alerted.filter(who => @operators.has(who))
@@ -167,7 +178,7 @@ fn Model.act(edit self, action: Action) {
       @end_if_well(name)
     }
     :set_duty(who, is_on) => if is_on {
-      @on_duty.push(who)
+      @come_on_duty(who)
     } else {
       @on_duty.retain(it => it != who)
     }

@@ -8,7 +8,7 @@ import server/members
 import server/saved_state { Tx }
 import server/verbs { Verbs }
 import ./episodes
-import ./state { Operator, admin_role, database }
+import ./state { Grace, Operator, admin_role, database }
 
 pub fn add_routes(edit router: http.Router<Text>) {
   router.read("GET /operators", list)
@@ -65,6 +65,10 @@ fn set_duty(caller: SignedIn<Text>, request: Request, id: Str, duty: Duty) -> Re
   database.write(request, caller, (state, tx) => {
     if id != tx.user_id and tx.role < admin_role { fail error.forbidden() }
     var operator = error.found(state.operators.get(id))
+    if duty.on_duty and not operator.is_on_duty {
+      episodes.hand_over_alerts(edit state, edit tx, id, settings.Given<Grace>.get().period)
+    }
+
     operator.is_on_duty = duty.on_duty
     state.operators.put(id, operator)
     http.json_of(200, reply_for(id, operator))

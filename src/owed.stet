@@ -5,8 +5,9 @@ import ./watch { Episode }
 
 pub spec data Change { before: State, after: State, now: Moment }
 
-// An operator gets one alert about an episode, as it's raised or passed on, and one resolution.
-pub type Kind = alert | passed_on | resolution
+// An operator gets one alert about an episode, as it's raised or passed on or as they come on duty,
+// and one resolution.
+pub type Kind = alert | passed_on | handed_over | resolution
 
 pub spec fn Change.queues_all_that_is_owed(self) -> Bool {
   every operator: Text, tunnel: Text, kind: Kind {
@@ -127,6 +128,7 @@ pub proof fn no_operator_is_alerted_twice(change: Change, operator: Text, tunnel
   require change.queues_only_what_is_owed() and change.remembers_who_was_alerted()
   require change.queues(operator, tunnel, id, :alert)
     or change.queues(operator, tunnel, id, :passed_on)
+    or change.queues(operator, tunnel, id, :handed_over)
   claim not (is_alerted(change.before, tunnel) and is_listed(change.before, operator, tunnel))
   claim if is_alerted(change.after, tunnel) { is_listed(change.after, operator, tunnel) }
 }
@@ -143,16 +145,18 @@ spec fn kind_of(news: News) -> Kind {
   match news {
     :alert => :alert
     :passed_on => :passed_on
+    :handed_over => :handed_over
     :agreed | :removed | :ended_by_admin => :resolution
   }
 }
 
 spec fn Change.owes(self, operator: Text, tunnel: Text, kind: Kind) -> Bool {
   match kind {
-    :alert => @raises_alert(tunnel) and is_on_call(@after, operator)
+    :alert => @raises_alert(tunnel) and @was_on_call(operator)
     :passed_on => @passes_on(tunnel)
       and is_operator(@after, operator)
       and not is_listed(@before, operator, tunnel)
+    :handed_over => @hands_over(operator, tunnel)
     :resolution => @resolves(tunnel) and @follows_up(operator, tunnel)
   }
 }
@@ -169,6 +173,27 @@ spec fn Change.passes_on(self, tunnel: Text) -> Bool {
     and @after.deliveries.row(tunnel) == :passed_on
 }
 
+spec fn Change.hands_over(self, operator: Text, tunnel: Text) -> Bool {
+  @comes_on_duty(operator)
+    and @has_outlasted_grace(tunnel)
+    and episode_of(@after, tunnel) is not none
+    and not @has_had_earlier_copy(operator, tunnel)
+}
+
+spec fn Change.comes_on_duty(self, operator: Text) -> Bool {
+  is_on_duty(@after, operator) and not is_on_duty(@before, operator)
+}
+
+// An overdue alert is raised before anybody comes on duty.
+spec fn Change.was_on_call(self, operator: Text) -> Bool {
+  @stays_on_duty(operator)
+    or (is_operator(@after, operator) and every other: Text { not @stays_on_duty(other) })
+}
+
+spec fn Change.stays_on_duty(self, operator: Text) -> Bool {
+  is_on_duty(@before, operator) and is_on_duty(@after, operator)
+}
+
 // A recipient's copy is the last of their emails about the tunnel.
 spec fn Change.finishes_a_copy(self, tunnel: Text) -> Bool {
   any operator: Text {
@@ -178,8 +203,11 @@ spec fn Change.finishes_a_copy(self, tunnel: Text) -> Bool {
 }
 
 spec fn Change.resolves(self, tunnel: Text) -> Bool {
-  was = episode_of(@before, tunnel) else return false
-  (was.is_alerted or was.grace_ends <= @now) and episode_of(@after, tunnel) is none
+  @has_outlasted_grace(tunnel) and episode_of(@after, tunnel) is none
+}
+
+spec fn Change.has_outlasted_grace(self, tunnel: Text) -> Bool {
+  episode_of(@before, tunnel) is some(was) and (was.is_alerted or was.grace_ends <= @now)
 }
 
 // It removes the last of those who were alerted, while an email about the tunnel waits for them.
@@ -197,8 +225,12 @@ spec fn Change.strands_alert(self, tunnel: Text) -> Bool {
 }
 
 spec fn Change.has_had_alert(self, operator: Text, tunnel: Text) -> Bool {
+  @has_had_earlier_copy(operator, tunnel) or @hands_over(operator, tunnel)
+}
+
+spec fn Change.has_had_earlier_copy(self, operator: Text, tunnel: Text) -> Bool {
   if @raises_alert(tunnel) {
-    is_on_call(@after, operator)
+    @was_on_call(operator)
   } else {
     is_listed(@before, operator, tunnel) or (@passes_on(tunnel) and is_operator(@after, operator))
   }

@@ -70,8 +70,9 @@ pub ClockIndexes is store.Indexes<Text, Times> {
   }
 }
 
-// An alert, one of the three ways in which it's resolved, or a failed alert that's being passed on.
-pub type News = alert | agreed | removed | passed_on | ended_by_admin
+// An alert, one of the three ways in which it's resolved, or a later copy of an alert: `passed_on`
+// since it has failed, or `handed_over` to an operator who has come on duty.
+pub type News = alert | agreed | removed | passed_on | ended_by_admin | handed_over
 
 // It has the tunnel as it was `at` that time, so that every try sends the same text. The
 // disagreement began at `since`.
@@ -197,7 +198,8 @@ pub State is saved_state.Stored {
       was is none
         and email.tunnel.name == tunnel.name
         and email.since == tunnel.watch.episode?.since
-        and (email.news is :alert | :passed_on or (email.news is :removed) != tunnels.has(id))
+        and (email.news is :alert | :passed_on | :handed_over
+          or (email.news is :removed) != tunnels.has(id))
     })
 
     kept_words =
@@ -298,6 +300,7 @@ fn is_due(news: News, was: Episode, later: Episode?, now: Moment) -> Bool {
   match news {
     :alert => not was.is_alerted and was.grace_ends <= now and later?.is_alerted != false
     :passed_on => was.is_alerted and later == was
+    :handed_over => (was.is_alerted or was.grace_ends <= now) and later?.is_alerted == true
     :agreed | :removed | :ended_by_admin =>
       (was.is_alerted or was.grace_ends <= now) and later is none
   }

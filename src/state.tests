@@ -114,6 +114,14 @@ test "an alert is passed on only while its episode is open and alerted" {
   expect not may_become(alerted(), agreeing(), at: 61, news: :passed_on)
 }
 
+test "an alert is handed over only while its episode is open and overdue" {
+  expect may_become(alerted(), alerted(), at: 61, news: :handed_over)
+  expect may_become(disagreeing(), alerted(), at: 60, news: :handed_over)
+  expect not may_become(disagreeing(), disagreeing(), at: each(59, 60), news: :handed_over)
+  expect not may_become(alerted(), agreeing(), at: 61, news: :handed_over)
+  expect not may_become(agreeing(), agreeing(), at: 61, news: :handed_over)
+}
+
 test "a resolution is queued only as an overdue episode ends" {
   expect may_become(alerted(), agreeing(), at: 61, news: :agreed)
   expect not may_become(disagreeing(), agreeing(), at: 59, news: :agreed)

@@ -27,7 +27,7 @@ expect when(Moment.epoch() + 1999ms) == "1970-01-01 00:00:01 UTC"
 
 pub fn subject(email: Email) -> Text {
   match email.news {
-    :alert | :passed_on => "ALERT: the ends of tunnel {email.tunnel.name} disagree"
+    :alert | :passed_on | :handed_over => "ALERT: the ends of tunnel {email.tunnel.name} disagree"
     :agreed | :ended_by_admin => "RESOLVED: the ends of tunnel {email.tunnel.name} agree again"
     :removed => "RESOLVED: tunnel {email.tunnel.name} was removed"
   }
@@ -36,7 +36,8 @@ pub fn subject(email: Email) -> Text {
 pub fn body(email: Email) -> Text {
   (tunnel, since, at) = (email.tunnel, when(email.since), when(email.at))
   summary: Text = match email.news {
-    :alert | :passed_on => "have disagreed since {since}, and the grace period has passed"
+    :alert | :passed_on | :handed_over =>
+      "have disagreed since {since}, and the grace period has passed"
     :agreed => "disagreed from {since} until {at}"
     :removed => "disagreed from {since} until an admin removed the tunnel"
     :ended_by_admin => "disagreed from {since} until {at}, when an admin's change ended it"
@@ -44,6 +45,8 @@ pub fn body(email: Email) -> Text {
 
   reason = if email.news is :passed_on {
     "\n\nYou are getting this alert because the mail relay is refusing the first recipients' copies."
+  } else if email.news is :handed_over {
+    "\n\nYou're getting this because you came on duty while this disagreement was open."
   } else {
     ""
   }
