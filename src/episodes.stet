@@ -4,6 +4,7 @@ import error
 import settings
 import server/http
 import server/jobs
+import server/rules
 import server/saved_state { Tx }
 import ./clocks
 import ./deliveries
@@ -226,6 +227,20 @@ pub fn remove_tunnel(edit state: State, edit tx: Tx, id: Str) {
 pub fn add_operator(edit state: State, operator_id: Str, operator: Operator) {
   state.operators.insert(operator_id, operator)
   deliveries.note_new_operator(edit state)
+}
+
+// This helps the timer to catch up. Otherwise `hand_over_alerts` could have more alerts to raise
+// than one change can hold, as after a restart.
+pub fn raise_overdue_alerts() {
+  while first_overdue(database.state(), Clock.now()) is not none {
+    database.change(rules.no_caller(), (state, tx) => {
+      if first_overdue(state, tx.now) is some(id) { end_grace_period(edit state, edit tx, id) }
+    })
+  }
+}
+
+fn first_overdue(state: State, now: Moment) -> Text? {
+  state.tunnels.all_by(it => it.alerts.index).through(now).limit(1).keys().first()
 }
 
 // Call this just before the operator comes on duty, so that an alert for which the timer is late

@@ -108,6 +108,23 @@ test "a report that beats a late timer still brings both emails" {
   expect state.outbox.all().values().map(email => email.tunnel.watch.b is none) == [true, false]
 }
 
+test "coming on duty ahead of a late timer brings what it would have had the timer been on time" {
+  (at, ann_is_on_duty) = (each(59, 60), each(false, true))
+  var state = disagreeing(), tx = tx_at(at)
+  set_duty(edit state, "ann", ann_is_on_duty)
+  if each(false, true) { run_timer(edit state, at) }
+  hand_over_alerts(edit state, edit tx, "bo", grace)
+  (for_ann, for_bo): (List<News>, List<News>) = if at < 60 {
+    ([], [])
+  } else if ann_is_on_duty {
+    ([:alert], [:handed_over])
+  } else {
+    ([:alert], [:alert])
+  }
+
+  expect news_for(state, "ann") == for_ann and news_for(state, "bo") == for_bo
+}
+
 test "removing a tunnel is news only after the grace period" {
   at = each(59, 60)
   expected: List<News> = if at < 60 { [] } else { [:alert, :removed] }
@@ -137,6 +154,13 @@ test "a change that beats a late timer neither ends the disagreement nor escapes
 
   expect state.tunnels.get("t")?.watch.silent_since.b == tx.now
   expect news_for(state, "ann") == [:alert]
+}
+
+test "an alert that's handed over shows a silence that the timer hasn't saved yet" {
+  var state = alerted_with_limit(), tx = tx_at(100)
+  hand_over_alerts(edit state, edit tx, "bo", grace)
+  expect state.outbox.all().under("bo").values().map(email => email.tunnel.watch.silent_since)
+    == [watch.Times { a: tx.now, b: tx.now }]
 }
 
 test "a heartbeat that beats a late timer doesn't end the disagreement while the other is silent" {

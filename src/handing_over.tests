@@ -224,3 +224,15 @@ test "nobody who has the alert, or has it waiting, is sent another as they come 
     for name in ["ann", "bo"] { expect shift.news(name) == ["ALERT", "RESOLVED"] }
   })
 }
+
+test "an alert that fell due while the server was down goes to both shifts" {
+  with_disagreement(shift => {
+    kill()
+    shift.until(150)
+    start([])
+    for on_duty in [true, false] { shift.bo.set_duty(on_duty) }
+    shift.until(400)
+    expect shift.alerts("ann", has_new_line: false) == ["north"] and shift.news("ann").size == 1
+    expect shift.alerts("bo", has_new_line: true) == ["north"] and shift.news("bo").size == 1
+  })
+}

@@ -3,6 +3,7 @@ import error
 import json { Json }
 import settings
 import smtp
+import system
 import server/http { Created, Reply, Request, Response, SignedIn, Staff }
 import server/members
 import server/saved_state { Tx }
@@ -10,10 +11,13 @@ import server/verbs { Verbs }
 import ./episodes
 import ./state { Grace, Operator, admin_role, database }
 
+// For a change that may edit every tunnel's alert. The limits on tunnels and operators bound it.
+const every_tunnel = http.Options { cpu: 10s, memory: system.no_limit }
+
 pub fn add_routes(edit router: http.Router<Text>) {
   router.read("GET /operators", list)
   router.with(members.slow, group => group.write("POST /operators", add))
-  router.write("PUT /operators/:id/duty", set_duty)
+  router.with(every_tunnel, group => group.write("PUT /operators/:id/duty", set_duty))
   router.write("DELETE /operators/:id", remove)
 }
 
@@ -62,6 +66,7 @@ fn add(admin: Staff<Text>, request: Request, new: NewOperator) -> Response {
 data Duty is Json { on_duty: Bool }
 
 fn set_duty(caller: SignedIn<Text>, request: Request, id: Str, duty: Duty) -> Response {
+  if duty.on_duty { episodes.raise_overdue_alerts() }
   database.write(request, caller, (state, tx) => {
     if id != tx.user_id and tx.role < admin_role { fail error.forbidden() }
     var operator = error.found(state.operators.get(id))

@@ -77,6 +77,26 @@ def wait_until(alerted, waiting=0):
         time.sleep(1)
 
 
+def add_operator(name):
+    login = {"name": f"{name}@example.com", "password": ADMIN["password"]}
+    new = {"email": login["name"], "password": login["password"]}
+    path = "/operators/" + json.loads(call("POST", "/operators", admin, new, 201)[1])["id"]
+    return path, log_in(login)
+
+
+def log_in(login):
+    return {"cookie": call("POST", "/login", {}, login)[0].getheader("set-cookie").split(";")[0]}
+
+
+def put_on_duty(path, caller, status=200):
+    call("PUT", f"{path}/duty", caller, {"on_duty": True}, status)
+
+
+def check_handed_over(count):
+    with open("server.log") as log:
+        assert log.read().count("because you came on duty") == count * TUNNELS
+
+
 def check_emails(**each_tunnel_had):
     with open("server.log") as log:
         emails = re.findall(r'"(ALERT|RESOLVED): the ends of tunnel (\d+)', log.read())
@@ -87,8 +107,7 @@ def check_emails(**each_tunnel_had):
 
 server = start()
 try:
-    login = call("POST", "/login", {}, ADMIN)[0]
-    admin = {"cookie": login.getheader("set-cookie").split(";")[0]}
+    admin = log_in(ADMIN)
     with ThreadPoolExecutor(16) as pool:
         keys = list(pool.map(bring_one_end_up, range(TUNNELS)))
         add_tunnel(TUNNELS, status=409)
@@ -105,17 +124,30 @@ try:
 
         # Every alert is waiting for one operator, who is then removed.
         server = start(SMTP="127.0.0.1:1")
-        ann = {"email": "ann@example.com", "password": ADMIN["password"]}
-        path = "/operators/" + json.loads(call("POST", "/operators", admin, ann, 201)[1])["id"]
-        call("PUT", f"{path}/duty", admin, {"on_duty": True})
+        path, _ = add_operator("ann")
+        put_on_duty(path, admin)
         list(pool.map(lambda key: report(key, "established"), keys))
         wait_until(alerted=TUNNELS, waiting=TUNNELS)
         call("DELETE", path, admin, status=204)
         stop()
         server = start()
         wait_until(alerted=TUNNELS)
+        stop()
+        check_emails(ALERT=2, RESOLVED=1)
+
+        # Bo comes on duty, and is sent every alert.
+        server = start()
+        (path, bo), (_, cy) = add_operator("bo"), add_operator("cy")
+        put_on_duty(path, cy, status=403)
+        wait_until(alerted=TUNNELS)
+        check_handed_over(0)
+        began = time.monotonic()
+        put_on_duty(path, bo)
+        assert time.monotonic() - began < 10
+        wait_until(alerted=TUNNELS)
 
     stop()
-    check_emails(ALERT=2, RESOLVED=1)
+    check_handed_over(1)
+    check_emails(ALERT=3, RESOLVED=1)
 finally:
     server.kill()
