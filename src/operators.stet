@@ -17,8 +17,10 @@ const every_tunnel = http.Options { cpu: 10s, memory: system.no_limit }
 pub fn add_routes(edit router: http.Router<Text>) {
   router.read("GET /operators", list)
   router.with(members.slow, group => group.write("POST /operators", add))
-  router.with(every_tunnel, group => group.write("PUT /operators/:id/duty", set_duty))
-  router.write("DELETE /operators/:id", remove)
+  router.with(every_tunnel, group => {
+    group.write("PUT /operators/:id/duty", set_duty)
+    group.write("DELETE /operators/:id", remove)
+  })
 }
 
 // The setting ADMIN_EMAIL at this start, which main gives to the routes.
