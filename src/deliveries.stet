@@ -28,6 +28,27 @@ pub fn note_acceptance(edit state: State, operator_id: Str, tunnel_id: Str) {
   if was_alerted(state, operator_id, tunnel_id) { state.deliveries.put(tunnel_id, :accepted) }
 }
 
+// The last email in this operator's line for the tunnel has been given up.
+pub fn note_drop(edit state: State, now: Moment, operator_id: Str, tunnel_id: Str) {
+  if was_alerted(state, operator_id, tunnel_id) {
+    state.dropped_copies.put((tunnel_id, operator_id), now)
+  }
+}
+
+// Whether they've had the alert of the tunnel's open disagreement, or it's waiting for them.
+pub fn has_copy(state: State, operator_id: Str, tunnel_id: Str) -> Bool {
+  was_alerted(state, operator_id, tunnel_id)
+    and not state.dropped_copies.has((tunnel_id, operator_id))
+}
+
+// It may take the place of one that was dropped, and has its own 15 minutes.
+pub fn note_new_copy(edit state: State, operator_id: Str, tunnel_id: Str) {
+  alerted = state.alerted.get(tunnel_id) else panic("every alert saves its recipients")
+  if not alerted.has(operator_id) { state.alerted.put(tunnel_id, alerted + [operator_id]) }
+  state.dropped_copies.remove((tunnel_id, operator_id))
+  state.alert_refusals.remove((tunnel_id, operator_id))
+}
+
 // The operator who has gone may have had the only copy that wasn't being refused.
 pub fn note_removed_operator(edit state: State) {
   claim every id: Text {
@@ -62,9 +83,15 @@ pub fn forget(edit state: State, tunnel_id: Str) {
       == if id == tunnel_id { none } else { (old state).alert_refusals.row((id, operator)) }
   }
 
+  claim every id: Text, operator: Text {
+    state.dropped_copies.row((id, operator))
+      == if id == tunnel_id { none } else { (old state).dropped_copies.row((id, operator)) }
+  }
+
   state.alerted.remove(tunnel_id)
   state.deliveries.remove(tunnel_id)
   _ = state.alert_refusals.remove_range(:under(tunnel_id))
+  _ = state.dropped_copies.remove_range(:under(tunnel_id))
 }
 
 fn was_alerted(state: State, operator_id: Str, tunnel_id: Str) -> Bool {

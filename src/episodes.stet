@@ -257,13 +257,11 @@ fn hand_over(edit state: State, edit tx: Tx, id: Str, operator_id: Str, grace: D
 
   tunnel = clocks.as_of(state, id, tx.now, grace) else panic("a row that's listed is there")
   episode = tunnel.watch.episode else return
-  if not episode.is_alerted { return }
-  alerted = state.alerted.get(id) else panic("every alert saves its recipients")
-  if alerted.has(operator_id) { return }
+  if not episode.is_alerted or deliveries.has_copy(state, operator_id, id) { return }
 
   email = Email { news: :handed_over, at: tx.now, since: episode.since, tunnel }
   outbox.add(edit state, edit tx, Set.of([operator_id]), id, email)
-  state.alerted.put(id, alerted + [operator_id])
+  deliveries.note_new_copy(edit state, operator_id, id)
 }
 
 // Their waiting emails go with them. If an alert then reaches nobody, the timer raises it again.
@@ -322,7 +320,9 @@ spec fn has_taken_back(before: State, after: State, is_chosen: fn(Text) -> Bool)
   }
     and every id: Text, operator: Text {
       after.alert_refusals.row((id, operator))
-        == if is_chosen(id) { none } else { before.alert_refusals.row((id, operator)) }
+          == if is_chosen(id) { none } else { before.alert_refusals.row((id, operator)) }
+        and after.dropped_copies.row((id, operator))
+          == if is_chosen(id) { none } else { before.dropped_copies.row((id, operator)) }
     }
 }
 

@@ -40,6 +40,18 @@ pub spec fn Change.remembers_who_was_alerted(self) -> Bool {
   }
 }
 
+// A copy counts as dropped only from when it leaves the outbox, and until it's replaced.
+pub spec fn Change.remembers_whose_copy_was_dropped(self) -> Bool {
+  every operator: Text, tunnel: Text {
+    match (is_dropped(@before, operator, tunnel), is_dropped(@after, operator, tunnel)) {
+      (false, false) => true
+      (false, true) => @finishes_copy_for(operator, tunnel)
+      (true, true) => not @hands_over(operator, tunnel)
+      (true, false) => @hands_over(operator, tunnel) or not is_alerted(@after, tunnel)
+    }
+  }
+}
+
 // An episode whose alert will now reach nobody is no longer marked, so it's owed another.
 pub spec fn Change.takes_back_just_the_stranded_alerts(self) -> Bool {
   every tunnel: Text {
@@ -81,7 +93,10 @@ spec fn is_looked_after(state: State, tunnel: Text) -> Bool {
   if not is_alerted(state, tunnel) {
     return state.deliveries.row(tunnel) is none
       and state.alerted.row(tunnel) is none
-      and every operator: Text { state.alert_refusals.row((tunnel, operator)) is none }
+      and every operator: Text {
+        state.alert_refusals.row((tunnel, operator)) is none
+          and not is_dropped(state, operator, tunnel)
+      }
   }
 
   match state.deliveries.row(tunnel) {
@@ -122,14 +137,17 @@ pub proof fn no_resolution_lacks_its_alert(change: Change, operator: Text, tunne
     or any alert_id: Text { change.queues(operator, tunnel, alert_id, :alert) }
 }
 
-// Nobody who has been sent an open episode's alert is sent another, and whoever is sent one is
-// remembered.
+// Nobody who has been sent an open episode's alert is sent another, unless they come on duty after
+// it was dropped. Whoever is sent one is remembered.
 pub proof fn no_operator_is_alerted_twice(change: Change, operator: Text, tunnel: Text, id: Text) {
   require change.queues_only_what_is_owed() and change.remembers_who_was_alerted()
   require change.queues(operator, tunnel, id, :alert)
     or change.queues(operator, tunnel, id, :passed_on)
     or change.queues(operator, tunnel, id, :handed_over)
-  claim not (is_alerted(change.before, tunnel) and is_listed(change.before, operator, tunnel))
+  claim if is_alerted(change.before, tunnel) and is_listed(change.before, operator, tunnel) {
+    is_dropped(change.before, operator, tunnel) and change.comes_on_duty(operator)
+  }
+
   claim if is_alerted(change.after, tunnel) { is_listed(change.after, operator, tunnel) }
 }
 
@@ -177,7 +195,7 @@ spec fn Change.hands_over(self, operator: Text, tunnel: Text) -> Bool {
   @comes_on_duty(operator)
     and @has_outlasted_grace(tunnel)
     and episode_of(@after, tunnel) is not none
-    and not @has_had_earlier_copy(operator, tunnel)
+    and (not @has_had_earlier_copy(operator, tunnel) or is_dropped(@before, operator, tunnel))
 }
 
 spec fn Change.comes_on_duty(self, operator: Text) -> Bool {
@@ -194,12 +212,14 @@ spec fn Change.stays_on_duty(self, operator: Text) -> Bool {
   is_on_duty(@before, operator) and is_on_duty(@after, operator)
 }
 
-// A recipient's copy is the last of their emails about the tunnel.
 spec fn Change.finishes_a_copy(self, tunnel: Text) -> Bool {
-  any operator: Text {
-    is_listed(@before, operator, tunnel)
-      and every id: Text { @after.outbox.row((operator, tunnel, id)) is none }
-  }
+  any operator: Text { @finishes_copy_for(operator, tunnel) }
+}
+
+// A recipient's copy is the last of their emails about the tunnel.
+spec fn Change.finishes_copy_for(self, operator: Text, tunnel: Text) -> Bool {
+  is_listed(@before, operator, tunnel)
+    and every id: Text { @after.outbox.row((operator, tunnel, id)) is none }
 }
 
 spec fn Change.resolves(self, tunnel: Text) -> Bool {
@@ -278,6 +298,10 @@ pub spec fn is_on_duty(state: State, id: Text) -> Bool {
 
 pub spec fn is_listed(state: State, operator: Text, tunnel: Text) -> Bool {
   state.alerted.row(tunnel) is some(listed) and listed.has(operator)
+}
+
+pub spec fn is_dropped(state: State, operator: Text, tunnel: Text) -> Bool {
+  state.dropped_copies.row((tunnel, operator)) is not none
 }
 
 spec fn is_alerted(state: State, tunnel: Text) -> Bool {

@@ -192,6 +192,7 @@ type Happening =
   | nothing
   | ann_goes_off_duty
   | bo_goes_on_duty
+  | ann_comes_back
   | ann_leaves
   | bo_leaves
   | cy_joins
@@ -235,6 +236,9 @@ fn check_that_somebody_is_told(mailboxes: [Mailbox; 4], steps: [Step]) {
         :nothing => {}
         :ann_goes_off_duty => if operators.has(:ann) { team.ann.set_duty(false) }
         :bo_goes_on_duty => if operators.has(:bo) { team.bo.set_duty(true) }
+        :ann_comes_back => if operators.has(:ann) {
+          for on_duty in [false, true] { team.ann.set_duty(on_duty) }
+        }
         :ann_leaves | :bo_leaves => {
           (who, id) = if step.happening is :ann_leaves {
             (Who.ann, team.ann.id)

@@ -90,6 +90,8 @@ pub type State {
   // By tunnel and operator, for each copy of such an alert. Unlike `refusals`, this counts its time
   // behind a refused email, and outlasts a copy that's dropped.
   pub alert_refusals: store.Table<(Text, Text), Refusals> = store.Table(),
+  // By tunnel and operator: when their copy of an open disagreement's alert was dropped.
+  pub dropped_copies: store.Table<(Text, Text), Moment> = store.Table(),
   // By operator, tunnel, and an id that keeps them in order.
   pub outbox: store.Table<(Text, Text, Text), Email> = store.Table(),
   // For each email in the outbox that the relay has refused, under the same key.
@@ -132,6 +134,7 @@ pub State is saved_state.Stored {
       alerted: _,
       deliveries: _,
       alert_refusals: _,
+      dropped_copies: _,
       outbox,
       refusals: _,
       revisions: _,
@@ -220,6 +223,7 @@ pub State is saved_state.Stored {
       proved require change.queues_only_what_is_owed()
       proved require change.queues_nothing_twice()
       proved require change.remembers_who_was_alerted()
+      proved require change.remembers_whose_copy_was_dropped()
       proved require change.takes_back_just_the_stranded_alerts()
       proved require change.fails_only_refused_alerts()
       proved require change.overlooks_no_failure()
