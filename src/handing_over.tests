@@ -1,4 +1,5 @@
 // What an operator is sent as they come on duty. Times are in seconds from north's disagreement.
+import tasks
 import server/scenarios {
   Checkpoint, Reply, TestClient, checkpoint, kill, last_as_reply, power_loss, set_peer, start, wait,
 }
@@ -272,5 +273,51 @@ test "an earlier disagreement's dropped emails don't bring a second alert of thi
     for on_duty in [false, true] { shift.ann.set_duty(on_duty) }
     wait(1m)
     expect shift.news("ann") == ["RESOLVED", "ALERT"]
+  })
+}
+
+// A repeat with the same Message-ID doesn't count.
+fn Shift.distinct_news(self, name: Str) -> List<Text> {
+  var calls = @mail.outgoing_calls("MAIL {name}@example.com")
+  calls.dedup_by(call => call.header("message-id"))
+  calls.map(call => copy call.header("subject").cut(':').0)
+}
+
+test "coming on duty twice at once, as the grace period ends, brings one alert" {
+  with_disagreement(shift => {
+    wait(shift.began + 100s - each(20ms, 5ms, 0s) - Clock.now())
+    people = [shift.bo, Person { ..shift.bo, client: shift.admin }, shift.cy]
+    _ = simulate(only: [], () => tasks.map_index(3, i => people[i].set_duty(true)))
+    shift.until(400)
+    for name in ["ann", "bo", "cy"] { expect shift.news(name) == ["ALERT"] }
+  })
+}
+
+test "coming on duty as the ends agree brings both emails or neither" {
+  with_disagreement(shift => {
+    shift.until(150)
+    _ = simulate(only: [], () => {
+      tasks.all(() => shift.bo.set_duty(true), () => report(shift.north.b, "closed", 7))
+    })
+
+    shift.until(400)
+    expect shift.news("bo") == ["ALERT", "RESOLVED"] or shift.news("bo") == []
+    expect shift.news("ann") == ["ALERT", "RESOLVED"]
+  })
+}
+
+test "whatever fails as an operator comes on duty, they get one alert and then its resolution" {
+  set_time_limit(5m)
+  with_disagreement(shift => {
+    shift.until(150)
+    simulate(() => {
+      _ = shift.bo.client.put("/operators/{shift.bo.id}/duty", `{"on_duty":true}`)
+      wait(1s)
+    })
+
+    shift.bo.set_duty(true)  // The first may have been cut off.
+    _ = report(shift.north.b, "closed", 7)
+    wait(20m, jumps: 40)
+    expect shift.distinct_news("bo") == ["ALERT", "RESOLVED"]
   })
 }

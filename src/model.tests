@@ -391,3 +391,20 @@ test "silence, reports and resets take turns to keep one disagreement open" {
   ]
   compare_with_model(actions.map(action => Step { action, then_pauses: true }))
 }
+
+test "shifts change while two alerts are open, and an operator comes back to theirs" {
+  actions: [Action] = [
+    :set_duty(:ann, true),
+    :hear(:north, :a, :closed, 5),
+    :hear(:south, :a, :closed, 5),
+    :set_relay(is_up: each(false, true)),
+    :set_duty(:bo, true),
+    :set_duty(:ann, false),
+    :set_duty(:ann, true),
+    each(Action.remove_ann, Action.lose_power, Action.refuse_ann_for_a_while),
+    :hear(:north, :b, :closed, 5),
+    :set_duty(:admin, true),
+    :remove_tunnel(:south),
+  ]
+  compare_with_model(actions.map(action => Step { action, then_pauses: true }))
+}
