@@ -36,6 +36,15 @@ pub fn note_silence(edit state: State, id: Str, edit watch: Watch, now: Moment, 
 pub fn as_of(state: State, id: Str, now: Moment, grace: Duration) -> Tunnel? {
   claim (result is none) == (state.tunnels.row(id) is none)
 
+  claim if result is some(shown) and state.tunnels.row(id) is some(saved) {
+    shown.name == saved.name
+      and if saved.watch.episode is none {
+        shown.watch.episode?.is_alerted != true
+      } else {
+        shown.watch.episode == saved.watch.episode
+      }
+  }
+
   // The harm: it never looks well once a clock has run out, and no other end is called silent.
   claim every side: Side {
     if result is some(shown) {

@@ -1,6 +1,6 @@
 // Follows what the relay does with each open disagreement's alert, and decides when it has failed.
 // A timer in episodes.stet then passes it on.
-import ./owed { is_refused_for_all }
+import ./owed { is_dropped, is_listed, is_refused_for_all }
 import ./refusals { Refusal, Refusals }
 import ./state { Delivery, State }
 
@@ -29,23 +29,45 @@ pub fn note_acceptance(edit state: State, operator_id: Str, tunnel_id: Str) {
 }
 
 // The last email in this operator's line for the tunnel has been given up.
-pub fn note_drop(edit state: State, now: Moment, operator_id: Str, tunnel_id: Str) {
-  if was_alerted(state, operator_id, tunnel_id) {
-    state.dropped_copies.put((tunnel_id, operator_id), now)
-  }
+pub fn note_drop(edit state: State, operator_id: Str, tunnel_id: Str) {
+  if not was_alerted(state, operator_id, tunnel_id) { return }
+  state.dropped.put(tunnel_id, (state.dropped.get(tunnel_id) else []) + [operator_id])
 }
 
 // Whether they've had the alert of the tunnel's open disagreement, or it's waiting for them.
 pub fn has_copy(state: State, operator_id: Str, tunnel_id: Str) -> Bool {
+  claim result
+    == (is_listed(state, operator_id, tunnel_id) and not is_dropped(state, operator_id, tunnel_id))
+
   was_alerted(state, operator_id, tunnel_id)
-    and not state.dropped_copies.has((tunnel_id, operator_id))
+    and not (state.dropped.get(tunnel_id) is some(dropped) and dropped.has(operator_id))
 }
 
 // It may take the place of one that was dropped, and has its own 15 minutes.
 pub fn note_new_copy(edit state: State, operator_id: Str, tunnel_id: Str) {
+  claim every operator: Text, id: Text {
+    is_theirs = operator == operator_id and id == tunnel_id
+    is_listed(state, operator, id) == (is_listed(old state, operator, id) or is_theirs)
+      and is_dropped(state, operator, id) == (is_dropped(old state, operator, id) and not is_theirs)
+  }
+
+  claim state.alerted.differs_only_at((old state).alerted, tunnel_id)
+    and state.dropped.differs_only_at((old state).dropped, tunnel_id)
+  claim every id: Text, operator: Text {
+    state.alert_refusals.row((id, operator))
+      == if id == tunnel_id and operator == operator_id {
+        none
+      } else {
+        (old state).alert_refusals.row((id, operator))
+      }
+  }
+
   alerted = state.alerted.get(tunnel_id) else panic("every alert saves its recipients")
   if not alerted.has(operator_id) { state.alerted.put(tunnel_id, alerted + [operator_id]) }
-  state.dropped_copies.remove((tunnel_id, operator_id))
+  if state.dropped.get(tunnel_id) is some(dropped) {
+    state.dropped.put(tunnel_id, dropped.filter(id => id != operator_id))
+  }
+
   state.alert_refusals.remove((tunnel_id, operator_id))
 }
 
@@ -83,15 +105,10 @@ pub fn forget(edit state: State, tunnel_id: Str) {
       == if id == tunnel_id { none } else { (old state).alert_refusals.row((id, operator)) }
   }
 
-  claim every id: Text, operator: Text {
-    state.dropped_copies.row((id, operator))
-      == if id == tunnel_id { none } else { (old state).dropped_copies.row((id, operator)) }
-  }
-
   state.alerted.remove(tunnel_id)
+  state.dropped.remove(tunnel_id)
   state.deliveries.remove(tunnel_id)
   _ = state.alert_refusals.remove_range(:under(tunnel_id))
-  _ = state.dropped_copies.remove_range(:under(tunnel_id))
 }
 
 fn was_alerted(state: State, operator_id: Str, tunnel_id: Str) -> Bool {

@@ -8,9 +8,10 @@ import server/rules
 import server/saved_state { Tx }
 import ./clocks
 import ./deliveries
+import ./handover
 import ./merge { Report }
 import ./outbox
-import ./owed { is_listed, is_on_call, is_on_duty, is_operator }
+import ./owed { Change, is_listed, is_on_call, is_on_duty, is_operator }
 import ./state { Email, Grace, News, Operator, State, Tunnel, database }
 import ./unheard { has_been_heard, is_due_to_be_silent, is_left_alone, silent_since }
 import ./watch { Episode, Side, SilenceLimit }
@@ -243,23 +244,89 @@ fn first_overdue(state: State, now: Moment) -> Text? {
   state.tunnels.all_by(it => it.alerts.index).through(now).limit(1).keys().first()
 }
 
-// Call this just before the operator comes on duty, so that an alert for which the timer is late
-// still goes to those who were on call.
-pub fn hand_over_alerts(edit state: State, edit tx: Tx, operator_id: Str, grace: Duration) {
-  for id in state.tunnels.keys_in(:all) { hand_over(edit state, edit tx, id, operator_id, grace) }
+// An alert for which the timer is late is raised first, so it goes to those who were on call.
+pub fn come_on_duty(edit state: State, edit tx: Tx, operator_id: Str, grace: Duration) {
+  claim is_on_duty(state, operator_id)
+  claim Change { before: old state, after: state, now: tx.now }.queues_all_that_is_owed()
+  claim Change { before: old state, after: state, now: tx.now }.queues_only_what_is_owed()
+  claim Change { before: old state, after: state, now: tx.now }.queues_nothing_twice()
+  claim Change { before: old state, after: state, now: tx.now }.remembers_who_was_alerted()
+  claim Change { before: old state, after: state, now: tx.now }.remembers_whose_copy_was_dropped()
+  claim Change { before: old state, after: state, now: tx.now }.overlooks_no_failure()
+  claim handover.adds_only_true_alerts(Change { before: old state, after: state, now: tx.now })
+
+  var operator = state.operators.get(operator_id) else panic("the route has found them")
+  if operator.is_on_duty { return }
+  hand_over_alerts(edit state, edit tx, operator_id, grace)
+  spec done = handover.of(old state, state, tx.now, operator_id)
+  operator.is_on_duty = true
+  state.operators.put(operator_id, operator)
+  proof handover.keeps_the_rules(done, operator_id, state)
+}
+
+fn hand_over_alerts(edit state: State, edit tx: Tx, operator_id: Str, grace: Duration) {
+  claim handover.of(old state, state, tx.now, operator_id).covers(_ => true)
+
+  tunnel_ids = Set.of(state.tunnels.keys_in(:all))
+  for id in tunnel_ids {
+    invariant handover.of(old state, state, tx.now, operator_id)
+      .marks_overdue_episodes(it => not _rest.has(it))
+    invariant handover.of(old state, state, tx.now, operator_id)
+      .leaves_the_rest(it => not _rest.has(it))
+    invariant handover.of(old state, state, tx.now, operator_id)
+      .lists_recipients(it => not _rest.has(it))
+    invariant handover.of(old state, state, tx.now, operator_id)
+      .adds_only_copies(it => not _rest.has(it))
+    invariant handover.of(old state, state, tx.now, operator_id)
+      .misses_no_alert(it => not _rest.has(it))
+    invariant handover.of(old state, state, tx.now, operator_id)
+      .misses_no_copy(it => not _rest.has(it))
+    invariant handover.of(old state, state, tx.now, operator_id).repeats_nothing()
+
+    hand_over(edit state, edit tx, id, operator_id, grace)
+  }
 }
 
 fn hand_over(edit state: State, edit tx: Tx, id: Str, operator_id: Str, grace: Duration) {
-  saved = state.tunnels.get(id) else panic("a row that's listed is there")
-  if saved.watch.alert_time() is some(due) and due <= tx.now {
+  claim handover.of(old state, state, tx.now, operator_id).covers(it => it == id)
+
+  raise_if_overdue(edit state, edit tx, id)
+  spec raised = state
+  queue_copy(edit state, edit tx, id, operator_id, grace)
+  proof handover.raises_then_copies(old state, raised, state, tx.now, operator_id, id)
+}
+
+fn raise_if_overdue(edit state: State, edit tx: Tx, id: Str) {
+  claim handover.of(old state, state, tx.now, none).marks_overdue_episodes(it => it == id)
+  claim handover.of(old state, state, tx.now, none).leaves_the_rest(it => it == id)
+  claim handover.of(old state, state, tx.now, none).lists_recipients(it => it == id)
+  claim handover.of(old state, state, tx.now, none).adds_only_copies(it => it == id)
+  claim handover.of(old state, state, tx.now, none).misses_no_alert(it => it == id)
+  claim handover.of(old state, state, tx.now, none).repeats_nothing()
+
+  if state.tunnels.get(id)?.watch.alert_time() is some(due) and due <= tx.now {
     end_grace_period(edit state, edit tx, id)
   }
+}
+
+fn queue_copy(edit state: State, edit tx: Tx, id: Str, operator_id: Str, grace: Duration) {
+  proved require not handover.of(state, state, tx.now, none).raises(id)
+  claim handover.of(old state, state, tx.now, operator_id).marks_overdue_episodes(it => it == id)
+  claim handover.of(old state, state, tx.now, operator_id).leaves_the_rest(it => it == id)
+  claim handover.of(old state, state, tx.now, operator_id).lists_recipients(it => it == id)
+  claim handover.of(old state, state, tx.now, operator_id).adds_only_copies(it => it == id)
+  claim handover.of(old state, state, tx.now, operator_id).misses_no_alert(it => it == id)
+  claim handover.of(old state, state, tx.now, operator_id).misses_no_copy(it => it == id)
+  claim handover.of(old state, state, tx.now, operator_id).repeats_nothing()
 
   tunnel = clocks.as_of(state, id, tx.now, grace) else panic("a row that's listed is there")
   episode = tunnel.watch.episode else return
   if not episode.is_alerted or deliveries.has_copy(state, operator_id, id) { return }
 
   email = Email { news: :handed_over, at: tx.now, since: episode.since, tunnel }
+  prove email.tunnel.name == state.tunnels.row(id)?.name
+  prove email.since == owed.episode_of(state, id)?.since
+  prove handover.of(state, state, tx.now, operator_id).hands_over(operator_id, id)
   outbox.add(edit state, edit tx, Set.of([operator_id]), id, email)
   deliveries.note_new_copy(edit state, operator_id, id)
 }
@@ -311,18 +378,18 @@ spec fn has_taken_back(before: State, after: State, is_chosen: fn(Text) -> Bool)
         and later.watch.episode
           == was.watch.episode.map(open => Episode { ..open, is_alerted: false })
         and after.alerted.row(id) is none
+        and after.dropped.row(id) is none
         and after.deliveries.row(id) is none
     } else {
       identical(after.tunnels.row(id), before.tunnels.row(id))
         and identical(after.alerted.row(id), before.alerted.row(id))
+        and identical(after.dropped.row(id), before.dropped.row(id))
         and after.deliveries.row(id) == before.deliveries.row(id)
     }
   }
     and every id: Text, operator: Text {
       after.alert_refusals.row((id, operator))
-          == if is_chosen(id) { none } else { before.alert_refusals.row((id, operator)) }
-        and after.dropped_copies.row((id, operator))
-          == if is_chosen(id) { none } else { before.dropped_copies.row((id, operator)) }
+        == if is_chosen(id) { none } else { before.alert_refusals.row((id, operator)) }
     }
 }
 

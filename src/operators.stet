@@ -72,12 +72,13 @@ fn set_duty(caller: SignedIn<Text>, request: Request, id: Str, duty: Duty) -> Re
   database.write(request, caller, (state, tx) => {
     if id != tx.user_id and tx.role < admin_role { fail error.forbidden() }
     var operator = error.found(state.operators.get(id))
-    if duty.on_duty and not operator.is_on_duty {
-      episodes.hand_over_alerts(edit state, edit tx, id, settings.Given<Grace>.get().period)
+    operator.is_on_duty = duty.on_duty
+    if duty.on_duty {
+      episodes.come_on_duty(edit state, edit tx, id, settings.Given<Grace>.get().period)
+    } else {
+      state.operators.put(id, operator)
     }
 
-    operator.is_on_duty = duty.on_duty
-    state.operators.put(id, operator)
     http.json_of(200, reply_for(id, operator))
   })
 }

@@ -12,7 +12,7 @@ import server/mail
 import server/rules
 import server/saved_state { Tx }
 import ./deliveries
-import ./owed { is_listed, is_new }
+import ./owed { is_dropped, is_listed, is_new }
 import ./refusals { Refusal, Refusals }
 import ./state { Email, State, database }
 import ./wording
@@ -230,24 +230,30 @@ fn send_next(edit state: State, edit tx: Tx, sent: Slot, outcome: Outcome) {
     and state.outbox.row(sent.key()) is none
   claim if outcome is :dropped { identical(state.deliveries, (old state).deliveries) }
 
+  claim identical(state.deliveries, (old state).deliveries)
+    or (is_listed(old state, sent.operator_id, sent.tunnel_id) and every id: Text {
+      state.outbox.row((sent.operator_id, sent.tunnel_id, id)) is none
+    })
+
   // The harms: a copy that was accepted isn't sent again, and a dropped one doesn't pass for sent.
-  claim if outcome is :accepted { identical(state.dropped_copies, (old state).dropped_copies) }
+  claim if outcome is :accepted { identical(state.dropped, (old state).dropped) }
   claim if outcome is :dropped
       and is_listed(state, sent.operator_id, sent.tunnel_id)
       and every id: Text {
         state.outbox.row((sent.operator_id, sent.tunnel_id, id)) is none
       } {
-    state.dropped_copies.row((sent.tunnel_id, sent.operator_id)) is not none
+    is_dropped(state, sent.operator_id, sent.tunnel_id)
   }
 
   state.outbox.remove(sent.key())
   state.refusals.remove(sent.key())
   line = state.outbox.all().under((sent.operator_id, sent.tunnel_id)).limit(1).keys()
   if line.first() is some((_, _, email_id)) {
+    prove state.outbox.row((sent.operator_id, sent.tunnel_id, email_id)) is not none
     Sends {}.add(edit tx, sent.operator_id, Slot { ..sent, email_id })
   } else if outcome is :accepted {
     deliveries.note_acceptance(edit state, sent.operator_id, sent.tunnel_id)
   } else {
-    deliveries.note_drop(edit state, tx.now, sent.operator_id, sent.tunnel_id)
+    deliveries.note_drop(edit state, sent.operator_id, sent.tunnel_id)
   }
 }

@@ -40,12 +40,30 @@ pub spec fn Change.remembers_who_was_alerted(self) -> Bool {
   }
 }
 
+// An alert goes to those who were on call as the change began, so that change can't add or remove
+// an operator.
+pub spec fn Change.keeps_operators_as_it_alerts(self) -> Bool {
+  every operator: Text, tunnel: Text {
+    if @raises_alert(tunnel) {
+      is_operator(@after, operator) == is_operator(@before, operator)
+    }
+  }
+}
+
+// However late the timer is, nobody comes on duty to an overdue episode that isn't alerted.
+pub spec fn Change.catches_up_for_new_duty(self) -> Bool {
+  every operator: Text, tunnel: Text {
+    if @comes_on_duty(operator) and @has_outlasted_grace(tunnel) { is_alerted(@after, tunnel) }
+  }
+}
+
 // A copy counts as dropped only from when it leaves the outbox, and until it's replaced.
 pub spec fn Change.remembers_whose_copy_was_dropped(self) -> Bool {
   every operator: Text, tunnel: Text {
     match (is_dropped(@before, operator, tunnel), is_dropped(@after, operator, tunnel)) {
       (false, false) => true
-      (false, true) => @finishes_copy_for(operator, tunnel)
+      (false, true) => is_listed(@before, operator, tunnel)
+        and every id: Text { @after.outbox.row((operator, tunnel, id)) is none }
       (true, true) => not @hands_over(operator, tunnel)
       (true, false) => @hands_over(operator, tunnel) or not is_alerted(@after, tunnel)
     }
@@ -93,10 +111,8 @@ spec fn is_looked_after(state: State, tunnel: Text) -> Bool {
   if not is_alerted(state, tunnel) {
     return state.deliveries.row(tunnel) is none
       and state.alerted.row(tunnel) is none
-      and every operator: Text {
-        state.alert_refusals.row((tunnel, operator)) is none
-          and not is_dropped(state, operator, tunnel)
-      }
+      and state.dropped.row(tunnel) is none
+      and every operator: Text { state.alert_refusals.row((tunnel, operator)) is none }
   }
 
   match state.deliveries.row(tunnel) {
@@ -117,6 +133,7 @@ pub proof fn a_new_server_has_overlooked_nothing(tunnel: Text) {
 // An episode isn't marked as alerted, and an overdue one doesn't end, without somebody being told.
 pub proof fn no_episode_passes_in_silence(change: Change, tunnel: Text, somebody: Text) {
   require change.queues_all_that_is_owed() and is_operator(change.after, somebody)
+  require change.keeps_operators_as_it_alerts()
 
   spec was = episode_of(change.before, tunnel)
   spec later = episode_of(change.after, tunnel)
@@ -132,6 +149,7 @@ pub proof fn no_episode_passes_in_silence(change: Change, tunnel: Text, somebody
 // Nobody is told that an episode is over when its alert was never raised.
 pub proof fn no_resolution_lacks_its_alert(change: Change, operator: Text, tunnel: Text, id: Text) {
   require change.queues_all_that_is_owed() and change.queues_only_what_is_owed()
+  require change.keeps_operators_as_it_alerts()
   require change.queues(operator, tunnel, id, :resolution)
   claim episode_of(change.before, tunnel)?.is_alerted == true
     or any alert_id: Text { change.queues(operator, tunnel, alert_id, :alert) }
@@ -151,9 +169,31 @@ pub proof fn no_operator_is_alerted_twice(change: Change, operator: Text, tunnel
   claim if is_alerted(change.after, tunnel) { is_listed(change.after, operator, tunnel) }
 }
 
+// Whoever comes on duty has each overdue episode's alert, or has it waiting, and will be sent its
+// resolution.
+pub proof fn nobody_comes_on_duty_untold(change: Change, operator: Text, tunnel: Text) {
+  require change.queues_all_that_is_owed() and change.remembers_who_was_alerted()
+  require change.catches_up_for_new_duty()
+  require not is_on_duty(change.before, operator) and is_on_duty(change.after, operator)
+  require episode_of(change.before, tunnel) is some(open) and open.grace_ends <= change.now
+
+  spec had_it = is_alerted(change.before, tunnel)
+    and is_listed(change.before, operator, tunnel)
+    and not is_dropped(change.before, operator, tunnel)
+  claim had_it or any kind: Kind, id: Text {
+    kind is not :resolution and change.queues(operator, tunnel, id, kind)
+  }
+
+  claim is_alerted(change.after, tunnel) and is_listed(change.after, operator, tunnel)
+  prove had_it
+    or change.owes(operator, tunnel, :alert)
+    or change.owes(operator, tunnel, :passed_on)
+    or change.owes(operator, tunnel, :handed_over)
+}
+
 // ## Terms
 
-spec fn Change.queues(self, operator: Text, tunnel: Text, id: Text, kind: Kind) -> Bool {
+pub spec fn Change.queues(self, operator: Text, tunnel: Text, id: Text, kind: Kind) -> Bool {
   is_new(@before, @after, operator, tunnel, id)
     and @after.outbox.row((operator, tunnel, id)) is some(email)
     and kind_of(email.news) == kind
@@ -168,9 +208,9 @@ spec fn kind_of(news: News) -> Kind {
   }
 }
 
-spec fn Change.owes(self, operator: Text, tunnel: Text, kind: Kind) -> Bool {
+pub spec fn Change.owes(self, operator: Text, tunnel: Text, kind: Kind) -> Bool {
   match kind {
-    :alert => @raises_alert(tunnel) and @was_on_call(operator)
+    :alert => @raises_alert(tunnel) and is_on_call(@before, operator)
     :passed_on => @passes_on(tunnel)
       and is_operator(@after, operator)
       and not is_listed(@before, operator, tunnel)
@@ -180,7 +220,7 @@ spec fn Change.owes(self, operator: Text, tunnel: Text, kind: Kind) -> Bool {
 }
 
 // An overdue episode that ends before the timer has reached it is owed its alert too.
-spec fn Change.raises_alert(self, tunnel: Text) -> Bool {
+pub spec fn Change.raises_alert(self, tunnel: Text) -> Bool {
   was = episode_of(@before, tunnel) else return false
   not was.is_alerted and (episode_of(@after, tunnel)?.is_alerted == true or @resolves(tunnel))
 }
@@ -191,7 +231,7 @@ spec fn Change.passes_on(self, tunnel: Text) -> Bool {
     and @after.deliveries.row(tunnel) == :passed_on
 }
 
-spec fn Change.hands_over(self, operator: Text, tunnel: Text) -> Bool {
+pub spec fn Change.hands_over(self, operator: Text, tunnel: Text) -> Bool {
   @comes_on_duty(operator)
     and @has_outlasted_grace(tunnel)
     and episode_of(@after, tunnel) is not none
@@ -202,24 +242,12 @@ spec fn Change.comes_on_duty(self, operator: Text) -> Bool {
   is_on_duty(@after, operator) and not is_on_duty(@before, operator)
 }
 
-// An overdue alert is raised before anybody comes on duty.
-spec fn Change.was_on_call(self, operator: Text) -> Bool {
-  @stays_on_duty(operator)
-    or (is_operator(@after, operator) and every other: Text { not @stays_on_duty(other) })
-}
-
-spec fn Change.stays_on_duty(self, operator: Text) -> Bool {
-  is_on_duty(@before, operator) and is_on_duty(@after, operator)
-}
-
-spec fn Change.finishes_a_copy(self, tunnel: Text) -> Bool {
-  any operator: Text { @finishes_copy_for(operator, tunnel) }
-}
-
 // A recipient's copy is the last of their emails about the tunnel.
-spec fn Change.finishes_copy_for(self, operator: Text, tunnel: Text) -> Bool {
-  is_listed(@before, operator, tunnel)
-    and every id: Text { @after.outbox.row((operator, tunnel, id)) is none }
+spec fn Change.finishes_a_copy(self, tunnel: Text) -> Bool {
+  any operator: Text {
+    is_listed(@before, operator, tunnel)
+      and every id: Text { @after.outbox.row((operator, tunnel, id)) is none }
+  }
 }
 
 spec fn Change.resolves(self, tunnel: Text) -> Bool {
@@ -250,7 +278,7 @@ spec fn Change.has_had_alert(self, operator: Text, tunnel: Text) -> Bool {
 
 spec fn Change.has_had_earlier_copy(self, operator: Text, tunnel: Text) -> Bool {
   if @raises_alert(tunnel) {
-    @was_on_call(operator)
+    is_on_call(@before, operator)
   } else {
     is_listed(@before, operator, tunnel) or (@passes_on(tunnel) and is_operator(@after, operator))
   }
@@ -301,13 +329,13 @@ pub spec fn is_listed(state: State, operator: Text, tunnel: Text) -> Bool {
 }
 
 pub spec fn is_dropped(state: State, operator: Text, tunnel: Text) -> Bool {
-  state.dropped_copies.row((tunnel, operator)) is not none
+  state.dropped.row(tunnel) is some(dropped) and dropped.has(operator)
 }
 
-spec fn is_alerted(state: State, tunnel: Text) -> Bool {
+pub spec fn is_alerted(state: State, tunnel: Text) -> Bool {
   episode_of(state, tunnel)?.is_alerted == true
 }
 
-spec fn episode_of(state: State, tunnel: Text) -> Episode? {
+pub spec fn episode_of(state: State, tunnel: Text) -> Episode? {
   state.tunnels.row(tunnel)?.watch.episode
 }

@@ -85,13 +85,13 @@ pub type State {
   pub operators: store.Table<Text, Operator> = store.Table(),  // by member id
   // The operators who were alerted to each tunnel's open disagreement.
   pub alerted: store.Table<Text, List<Text>> = store.Table(),
+  // Those of them whose copy was dropped, and hasn't been replaced.
+  pub dropped: store.Table<Text, List<Text>> = store.Table(),
   // By tunnel. An alert has no row until it has been accepted or has failed.
   pub deliveries: store.Table<Text, Delivery, store.InMemory, DeliveryIndexes> = store.Table(),
   // By tunnel and operator, for each copy of such an alert. Unlike `refusals`, this counts its time
   // behind a refused email, and outlasts a copy that's dropped.
   pub alert_refusals: store.Table<(Text, Text), Refusals> = store.Table(),
-  // By tunnel and operator: when their copy of an open disagreement's alert was dropped.
-  pub dropped_copies: store.Table<(Text, Text), Moment> = store.Table(),
   // By operator, tunnel, and an id that keeps them in order.
   pub outbox: store.Table<(Text, Text, Text), Email> = store.Table(),
   // For each email in the outbox that the relay has refused, under the same key.
@@ -132,9 +132,9 @@ pub State is saved_state.Stored {
       clocks: _,
       operators,
       alerted: _,
+      dropped: _,
       deliveries: _,
       alert_refusals: _,
-      dropped_copies: _,
       outbox,
       refusals: _,
       revisions: _,
@@ -224,6 +224,8 @@ pub State is saved_state.Stored {
       proved require change.queues_nothing_twice()
       proved require change.remembers_who_was_alerted()
       proved require change.remembers_whose_copy_was_dropped()
+      proved require change.keeps_operators_as_it_alerts()
+      proved require change.catches_up_for_new_duty()
       proved require change.takes_back_just_the_stranded_alerts()
       proved require change.fails_only_refused_alerts()
       proved require change.overlooks_no_failure()
