@@ -246,7 +246,10 @@ fn first_overdue(state: State, now: Moment) -> Text? {
 
 // An alert for which the timer is late is raised first, so it goes to those who were on call.
 pub fn come_on_duty(edit state: State, edit tx: Tx, operator_id: Str, grace: Duration) {
-  claim is_on_duty(state, operator_id)
+  proved require is_operator(state, operator_id) and not is_on_duty(state, operator_id)
+  claim state.operators.differs_only_at((old state).operators, operator_id)
+    and is_on_duty(state, operator_id)
+  claim handover.of(old state, state, tx.now, operator_id).marks_overdue_episodes(_ => true)
   claim Change { before: old state, after: state, now: tx.now }.queues_all_that_is_owed()
   claim Change { before: old state, after: state, now: tx.now }.queues_only_what_is_owed()
   claim Change { before: old state, after: state, now: tx.now }.queues_nothing_twice()
@@ -255,8 +258,7 @@ pub fn come_on_duty(edit state: State, edit tx: Tx, operator_id: Str, grace: Dur
   claim Change { before: old state, after: state, now: tx.now }.overlooks_no_failure()
   claim handover.adds_only_true_alerts(Change { before: old state, after: state, now: tx.now })
 
-  var operator = state.operators.get(operator_id) else panic("the route has found them")
-  if operator.is_on_duty { return }
+  var operator = state.operators.get(operator_id) else panic("the caller has found them")
   hand_over_alerts(edit state, edit tx, operator_id, grace)
   spec done = handover.of(old state, state, tx.now, operator_id)
   operator.is_on_duty = true
@@ -375,6 +377,8 @@ spec fn has_taken_back(before: State, after: State, is_chosen: fn(Text) -> Bool)
         and after.tunnels.row(id) is some(later)
         and later.watch.a == was.watch.a
         and later.watch.b == was.watch.b
+        and later.watch.silence_limit == was.watch.silence_limit
+        and later.watch.silent_since == was.watch.silent_since
         and later.watch.episode
           == was.watch.episode.map(open => Episode { ..open, is_alerted: false })
         and after.alerted.row(id) is none

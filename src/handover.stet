@@ -197,7 +197,9 @@ pub spec fn adds_only_true_alerts(change: Change) -> Bool {
         and before.tunnels.row(key.1) is some(tunnel)
         and email.tunnel.name == tunnel.name
         and email.since == tunnel.watch.episode?.since
-        and email.news is :alert | :handed_over
+        and tunnel.watch.episode is some(was)
+        and (was.is_alerted or was.grace_ends <= change.now)
+        and (email.news is :handed_over or (email.news is :alert and not was.is_alerted))
         and is_alerted(after, key.1))
   }
 }

@@ -72,8 +72,9 @@ fn set_duty(caller: SignedIn<Text>, request: Request, id: Str, duty: Duty) -> Re
   database.write(request, caller, (state, tx) => {
     if id != tx.user_id and tx.role < admin_role { fail error.forbidden() }
     var operator = error.found(state.operators.get(id))
+    comes_on_duty = duty.on_duty and not operator.is_on_duty
     operator.is_on_duty = duty.on_duty
-    if duty.on_duty {
+    if comes_on_duty {
       episodes.come_on_duty(edit state, edit tx, id, settings.Given<Grace>.get().period)
     } else {
       state.operators.put(id, operator)
