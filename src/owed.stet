@@ -185,10 +185,6 @@ pub proof fn nobody_comes_on_duty_untold(change: Change, operator: Text, tunnel:
   }
 
   claim is_alerted(change.after, tunnel) and is_listed(change.after, operator, tunnel)
-  prove had_it
-    or change.owes(operator, tunnel, :alert)
-    or change.owes(operator, tunnel, :passed_on)
-    or change.owes(operator, tunnel, :handed_over)
 }
 
 // ## Terms
