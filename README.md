@@ -1,6 +1,6 @@
 # Tunnel Lifecycle Disagreement Watch
 
-An HTTP service to which both ends of each tunnel report that they've established, rekeyed, are draining the old key, or have closed. Operators see a live page of the tunnels whose ends disagree or have gone silent. If a disagreement outlasts a grace period, those on duty get one alert by email, and one more email when it's resolved. NOTES.md has the finer rules, and the questions that the spec leaves open.
+An HTTP service to which both ends of each tunnel report that they've established, rekeyed, are draining the old key, or have closed. Operators see a live page of the tunnels whose ends disagree or have gone silent. If a disagreement outlasts a grace period, those on duty get one alert by email, and one more email when it's resolved. So does whoever comes on duty while it's open. NOTES.md has the finer rules, and the questions that the spec leaves open.
 
 ## Running it
     stet build
@@ -62,6 +62,14 @@ An end that reboots and counts from 1 has all its reports ignored, and so goes s
 
 The end keeps its key, its clock and any silence. Until it reports, it has no keys in use, so it disagrees with an end that has. If a reset, or taking the limit off, ends a disagreement that has outlasted its grace period, the resolution says that an admin's change ended it.
 
+## Coming on duty
+When an operator's `on_duty` goes from false to true, whether they set it or an admin does, they're sent the alert of each open disagreement that has outlasted its grace period. Each tunnel has its own email, which shows the ends as they are then, and has one more line: "You're getting this because you came on duty while this disagreement was open."
+
+It waits for the relay like any other copy, even if they go off duty, and they get the resolution too. A disagreement that's still within its grace period is alerted as usual when that ends. Starting the server sends nothing to those who are already on duty.
+
+- **Nobody gets two alerts for one disagreement.** So an operator who comes back on duty isn't sent one that they've had, or that's waiting for them. If their copy was dropped, they're sent a new one.
+- If the server is behind with its alerts, as just after a restart, it raises them before it answers. With 10,000 overdue for ten operators, that takes about six seconds. If it takes over 30, the request fails, the operator stays off duty, and they can try again.
+
 ## When an alert is refused
 If the relay has accepted no copy of an alert, and has refused each recipient's for 15 minutes, it's passed on to all the other operators. Until the relay accepts a copy, the page says "Alert refused", and the tunnel's `disagreement` has `"refused": true`.
 
@@ -83,7 +91,7 @@ Bodies are JSON, and these routes use the cookie from `POST /login`.
 | `POST /tunnels/:id/ends/:side/reset` | Admins | Forgets that end's last report, and answers with the tunnel |
 | `GET /operators` | Operators | Who is on duty |
 | `POST /operators`, `DELETE /operators/:id` | Admins | The first takes `email` and `password`. Only the admin whom `ADMIN_EMAIL` names can remove an admin, and never themselves |
-| `PUT /operators/:id/duty` | That operator, or an admin | Takes `on_duty` |
+| `PUT /operators/:id/duty` | That operator, or an admin | Takes `on_duty`. Coming on duty sends the open alerts |
 
 ## What's proved and what's tested
 **Proved,** for every route and job. The proofs assume that the server library stores rows and identifies callers as it says, and never reuses an operator's id. They don't rule out a panic, which saves nothing.
@@ -103,10 +111,11 @@ Bodies are JSON, and these routes use the cookie from `POST /login`.
 
 *Emails*
 - A disagreement's deadline is one grace period after the change that opened it, and nothing moves it. No email about it is queued before then.
-- A disagreement can't end after its deadline without its alert. The change that marks it as alerted queues exactly one alert for each operator on duty, or for every operator if nobody is.
+- A disagreement can't end after its deadline without its alert. The change that marks it as alerted queues exactly one alert for each operator on duty, or for every operator if nobody is. That's as of the start of the change.
 - Its alert is raised a second time only if the last of its recipients is removed with an email about the tunnel still waiting, and then it's always due again.
 - An alert fails exactly when 15 minutes of refusals have been counted for each remaining recipient, unless a copy has been noted as accepted. It stays failed until one is, or until it's resolved or raised again. An email that's dropped is never noted as accepted. Counting each copy's refusals, and noting each acceptance, are only tested.
 - A failed alert is due to be passed on until every operator has been sent it. Passing it on queues exactly one copy for each operator who hasn't, and only while the disagreement is open. They then count as alerted.
+- The change that puts an operator on duty queues exactly one copy for them of each open, overdue disagreement's alert, unless they've already been sent one that isn't noted as dropped. They then count as alerted. It queues nothing about a disagreement that has ended, or is within its grace period. A copy is noted as dropped when the sender gives it up, and never when it's accepted.
 - The change that ends an alerted or overdue disagreement queues exactly one resolution for each operator who was alerted, or if they've all been removed, for those whom a new alert would go to. No other email is ever queued.
 - Each alert that's still to be raised or passed on is in a timer's index, and that timer's step does it once it's due. That the timers run on time is only tested.
 - A queued email has its own tunnel's name and its disagreement's start, and is never edited. It doesn't say that the ends agree when the tunnel was removed.
@@ -126,6 +135,7 @@ Bodies are JSON, and these routes use the cookie from `POST /login`.
 **Only tested:**
 - That queued emails are sent, to the right address and in order, through crashes, power failures and relay outages. The whole server is compared with a slow model. If it stops just as the relay accepts an email, that's sent again with the same Message-ID.
 - That somebody is told whenever any operator's address works, for drawn mailboxes, removals and outages.
+- That an alert sent on coming on duty shows the ends as they are then.
 - The emails' wording, including which resolutions name an admin's change, and reading `GRACE_PERIOD`.
 - That a key stops working once it's replaced or revoked, and a session and its open stream once its operator is removed.
 - That only the named admin can remove an admin, and that a start neither changes an operator nor brings back a removed admin.
@@ -134,4 +144,4 @@ Bodies are JSON, and these routes use the cookie from `POST /login`.
 - That no status or refusal tells a stranger, a removed operator or another end about a disagreement. Timing isn't compared.
 - What the page shows, and when it's told to refresh.
 - That the page's script refreshes it without replacing its buttons, warns within 40 seconds if the server can't be reached, and recovers. test/page.js runs it against the built server with a stand-in for the browser, and needs Node.js 20 or later as `nodejs`. No test renders the page.
-- 10,000 tunnels that all disagree at once, and removing the operator whom their alerts wait for, on the built program. slow/silence.py has them all beat and then go silent. It takes four minutes, so `stet test` doesn't run it.
+- 10,000 tunnels that all disagree at once, removing the operator whom their alerts wait for, and coming on duty to them, on the built program. slow/silence.py has them all beat and then go silent, and slow/overdue.py has an operator come on duty while all their alerts are overdue. Those take four minutes and one, so `stet test` doesn't run them.
