@@ -94,40 +94,47 @@ Bodies are JSON, and these routes use the cookie from `POST /login`.
 | `PUT /operators/:id/duty` | That operator, or an admin | Takes `on_duty`. Coming on duty sends the open alerts |
 
 ## What's proved and what's tested
-**Proved,** for every route and job. The proofs assume that the server library stores rows and identifies callers as it says, and never reuses an operator's id. They don't rule out a panic, which saves nothing.
+**Proved,** for every route and background job. The proofs assume that the server library stores rows and identifies callers as it says, and never reuses an operator's id. They don't rule out a panic, which saves nothing.
+
+Three things that these rules depend on are only tested:
+- **That the timers run on time.** What's proved is that each clock, and each alert that's still to be raised or passed on, is scheduled, and what its timer then does.
+- **That a queued email is sent,** in order and with the right words. To *queue* an email is to save it for sending. An operator counts as *alerted* once their copy is queued, even if it never arrives.
+- **That a reset, a new limit or a change of duty is made as the request asks,** for the right tunnel, end or operator. What's proved is the effect of making it.
 
 *Agreement and reports*
 - Two ends agree exactly when they share a key and their newest generations are at most one apart, or when neither has a key. A tunnel has an open disagreement exactly when its ends don't agree or one is silent.
-- A report with a lower generation than its end's last changes no tunnel and queues no email. Any other is recorded. Nothing can lower an end's generation, except that an admin's change can forget its report.
+- A report with a lower generation than its end's last changes no tunnel and queues no email. Any other is recorded. Nothing lowers an end's generation, but an admin can have its report forgotten.
 - A reset forgets just that end's report. It starts no clock and ends no silence.
 
 *Silence*
 - A heartbeat is current exactly when it equals its end's last report. It never changes a report, and one that isn't current changes nothing.
-- A current heartbeat or an applied report ends that end's silence and gives its clock a whole limit. It does neither for any other end. A different limit gives both clocks a whole limit, and the same one changes nothing. Neither ends a silence.
-- An end is marked as silent only once its clock has run out, and since that time, which never moves. No end is silent without a limit.
-- No change leaves an end with a limit, but with neither a clock nor a silence. Each tunnel's earliest clock is in a timer's index, and that timer's step marks each end whose clock has run out. That the timer runs on time, and that each start sets the clocks going, are only tested.
-- However late that timer is, no disagreement ends while the clock of an end that's still unheard has run out, unless its limit or its tunnel is removed.
-- The view of a tunnel from which replies and the page are made has an end as silent exactly when it's marked or its clock has run out, and is then in disagreement. That the page lists each such tunnel is only tested.
+- A current heartbeat or an applied report ends that end's silence and restarts its clock. It does neither for any other end.
+- A different limit restarts both clocks, and the same limit changes nothing. Neither ends a silence.
+- An end goes silent only once its clock has run out. Its silence dates from then, and that time never moves. No end is silent without a limit.
+- An end that has a limit keeps a running clock until it goes silent, and the timer marks it as silent once that runs out. That starting the server sets the clocks going is only tested.
+- Even if the timer is late, an end whose clock has run out keeps an open disagreement from ending, until it's heard or its limit or its tunnel is removed.
+- Even if the timer is late, such an end is already silent, and its tunnel in disagreement, in the data from which replies and the page are made. What they then show, and that the page lists each such tunnel, are only tested.
 
 *Emails*
-- A disagreement's deadline is one grace period after the change that opened it, and nothing moves it. No email about it is queued before then.
-- A disagreement can't end after its deadline without its alert. The change that marks it as alerted queues exactly one alert for each operator on duty, or for every operator if nobody is. That's as of the start of the change.
-- Its alert is raised a second time only if the last of its recipients is removed with an email about the tunnel still waiting, and then it's always due again.
-- An alert fails exactly when 15 minutes of refusals have been counted for each remaining recipient, unless a copy has been noted as accepted. It stays failed until one is, or until it's resolved or raised again. An email that's dropped is never noted as accepted. Counting each copy's refusals, and noting each acceptance, are only tested.
-- A failed alert is due to be passed on until every operator has been sent it. Passing it on queues exactly one copy for each operator who hasn't, and only while the disagreement is open. They then count as alerted.
-- The change that puts an operator on duty queues exactly one copy for them of each open, overdue disagreement's alert, unless they've already been sent one that isn't noted as dropped. They then count as alerted. It queues nothing about a disagreement that has ended, or is within its grace period. A copy is noted as dropped when the sender gives it up, and never when it's accepted.
-- The change that ends an alerted or overdue disagreement queues exactly one resolution for each operator who was alerted, or if they've all been removed, for those whom a new alert would go to. No other email is ever queued.
-- Each alert that's still to be raised or passed on is in a timer's index, and that timer's step does it once it's due. That the timers run on time is only tested.
-- A queued email has its own tunnel's name and its disagreement's start, and is never edited. It doesn't say that the ends agree when the tunnel was removed.
-- The sender finishes with a waiting email only once the relay has accepted it, has refused it outright for an hour, or has turned it away for a day while it holds up another. An outage counts as five minutes of that at most. That each email reaches the sender, and that a refused one is given up in the end, are only tested.
+- A disagreement's deadline is one grace period after the server records it, and nothing moves it. No email about it is queued before then.
+- Raising its alert queues exactly one copy for each operator on duty, or for every operator if nobody is. It can't end after its deadline without its alert being raised.
+- The alert is raised again exactly when the last of its recipients is removed with an email about the tunnel still waiting.
+- An alert fails exactly when 15 minutes of refusals have been counted for each remaining recipient, and no copy is recorded as accepted. It stays failed until one is, or until it's resolved or raised again. Counting those minutes is only tested.
+- While its disagreement is open, a failed alert is passed on, with exactly one copy for each operator who hasn't been alerted.
+- An operator who comes on duty has exactly one alert queued for each open disagreement that's past its deadline, unless they've already been alerted and their copy isn't recorded as dropped. Nothing is queued about one that has ended or is within its grace period.
+- Dropping an email never records an acceptance, and an acceptance never records a drop. That the right one is recorded for each copy of an alert is only tested.
+- When a disagreement ends after its deadline, exactly one resolution is queued for each operator who was alerted. If they've all been removed, it's queued for those whom a new alert would go to.
+- No other email is ever queued.
+- A queued email has its own tunnel's name and its disagreement's start, and is never edited. A resolution records whether the tunnel was removed.
+- The sender drops an email only once it has counted an hour of outright refusals, or a day of any refusals while another email waits behind it. Each refusal adds five minutes at most, however long an outage came before it. That a real hour or day has passed, and that a refused email is dropped in the end, are only tested.
 
 *Access*
-- A report is recorded as it was sent, for the end that its key was issued for, and changes no other end's report. The change that records it answers only whether it was applied, or that the key has been revoked.
-- A heartbeat is checked as it was sent, for the end that its key was issued for. The change that checks it answers only whether it's current, or that the key has been revoked.
+- A report is recorded as it was sent, for the end that its key was issued for, and changes no other end's report. A heartbeat is checked as it was sent, for that end too.
+- The code that records a report or checks a heartbeat answers only whether it was applied or current, or that the key has been revoked.
 - Every other route that can read the tunnels needs a login session, which a key isn't. `GET /` reads nothing stored unless it has one. That only operators have sessions, and which of them may use each route, is only tested.
 
-**Checked on every change,** and not proved:
-- An end's report changes only in a request made with that end's key, or by being forgotten in an admin's. The proof above doesn't cover code that copies one tunnel's state to another.
+**Checked each time anything is saved,** and not proved:
+- An end's report changes only in a request made with that end's key, or by being forgotten in an admin's request.
 - Only an admin adds or removes a tunnel, changes its silence limit, or changes another operator. An admin who removes an operator isn't removed with them, so there's always an admin left, and someone to alert.
 - A signed-in caller drops a waiting email only by removing its operator.
 - The limits on tunnels and operators.
@@ -135,8 +142,8 @@ Bodies are JSON, and these routes use the cookie from `POST /login`.
 **Only tested:**
 - That queued emails are sent, to the right address and in order, through crashes, power failures and relay outages. The whole server is compared with a slow model. If it stops just as the relay accepts an email, that's sent again with the same Message-ID.
 - That somebody is told whenever any operator's address works, for drawn mailboxes, removals and outages.
-- That an alert sent on coming on duty shows the ends as they are then.
-- The emails' wording, including which resolutions name an admin's change, and reading `GRACE_PERIOD`.
+- What each email says: the ends' reports and silences, whether it's called an alert or a resolution, and why the disagreement ended.
+- Reading `GRACE_PERIOD`.
 - That a key stops working once it's replaced or revoked, and a session and its open stream once its operator is removed.
 - That only the named admin can remove an admin, and that a start neither changes an operator nor brings back a removed admin.
 - That a retried report isn't applied again, and doesn't count as being heard.
