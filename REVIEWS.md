@@ -36,3 +36,42 @@ On the built program, with a stand-in relay that speaks SMTP over TLS, in real t
 In a simulation: replacing keys, and the order of emails, while the clock is set back.
 
 Not tried: the page in a real browser, a full disk, `SMTP_LOGIN`, and dropping an email after a day.
+
+## 2027-01-07, at 86e5aa8
+The code is as in the review above, so that one's bug and questions are still open. There are two more bugs, and each leaves a disagreement untold.
+
+### Bug: an alert is never passed on if the relay hangs up, or hangs, at the end of its text
+**Input.** `GRACE_PERIOD=1s`. Ann is on duty, and Bo and the admin aren't. The relay takes their mail at once. For Ann's, it reads the text up to the final dot, discards it, and closes the connection with no reply. End a of north reports `established` 1, and end b does the same 30 minutes later.
+
+**Right answer.** Bo and the admin get the alert after about 15 minutes, and then the resolution. Rule 7 in NOTES.md says that while the relay would take some operator's email, one bad address never leaves an open disagreement untold. This is neither an outage nor a 530, which are the exceptions that it gives. When the relay answered that dot with 451, or hung up one step earlier, at `DATA`, Bo had the alert after 15 minutes.
+
+**What it did.** Nobody got any email. After 30 minutes the tunnel still had `"alerted": true, "refused": false`. It was the same when the relay kept the connection open and never answered the dot. When the relay delivered Ann's email before hanging up, she got the alert 38 times in 33 minutes, all with one Message-ID, and no resolution.
+
+### Bug: a relay that works, but slowly, is never given any email
+**Input.** Ann is on duty, and one tunnel's alert is raised. The relay takes every email, but waits 25 seconds before its greeting, as one may whose lookup of the caller times out. Or it takes 25 seconds to answer `RCPT TO`, or 10 seconds over each of its replies.
+
+**Right answer.** Ann gets the alert within a minute or two, by rule 3. SMTP has a sender wait five minutes for the greeting and for `RCPT TO` (RFC 5321, 4.5.3.2), and README.md asks only that the relay offer TLS. Python's smtplib sent through the same three relays in 25, 25 and 80 seconds.
+
+**What it did.** In all three, nobody had an email after 25 minutes and over 20 tries. With the slow greeting, the tunnel still had `"alerted": true, "refused": false`. With the other two it had `"refused": true`, though the relay had refused nothing. A greeting after 19 seconds worked, and so did 5 seconds over each reply.
+
+### For the owner to decide
+1. **Should the page or `/healthz` say when nothing can be saved?** With the disk full, an end's `closed` got 507 for five minutes. The page then said "No tunnel's ends disagree.", with no warning, and `/healthz` said `ok`. It also said `ok` once the journal had been replaced under the server, and reports got 503.
+2. **Should a full disk hold up alerts, and count toward a grace period?** An alert that fell due meanwhile wasn't sent until there was room. Another tunnel's ends agreed within its grace period, but that report got 507 until then, so both emails were sent.
+3. **Should a change of the server's clock change a grace period?** In a simulation with a grace period of a minute, setting the clock back two hours delayed an open disagreement's alert by two hours. Setting it forward brought both emails for one that lasted five seconds. README.md and NOTES.md warn of this only for silence.
+4. **Should a relay's limit on connections slow alerts to three a minute?** The relay allows three connections at once, and answers any more with 554 at the greeting, or 454 at the login. Of 200 alerts, 27 had arrived after nine minutes. With 421 at the greeting, all had in 18 seconds. It looks like the first review's bug, but needs no bad address.
+5. **Should an end be shut out after 100,000 reports in a day?** Its next report with an `idempotency-key` got 429, even after a reset and a new key. That was a `closed`, and the tunnel looked well. An end could get there by following README.md, if it has rebooted, beats twice a second, and sends a report after each heartbeat that isn't current.
+6. **Should heartbeats survive a limit on file size, as they do a full disk?** Under such a limit, with ten reports a second being refused, 301 of 734 heartbeats got 507 though they were in time. All ten healthy tunnels were at some time shown as silent.
+
+### Tried, with nothing wrong
+On the built program, with a stand-in relay that speaks SMTP over TLS, in real time:
+- A full disk, made by failing the server's writes with ENOSPC. Heartbeats all worked, even beside 500 silent tunnels, and 20 waiting emails each arrived once.
+- `SMTP_LOGIN` with an odd password, and with a wrong one that was then put right.
+- Upgrading data from the close of each of the last three tickets, with alerts sent, waiting and not yet due, and then coming on duty. A release from before silence limits refuses data that has one.
+- Requests that were half sent as their admin was removed or their key revoked, weak passwords, a stranger guessing an operator's password, capitals in `ADMIN_EMAIL`, and the settings for a proxy.
+- Retries of ignored and unchanged reports across a kill and a reset, and both ends using one `idempotency-key`.
+- Up to three addresses that hang beside a good one on duty, 1,500 ends keeping their connections with 1,024 open files allowed, and `DATA` as a link.
+- With 9,999 open alerts and names full of markup: 64 loads of the board, seven operators coming on duty at once, and nine removals at once. A tunnel with a 3-second limit stayed well through those changes.
+
+In a simulation: dropping an email after a day of 451.
+
+Not tried: the page in a real browser.
