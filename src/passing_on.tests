@@ -3,7 +3,8 @@ import server/scenarios {
   Checkpoint, TestClient, checkpoint, kill, last_as_reply, power_loss, set_peer, start, wait,
 }
 import ./scenes {
-  Ends, Person, add_operator, established_tunnel, log_in, news_for, refuse, report, with_server,
+  Ends, Person, add_operator, established_tunnel, is_refused, log_in, news_for, refuse, report,
+  with_server,
 }
 
 with scenarios
@@ -27,16 +28,6 @@ fn Team.disagree(self) -> Checkpoint {
 }
 
 fn Team.agree(self) { _ = report(@north.a, "established", 5) }
-
-// The page and both routes have to say the same.
-fn is_refused(viewer: TestClient, tunnel: Ends) -> Bool {
-  refused = viewer.get("/tunnels/{tunnel.id}").json_at("disagreement.refused")
-  expect viewer.get("/tunnels").json_at("tunnels.0.disagreement.refused") == refused
-  board = viewer.get("/board")
-  expect board.contains("Alert refused") == (refused == "true")
-  expect board.contains("Alerted") == (refused == "false")
-  refused == "true"
-}
 
 fn Team.is_refused(self) -> Bool { is_refused(@admin, @north) }
 

@@ -9,14 +9,17 @@ import ./main
 pub fn with_server(scene: fn()) { with_grace_period(60s, scene) }
 
 pub fn with_grace_period(grace: Duration, scene: fn()) {
-  settings = [
+  scenarios.run(main.main, settings: settings_for(grace, mail_relay_address("smtp")), scene)
+}
+
+pub fn settings_for(grace: Duration, relay: Str) -> List<Text> {
+  [
     "ADMIN_EMAIL=admin@example.com",
     "ADMIN_PASSWORD=admin password",
     "GRACE_PERIOD={grace.seconds()}s",
     "MAIL_FROM=watch@example.com",
-    "SMTP={mail_relay_address("smtp")}",
+    "SMTP={relay}",
   ]
-  scenarios.run(main.main, settings: settings, scene)
 }
 
 pub fn log_in(name: Str) -> TestClient {
@@ -36,6 +39,15 @@ pub fn add_operator(admin: TestClient, name: Str) -> Person {
 pub fn Person.set_duty(self, on_duty: Bool) {
   body = json.object().put("on_duty", on_duty).finish()
   expect @client.put("/operators/{@id}/duty", body).status() == 200
+}
+
+pub data Roster { admin: TestClient, ann: Person, bo: Person }
+
+pub fn only_ann_on_duty() -> Roster {
+  admin = log_in("admin")
+  (ann, bo) = (add_operator(admin, "ann"), add_operator(admin, "bo"))
+  ann.set_duty(true)
+  Roster { admin, ann, bo }
 }
 
 // Adds a tunnel from Oslo to Bergen, and returns its id.
@@ -66,6 +78,24 @@ pub fn established_tunnel(admin: TestClient, name: Str) -> Ends {
   (a, b) = (key_for(admin, id, "a"), key_for(admin, id, "b"))
   for end in [a, b] { expect report(end, "established", 5).status() == 200 }
   Ends { id, a, b }
+}
+
+// Adds a tunnel whose end a is established on generation 1, and whose end b hasn't reported.
+pub fn broken_tunnel(admin: TestClient, name: Str) -> Ends {
+  id = add_tunnel(admin, name)
+  (a, b) = (key_for(admin, id, "a"), key_for(admin, id, "b"))
+  expect report(a, "established", 1).status() == 200
+  Ends { id, a, b }
+}
+
+// The page and both routes have to say the same.
+pub fn is_refused(viewer: TestClient, tunnel: Ends) -> Bool {
+  refused = viewer.get("/tunnels/{tunnel.id}").json_at("disagreement.refused")
+  expect viewer.get("/tunnels").json_at("tunnels.0.disagreement.refused") == refused
+  board = viewer.get("/board")
+  expect board.contains("Alert refused") == (refused == "true")
+  expect board.contains("Alerted") == (refused == "false")
+  refused == "true"
 }
 
 pub fn set_limit(admin: TestClient, id: Str, seconds: Int) -> Reply {
