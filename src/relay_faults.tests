@@ -1,7 +1,7 @@
 // What happens when the relay goes wrong at one step of SMTP. The grace period is a minute.
 import server/scenarios { wait }
 import ./fake_relay { Answer, FakeRelay, Quirk, Relay, Stage, news_for, with_relay }
-import ./scenes { broken_tunnel, is_refused, only_ann_on_duty }
+import ./scenes { Roster, broken_tunnel, is_refused, only_ann_on_duty, report }
 
 with scenarios, Relay = FakeRelay {}
 
@@ -32,4 +32,41 @@ test "a 530 before the recipient's address, or a refused login, is an outage" {
     wait(2m)
     expect news_for("ann") == ["ALERT"] and news_for("bo") == [] and news_for("admin") == []
   })
+}
+
+// Ann and Bo are on duty, and the relay treats only her emails in this way.
+fn check_that_bo_is_not_held_up(stage: Stage, answer: Answer, tunnels: Int) {
+  Roster { admin, bo, .. } = only_ann_on_duty()
+  bo.set_duty(true)
+  Relay.set_quirks([Quirk { stage, answer, name: "ann" }])
+  for number in 0..tunnels { _ = broken_tunnel(admin, "{number}") }
+  wait(2m)
+  expect news_for("bo").size == tunnels
+  wait(3m)
+  _ = broken_tunnel(admin, "another")
+  wait(1m + 10s)
+  expect news_for("bo").size == tunnels + 1
+}
+
+// Ann alone is on duty, and the relay treats only her emails in this way.
+fn check_that_it_is_passed_on(stage: Stage, answer: Answer, deadline: Duration) {
+  admin = only_ann_on_duty().admin
+  Relay.set_quirks([Quirk { stage, answer, name: "ann" }])
+  north = broken_tunnel(admin, "north")
+  wait(1m + 14m)
+  for name in ["ann", "bo", "admin"] { expect news_for(name) == [] }
+  wait(deadline - 14m)
+  for name in ["bo", "admin"] { expect news_for(name) == ["ALERT"] }
+  wait(5m)
+  _ = report(north.b, "established", 1)
+  wait(10s)
+  for name in ["bo", "admin"] { expect news_for(name) == ["ALERT", "RESOLVED"] }
+}
+
+test "a 530 for Ann's address holds up none of Bo's 100 alerts" {
+  with_relay(() => check_that_bo_is_not_held_up(:recipient, :code(530), tunnels: 100))
+}
+
+test "an alert is passed on if its only recipient's address gets a 530" {
+  with_relay(() => check_that_it_is_passed_on(:recipient, :code(530), deadline: 21m))
 }
