@@ -1,7 +1,9 @@
 // What happens when the relay goes wrong at one step of SMTP. The grace period is a minute.
 import server/scenarios { wait }
 import ./fake_relay { Answer, FakeRelay, Quirk, Relay, Stage, news_for, with_relay }
-import ./scenes { Roster, broken_tunnel, is_refused, only_ann_on_duty, report }
+import ./scenes {
+  Roster, add_operator, broken_tunnel, is_refused, log_in, only_ann_on_duty, report,
+}
 
 with scenarios, Relay = FakeRelay {}
 
@@ -69,4 +71,28 @@ test "a 530 for Ann's address holds up none of Bo's 100 alerts" {
 
 test "an alert is passed on if its only recipient's address gets a 530" {
   with_relay(() => check_that_it_is_passed_on(:recipient, :code(530), deadline: 21m))
+}
+
+// At these steps the relay knows whose email it is.
+const personal_stages: [Stage] = [:recipient, :data, :final_dot]
+
+// The alert fails only if every one of these operators' copies counts as refused.
+test "once the relay has the address, every code from 400 to 599 is a refusal" {
+  set_time_limit(5m)
+  stage = each(personal_stages)
+  with_relay(pipelines: each(false, true), () => {
+    admin = log_in("admin")
+    codes = List.filled_by(200, i => 400 + i)
+    for code in codes { add_operator(admin, "op{code}").set_duty(true) }
+    Relay.set_quirks(codes.map(code => Quirk { stage, answer: :code(code), name: "op{code}" }))
+    _ = broken_tunnel(admin, "north")
+    wait(1m + 17m)
+    expect news_for("admin") == ["ALERT"]
+  })
+}
+
+test "whatever the relay does with Ann's emails, Bo's aren't held up" {
+  set_time_limit(5m)
+  answer = Answer.code(each(421, 451, 530, 550, 554))
+  with_relay(() => check_that_bo_is_not_held_up(each(personal_stages), answer, tunnels: 20))
 }
