@@ -98,12 +98,14 @@ pub fn remove_for(edit state: State, edit tx: Tx, operator_id: Str) {
   Sends {}.remove_for(edit tx, operator_id)
 }
 
+const longest_wait = 1m
+
 // The queue mustn't give up on a job, since its line would then never move again.
 pub fn add_sender(edit router: http.Router<Text>, mailer: Mailer) {
   from mailer
 
   router.background(() => {
-    options = jobs.Options { waits: jobs.doubling(1s, 1m), give_up: :not_ever }
+    options = jobs.Options { waits: jobs.doubling(1s, longest_wait), give_up: :not_ever }
     Sends {}.run(database, :one_peer, job => send(mailer, job), send_next, options)
   })
 }
@@ -129,6 +131,7 @@ fn send(mailer: Mailer, job: jobs.Job<Slot>) -> Outcome {
       or (mail.try_send_smtp returned :give_up(_, _)
         and gives_up(job.value, :outright) returned true)
       or (mail.try_send_smtp returned :retry(_) and gives_up(job.value, :unclear) returned true)
+      or (came_after_address returned true and gives_up(job.value, :unclear) returned true)
   }
 
   // The harm: an alert that was dropped doesn't count as having reached anyone.
@@ -150,6 +153,9 @@ fn send(mailer: Mailer, job: jobs.Job<Slot>) -> Outcome {
       fail error.other("the relay refused an email: {why}")
     }
     :retry(why) => if not gives_up(job.value, :unclear) { fail why }
+    :busy(why) if came_after_address(why) => if not gives_up(job.value, :unclear) {
+      fail as_deferral(why)
+    }
     else => {
       jobs.require_sent(verdict)
       return :accepted
@@ -161,6 +167,19 @@ fn send(mailer: Mailer, job: jobs.Job<Slot>) -> Outcome {
     ("tunnel", "{job.value.tunnel_id}"),
   ])
   :dropped
+}
+
+// The library takes any 530 for an outage, and says at which step it came only in these words.
+// `mail.send` returns the step itself, but can't keep an email's Date the same at every try.
+fn came_after_address(why: error.Error) -> Bool {
+  reason: Text = "{why.reason}"
+  ["recipients", "data", "body", "end_of_data"].any(step => reason.contains("(530 at {step}"))
+}
+
+// The error that a 451 gives. It delays only this email, and doesn't pause the queue.
+fn as_deferral(why: error.Error) -> error.Error {
+  busy = error.failed(error.any_text(why.reason), :busy, :peer)
+  error.with_server_kind(error.with_retry_after(busy, longest_wait), :deferred)
 }
 
 fn gives_up(slot: Slot, refusal: Refusal) -> Bool {

@@ -86,7 +86,7 @@ test "once the relay has the address, every code from 400 to 599 is a refusal" {
     for code in codes { add_operator(admin, "op{code}").set_duty(true) }
     Relay.set_quirks(codes.map(code => Quirk { stage, answer: :code(code), name: "op{code}" }))
     _ = broken_tunnel(admin, "north")
-    wait(1m + 17m)
+    for _ in 0..2 { wait(9m) }  // One long wait would move the clock in jumps, and skip tries.
     expect news_for("admin") == ["ALERT"]
   })
 }
