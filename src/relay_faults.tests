@@ -96,3 +96,15 @@ test "whatever the relay does with Ann's emails, Bo's aren't held up" {
   answer = Answer.code(each(421, 451, 530, 550, 554))
   with_relay(() => check_that_bo_is_not_held_up(each(personal_stages), answer, tunnels: 20))
 }
+
+test "an alert is passed on if the relay hangs up, or hangs, at the end of its text" {
+  (answer, deadline) = each((Answer.hang_up, 21m), (Answer.hang, 45m))
+  with_relay(() => {
+    check_that_it_is_passed_on(:final_dot, answer, deadline)
+
+    // That covers the Message-ID and the Date.
+    tries = Relay.tries_for("ann")
+    expect tries.size > 1 and tries.all(it => it.lines == tries[0].lines)
+    expect not tries[0].header("Message-ID").is_empty()
+  })
+}
