@@ -134,6 +134,11 @@ fn send(mailer: Mailer, job: jobs.Job<Slot>) -> Outcome {
       or (came_after_address returned true and gives_up(job.value, :unclear) returned true)
   }
 
+  // The harm: unless the relay is down, no try fails without counting toward the alert's failure.
+  claim after mail.try_send_smtp returned answer {
+    answer is :done(_) | :busy(_) or gives_up(job.value) called
+  }
+
   // The harm: an alert that was dropped doesn't count as having reached anyone.
   claim if succeeds {
     (result is :accepted) == (mail.try_send_smtp returned :done(_))

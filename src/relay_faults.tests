@@ -76,6 +76,16 @@ test "an alert is passed on if its only recipient's address gets a 530" {
 // At these steps the relay knows whose email it is.
 const personal_stages: [Stage] = [:recipient, :data, :final_dot]
 
+const bad_answers: [Answer] = [
+  :code(421),
+  :code(451),
+  :code(530),
+  :code(550),
+  :code(554),
+  :hang,
+  :hang_up,
+]
+
 // The alert fails only if every one of these operators' copies counts as refused.
 test "once the relay has the address, every code from 400 to 599 is a refusal" {
   set_time_limit(5m)
@@ -93,7 +103,7 @@ test "once the relay has the address, every code from 400 to 599 is a refusal" {
 
 test "whatever the relay does with Ann's emails, Bo's aren't held up" {
   set_time_limit(5m)
-  answer = Answer.code(each(421, 451, 530, 550, 554))
+  answer = each(bad_answers)
   with_relay(() => check_that_bo_is_not_held_up(each(personal_stages), answer, tunnels: 20))
 }
 
@@ -107,4 +117,12 @@ test "an alert is passed on if the relay hangs up, or hangs, at the end of its t
     expect tries.size > 1 and tries.all(it => it.lines == tries[0].lines)
     expect not tries[0].header("Message-ID").is_empty()
   })
+}
+
+test "whatever the relay does with Ann's alert, it's passed on" {
+  set_time_limit(5m)
+  answer = each(bad_answers)
+  stage = each(personal_stages)
+  deadline = if stage is :final_dot and answer is :hang { 45m } else { 21m }
+  with_relay(() => check_that_it_is_passed_on(stage, answer, deadline))
 }
