@@ -75,6 +75,7 @@ If the relay has accepted no copy of an alert, and has refused each recipient's 
 
 - **A relay's sending limit can look the same as a bad address,** and the server doesn't try to tell them apart. So a limit that lasts 15 minutes can bring the alert to everyone, on duty or not. One that's worded as a bad address and lasts an hour loses the emails that it refuses, even those that were passed on.
 - Refused emails are tried about four a second in all. With over about 1,200 waiting, the 15 minutes take longer to count, and with 10,000 they take about two hours.
+- **Copies may repeat** if the relay hangs up, or hangs, at the end of an email's text. The server can't know whether it was delivered, so it counts a refusal, and goes on trying up to once a minute with the same Message-ID.
 - Only the relay's own answer counts. An email that it accepts and later bounces isn't noticed.
 
 ## Other routes

@@ -130,7 +130,8 @@ fn send(mailer: Mailer, job: jobs.Job<Slot>) -> Outcome {
       or mail.try_send_smtp returned :done(_)
       or (mail.try_send_smtp returned :give_up(_, _)
         and gives_up(job.value, :outright) returned true)
-      or (mail.try_send_smtp returned :retry(_) and gives_up(job.value, :unclear) returned true)
+      or (mail.try_send_smtp returned :retry(_) | :outcome_unknown(_)
+        and gives_up(job.value, :unclear) returned true)
       or (came_after_address returned true and gives_up(job.value, :unclear) returned true)
   }
 
@@ -154,16 +155,14 @@ fn send(mailer: Mailer, job: jobs.Job<Slot>) -> Outcome {
 
   verdict = mail.try_send_smtp(mailer.relay, job.idempotency_key, message, date: email.at)
   match verdict {
+    :done(_) => return :accepted
     :give_up(why, _) => if not gives_up(job.value, :outright) {
       fail error.other("the relay refused an email: {why}")
     }
     :retry(why) => if not gives_up(job.value, :unclear) { fail why }
-    :busy(why) if came_after_address(why) => if not gives_up(job.value, :unclear) {
+    :busy(why) if not came_after_address(why) => fail why
+    :busy(why) | :outcome_unknown(why) => if not gives_up(job.value, :unclear) {
       fail as_deferral(why)
-    }
-    else => {
-      jobs.require_sent(verdict)
-      return :accepted
     }
   }
 
