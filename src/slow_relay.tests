@@ -1,0 +1,44 @@
+// A relay that takes every email, but slowly. The grace period is a minute.
+import server/scenarios { wait }
+import ./fake_relay { FakeRelay, Quirk, Relay, Stage, news_for, with_relay }
+import ./scenes { broken_tunnel, is_refused, only_ann_on_duty, report }
+
+with scenarios, Relay = FakeRelay {}
+
+fn delays(stages: [Stage], delay: Duration) -> List<Quirk> {
+  stages.map(stage => Quirk { stage, answer: :after(delay) })
+}
+
+fn check_that_ann_gets_each_email_once(quirks: List<Quirk>, minutes: Int) {
+  admin = only_ann_on_duty().admin
+  Relay.set_quirks(quirks)
+  north = broken_tunnel(admin, "north")
+  wait(1m)
+  for _ in 0..minutes {
+    wait(1m)
+    expect not is_refused(admin, north)
+  }
+
+  expect news_for("ann") == ["ALERT"]
+  wait(25m, jumps: 25)
+  expect not is_refused(admin, north)
+  _ = report(north.b, "established", 1)
+  for _ in 0..minutes { wait(1m) }
+  expect news_for("ann") == ["ALERT", "RESOLVED"]
+  expect news_for("bo") == [] and news_for("admin") == []
+}
+
+test "a slow relay is given the alert once, and that's no refusal" {
+  (quirks, minutes) = each(
+    (delays([:greeting], 25s), 2),
+    (delays([:recipient], 25s), 2),
+    (delays(Stage.all, 10s), 2),
+    (delays(Stage.all, 115s), 20),
+    (delays([:final_dot], 400s), 20),
+  )
+
+  with_relay(
+    pipelines: each(false, true),
+    () => check_that_ann_gets_each_email_once(quirks, minutes),
+  )
+}
