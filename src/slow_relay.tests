@@ -42,3 +42,28 @@ test "a slow relay is given the alert once, and that's no refusal" {
     () => check_that_ann_gets_each_email_once(quirks, minutes),
   )
 }
+
+type ReplySeconds = Int where 0 <= it <= 120
+type FinalSeconds = Int where 0 <= it <= 600
+
+test "any relay that gives each reply within two minutes gets every email once" (
+  replies: [ReplySeconds; 7],
+  final_reply: FinalSeconds,
+  pipelines: Bool,
+) {
+  set_time_limit(5m)
+  quirks = Stage.all.map(stage => {
+    seconds: Int = if stage is :final_dot { final_reply } else { replies[Int(stage)] }
+    Quirk { stage, answer: :after(1s * seconds) }
+  })
+
+  with_relay(pipelines, () => check_that_ann_gets_each_email_once(quirks, minutes: 17))
+}
+
+test "so does the slowest such relay" {
+  quirks = delays([:final_dot], 10m) + delays(Stage.all, 2m)
+  with_relay(
+    pipelines: each(false, true),
+    () => check_that_ann_gets_each_email_once(quirks, minutes: 17),
+  )
+}
