@@ -37,7 +37,8 @@
 - An operator *comes on duty* when their `on_duty` goes from false to true, whoever sets it. They're then sent the alert of each open disagreement that has outlasted its grace period, unless they have it already or it's waiting for them. It shows the ends as they are then, and has a line that says why it was sent. It's a copy like any other, so it can be refused or accepted, going off duty doesn't cancel it, and the resolution follows it.
 - An operator whose copy was dropped is sent a new one as they next come on duty, with its own 15 minutes. A copy that was dropped before the server kept a record of drops counts as sent.
 - An alert that's overdue as someone comes on duty, as just after a restart, is first raised for those who were on duty until then, or for every operator if nobody was.
-- An open disagreement's alert has *failed* when the relay has accepted no copy, and has been refusing the copy of each remaining recipient for 15 minutes. Any wording of a refusal counts, and a copy that waits behind a refused email is being refused too. The time is counted as it is for dropping an email, below, so an outage isn't a refusal. Each copy's refusals are counted only as it's tried, so a large backlog takes longer to fail.
+- An open disagreement's alert has *failed* when the relay has accepted no copy, and has been refusing the copy of each remaining recipient for 15 minutes. Any wording of a refusal counts, and a copy that waits behind a refused email is being refused too. The time is counted as it is for dropping an email, below, so an outage isn't a refusal. Each copy's refusals are counted only as it's tried, so a large backlog takes longer to fail. But a refusal that takes over a minute, as when the relay hangs, counts from the start of that try, and for every alert that's waiting for that operator.
+- The relay may take two minutes over each reply, and ten at the end of the text, however long that makes in all. That's no refusal.
 - A 530 in answer to the recipient's address, or at any later step, counts as a 451 does. So does a relay that hangs up or stops answering there, even at the end of the text. A 530 before that, or a refused login, is an outage.
 - A failed alert is passed on to every operator who hasn't been sent it, on duty or not, with a line that says why. That includes one who's added later, for as long as the relay has accepted no copy. Nothing is passed on once the disagreement has ended.
 - From the failure until the relay accepts some copy, the tunnel's row says "Alert refused" in place of "Alerted", and its `disagreement` has `"refused": true`, even if there's nobody to pass it to.

@@ -6,7 +6,7 @@ import ./state { Delivery, State }
 
 const patience = 15m
 
-// The relay has refused the first email in this operator's line for the tunnel. If they were
+// The relay has refused an email that holds up this operator's line for the tunnel. If they were
 // alerted to its open disagreement, the last in the line is their copy, so that's refused too.
 // `so_far` is what's known of that copy's refusals if none has been counted here.
 pub fn count_refusal(
@@ -17,10 +17,15 @@ pub fn count_refusal(
   refusal: Refusal,
   so_far: Refusals,
 ) {
-  if state.deliveries.has(tunnel_id) or not was_alerted(state, operator_id, tunnel_id) { return }
+  if not awaits_outcome(state, operator_id, tunnel_id) { return }
   earlier = state.alert_refusals.get((tunnel_id, operator_id)) else so_far
   state.alert_refusals.put((tunnel_id, operator_id), earlier.and_another(refusal, now))
   if has_just_failed(state, tunnel_id) { state.deliveries.put(tunnel_id, :failed) }
+}
+
+// Whether they were sent the tunnel's open alert, and it has neither been accepted nor failed.
+pub fn awaits_outcome(state: State, operator_id: Str, tunnel_id: Str) -> Bool {
+  not state.deliveries.has(tunnel_id) and was_alerted(state, operator_id, tunnel_id)
 }
 
 // The relay has accepted the last email in this operator's line for the tunnel.

@@ -105,9 +105,22 @@ pub fn add_sender(edit router: http.Router<Text>, mailer: Mailer) {
   from mailer
 
   router.background(() => {
-    options = jobs.Options { waits: jobs.doubling(1s, longest_wait), give_up: :not_ever }
+    options = jobs.Options {
+      waits: jobs.doubling(1s, longest_wait),
+      give_up: :not_ever,
+      try_timeout: forever,
+    }
+
     Sends {}.run(database, :one_peer, job => send(mailer, job), send_next, options)
   })
+}
+
+// A relay may take two minutes over each reply, and ten over the last. If it offers pipelining, the
+// limit for a command has to cover three replies. The TLS handshake can't be given over 25 s.
+const time_limits = mail.Options {
+  connect_timeout: 25s,
+  command_timeout: 2m * 3 + 5s,
+  final_reply_timeout: 10m + 5s,
 }
 
 type Outcome = accepted | dropped
@@ -153,15 +166,17 @@ fn send(mailer: Mailer, job: jobs.Job<Slot>) -> Outcome {
     text: wording.body(email),
   }
 
-  verdict = mail.try_send_smtp(mailer.relay, job.idempotency_key, message, date: email.at)
+  began = Clock.monotonic()
+  verdict = mail.try_send_smtp(mailer.relay, job.idempotency_key, message, time_limits, email.at)
+  took = Clock.monotonic() - began
   match verdict {
     :done(_) => return :accepted
-    :give_up(why, _) => if not gives_up(job.value, :outright) {
+    :give_up(why, _) => if not gives_up(job.value, :outright, took) {
       fail error.other("the relay refused an email: {why}")
     }
-    :retry(why) => if not gives_up(job.value, :unclear) { fail why }
+    :retry(why) => if not gives_up(job.value, :unclear, took) { fail why }
     :busy(why) if not came_after_address(why) => fail why
-    :busy(why) | :outcome_unknown(why) => if not gives_up(job.value, :unclear) {
+    :busy(why) | :outcome_unknown(why) => if not gives_up(job.value, :unclear, took) {
       fail as_deferral(why)
     }
   }
@@ -186,17 +201,38 @@ fn as_deferral(why: error.Error) -> error.Error {
   error.with_server_kind(error.with_retry_after(busy, longest_wait), :deferred)
 }
 
-fn gives_up(slot: Slot, refusal: Refusal) -> Bool {
+fn gives_up(slot: Slot, refusal: Refusal, took: Duration) -> Bool {
   claim if succeeds {
     any count_refusal(_, _, counted, kind) returned answer {
       counted == slot and kind == refusal and answer == result
     }
   }
 
+  if took > longest_wait { count_held_up_alerts(slot.operator_id, took) }
   database.change(
     rules.no_caller(),
     (state, tx) => count_refusal(edit state, tx.now, slot, refusal),
   )
+}
+
+// A slow refusal keeps the operator's other emails from being tried, so its time counts for all of
+// their alerts. Otherwise a hundred for an address that hangs would take hours to be passed on.
+fn count_held_up_alerts(operator_id: Str, took: Duration) {
+  began = Clock.now() - took
+
+  // An open alert's copy is the last in its line, and wasn't held up until it was queued.
+  var held_up = Map<Text, Moment>()
+  for row in database.state().outbox.all().under(operator_id) {
+    held_up[row.key().1] = max(began, row.value().at)
+  }
+
+  for tunnel_id, since in held_up {
+    if not deliveries.awaits_outcome(database.state(), operator_id, tunnel_id) { continue }
+    database.change(rules.no_caller(), (state, tx) => {
+      so_far = Refusals { last_at: since }
+      deliveries.count_refusal(edit state, tx.now, operator_id, tunnel_id, :unclear, so_far)
+    })
+  }
 }
 
 // Some relays word a sending limit as an outright refusal, so one isn't believed at once.

@@ -126,3 +126,30 @@ test "whatever the relay does with Ann's alert, it's passed on" {
   deadline = if stage is :final_dot and answer is :hang { 45m } else { 21m }
   with_relay(() => check_that_it_is_passed_on(stage, answer, deadline))
 }
+
+test "a hundred alerts for an address that hangs are passed on as soon as one is" {
+  (stage, deadline) = each((Stage.recipient, 21m), (Stage.final_dot, 45m))
+  with_relay(() => {
+    admin = only_ann_on_duty().admin
+    Relay.set_quirks([Quirk { stage, answer: :hang, name: "ann" }])
+    for number in 0..100 { _ = broken_tunnel(admin, "{number}") }
+    wait(1m + 14m)
+    expect news_for("bo") == []
+    wait(deadline - 14m)
+    expect news_for("bo").size == 100
+  })
+}
+
+test "an alert that's raised while the relay is hanging still has its own 15 minutes" {
+  with_relay(() => {
+    admin = only_ann_on_duty().admin
+    Relay.set_quirks([Quirk { stage: :recipient, answer: :hang, name: "ann" }])
+    for number in 0..10 { _ = broken_tunnel(admin, "{number}") }
+    wait(6m)
+    _ = broken_tunnel(admin, "later")
+    wait(1m + 14m)
+    expect news_for("bo").size == 10
+    wait(7m)
+    expect news_for("bo").size == 11
+  })
+}
