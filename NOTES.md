@@ -44,7 +44,7 @@
 - From the failure until the relay accepts some copy, the tunnel's row says "Alert refused" in place of "Alerted", and its `disagreement` has `"refused": true`, even if there's nobody to pass it to.
 - The resolution goes to those who got the alert, even if they're now off duty. If they've all been removed, it goes to those whom a new alert would.
 - Removing a tunnel revokes its keys, and sends the resolution if its disagreement has outlasted the grace period.
-- Each operator gets a tunnel's emails in order. They wait in memory and on disk for as long as the relay is down, and the page shows how many are waiting.
+- Each operator gets a tunnel's emails in order, over as many as eight connections of their own. They wait in memory and on disk for as long as the relay is down, and the page shows how many are waiting.
 - If the relay keeps refusing an email's address or text for an hour, it's dropped and an error is logged. So is one that it has turned away for a day in any other way, as with a 451 or a 554, but only if a newer one about the same tunnel is waiting behind it. A gap between two refusals, such as an outage, counts as five minutes at most.
 - A new operator is off duty. A removed one is logged out, and isn't sent what was waiting for them. If that includes the alert of an open disagreement, and nobody else who was alerted is left, it's raised again, as a new alert with its own 15 minutes. Nobody gets their emails about disagreements that have ended.
 - Only the admin whom `ADMIN_EMAIL` names at the current start may remove another admin, and nobody can remove that one. It works as any operator's removal does, and the ends' keys that the removed admin issued keep working.

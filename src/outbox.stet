@@ -100,7 +100,8 @@ pub fn remove_for(edit state: State, edit tx: Tx, operator_id: Str) {
 
 const longest_wait = 1m
 
-// The queue mustn't give up on a job, since its line would then never move again.
+// The queue mustn't give up on a job, since its line would then never move again. It's paced
+// for each operator apart, so that tries which hang for some can't use up the turns of others.
 pub fn add_sender(edit router: http.Router<Text>, mailer: Mailer) {
   from mailer
 
@@ -111,7 +112,7 @@ pub fn add_sender(edit router: http.Router<Text>, mailer: Mailer) {
       try_timeout: forever,
     }
 
-    Sends {}.run(database, :one_peer, job => send(mailer, job), send_next, options)
+    Sends {}.run(database, :peer_per_owner, job => send(mailer, job), send_next, options)
   })
 }
 

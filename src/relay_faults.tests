@@ -153,3 +153,18 @@ test "an alert that's raised while the relay is hanging still has its own 15 min
     expect news_for("bo").size == 11
   })
 }
+
+test "a dozen addresses that hang hold up nobody else" {
+  stage = each(personal_stages)
+  with_relay(() => {
+    admin = only_ann_on_duty().admin
+    names = List.filled_by(12, number => "op{number}")
+    for name in names { add_operator(admin, name).set_duty(true) }
+    Relay.set_quirks(names.map(name => Quirk { stage, answer: :hang, name }))
+    for number in 1..=8 {
+      _ = broken_tunnel(admin, "{number}")
+      wait(1m + 10s)
+      expect news_for("ann").size == number
+    }
+  })
+}
