@@ -128,7 +128,7 @@ type Outcome = accepted | dropped
 
 // If this succeeds, the email leaves the outbox. Otherwise it's tried again.
 fn send(mailer: Mailer, job: jobs.Job<Slot>) -> Outcome {
-  claim before mail.try_send_smtp(_, key, message, _, _) {
+  claim before mail.try_send_smtp_if(_, key, message, _, _, _) {
     key == job.idempotency_key
       and last look_up(job.value) returned some((email, to))
       and message.subject == wording.subject(email)
@@ -136,27 +136,27 @@ fn send(mailer: Mailer, job: jobs.Job<Slot>) -> Outcome {
       and only.address == to
   }
 
-  claim mail.try_send_smtp.calls.size <= 1
+  claim mail.try_send_smtp_if.calls.size <= 1
 
   // The harm: an email isn't given up because the relay is down, busy or slow.
   claim if succeeds {
     look_up returned none
-      or mail.try_send_smtp returned :done(_)
-      or (mail.try_send_smtp returned :give_up(_, _)
+      or mail.try_send_smtp_if returned :done(_)
+      or (mail.try_send_smtp_if returned :give_up(_, _)
         and gives_up(job.value, :outright) returned true)
-      or (mail.try_send_smtp returned :retry(_) | :outcome_unknown(_)
+      or (mail.try_send_smtp_if returned :retry(_) | :outcome_unknown(_)
         and gives_up(job.value, :unclear) returned true)
       or (came_after_address returned true and gives_up(job.value, :unclear) returned true)
   }
 
   // The harm: unless the relay is down, no try fails without counting toward the alert's failure.
-  claim after mail.try_send_smtp returned answer {
+  claim after mail.try_send_smtp_if returned answer {
     answer is :done(_) | :busy(_) or gives_up(job.value) called
   }
 
   // The harm: an alert that was dropped doesn't count as having reached anyone.
   claim if succeeds {
-    (result is :accepted) == (mail.try_send_smtp returned :done(_))
+    (result is :accepted) == (mail.try_send_smtp_if returned :done(_))
   }
 
   (email, to) = look_up(job.value) else return :dropped  // The operator has just been removed.
@@ -168,7 +168,17 @@ fn send(mailer: Mailer, job: jobs.Job<Slot>) -> Outcome {
   }
 
   began = Clock.monotonic()
-  verdict = mail.try_send_smtp(mailer.relay, job.idempotency_key, message, time_limits, email.at)
+  verdict = mail.try_send_smtp_if(
+    mailer.relay,
+    job.idempotency_key,
+    message,
+    time_limits,
+    email.at,
+    () => {
+      database.state().outbox.has(job.value.key())  // The operator may have been removed meanwhile.
+    },
+  )
+
   took = Clock.monotonic() - began
   match verdict {
     :done(_) => return :accepted

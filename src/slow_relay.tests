@@ -1,7 +1,7 @@
 // A relay that takes every email, but slowly. The grace period is a minute.
 import server/scenarios { wait }
 import ./fake_relay { FakeRelay, Quirk, Relay, Stage, news_for, with_relay }
-import ./scenes { broken_tunnel, is_refused, only_ann_on_duty, report }
+import ./scenes { Roster, broken_tunnel, is_refused, only_ann_on_duty, report }
 
 with scenarios, Relay = FakeRelay {}
 
@@ -66,4 +66,16 @@ test "so does the slowest such relay" {
     pipelines: each(false, true),
     () => check_that_ann_gets_each_email_once(quirks, minutes: 17),
   )
+}
+
+test "an operator who is removed during a slow try isn't sent that email" {
+  with_relay(() => {
+    Roster { admin, ann, .. } = only_ann_on_duty()
+    Relay.set_quirks(delays(Stage.all, 1m))
+    _ = broken_tunnel(admin, "north")
+    wait(1m + 5m)
+    expect admin.delete("/operators/{ann.id}").status() == 204
+    wait(10m)
+    expect news_for("ann") == [] and news_for("bo") == ["ALERT"]
+  })
 }
