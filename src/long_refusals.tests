@@ -1,0 +1,76 @@
+// Alerts that the relay refuses for hours. Times are in minutes from when north's is raised.
+import server/scenarios { checkpoint, kill, last_as_reply, power_loss, set_peer, start, wait }
+import ./scenes {
+  Roster, broken_tunnel, is_refused, news_for, only_ann_on_duty, refuse, report, with_server,
+}
+
+with scenarios
+
+test "an alert that's refused for everyone for 79 minutes then reaches them all" {
+  with_server(() => {
+    admin = only_ann_on_duty().admin
+    set_peer("smtp", :status(550))
+    (north, since) = (broken_tunnel(admin, "north"), checkpoint())
+    wait(1m + 21m)
+    expect is_refused(admin, north)
+    wait(49m)
+    if each(false, true) {
+      kill()
+      start([])
+    }
+
+    wait(9m)
+    set_peer("smtp", :ok)
+    wait(6m)
+    for name in ["ann", "bo", "admin"] { expect news_for(since, name) == ["ALERT"] }
+    expect not is_refused(admin, north)
+    wait(5m)
+    _ = report(north.b, "established", 1)
+    wait(1m)
+    for name in ["ann", "bo", "admin"] { expect news_for(since, name) == ["ALERT", "RESOLVED"] }
+  })
+}
+
+// Ann gets her alert. At 1 Bo takes over from her, and his address is refused.
+fn change_shift(roster: Roster) {
+  refuse("bo", 550)
+  wait(1m + 1m)
+  roster.bo.set_duty(true)
+  roster.ann.set_duty(false)
+}
+
+test "the copy for someone who came on duty outlasts two hours of refusals" {
+  with_server(() => {
+    roster = only_ann_on_duty()
+    since = checkpoint()
+    _ = broken_tunnel(roster.admin, "north")
+    change_shift(roster)
+    wait(57m)
+    if each(false, true) {
+      for on_duty in [false, true] { roster.bo.set_duty(on_duty) }
+    }
+
+    wait(72m)
+    set_peer("smtp", :ok)
+    wait(6m)
+    expect news_for(since, "bo") == ["ALERT"]
+    expect last_as_reply(since.outgoing_calls("MAIL bo@example.com")).contains("you came on duty")
+    expect news_for(since, "ann") == ["ALERT"] and news_for(since, "admin") == []
+  })
+}
+
+test "once the ends agree, that copy is dropped, counting its refusals so far" {
+  with_server(() => {
+    roster = only_ann_on_duty()
+    north = broken_tunnel(roster.admin, "north")
+    change_shift(roster)
+    agrees_at = each(10m, 70m)
+    wait(agrees_at - 1m)
+    _ = report(north.b, "established", 1)
+    expect roster.admin.get("/board").contains("2 emails waiting")
+    wait(72m - agrees_at)
+    expect roster.admin.get("/board").contains("1 email waiting")
+    wait(68m)
+    expect not roster.admin.get("/board").contains("waiting")
+  })
+}
