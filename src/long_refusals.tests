@@ -74,3 +74,57 @@ test "once the ends agree, that copy is dropped, counting its refusals so far" {
     expect not roster.admin.get("/board").contains("waiting")
   })
 }
+
+table Spell | code: Int | length: Duration {
+  brief     | 550       | 20m
+  closed    | 550       | 70m
+  too_large | 552       | 70m
+  bad_name  | 553       | 70m
+  deferred  | 451       | 70m
+  filtered  | 554       | 70m
+}
+
+type Happening = nothing | bo_comes_on_duty | disagree_anew | lose_power
+data Step { happening: Happening, spell: Spell }
+type Steps = List<Step> where it.size <= 4
+
+test "however an open disagreement's alert was refused, all who are on duty get it in the end" (
+  steps: Steps,
+) {
+  set_time_limit(5m)
+  with_server(() => {
+    roster = only_ann_on_duty()
+    (north, since) = (broken_tunnel(roster.admin, "north"), checkpoint())
+    var on_duty = Set<Text>(), generation = 1
+    on_duty.add("ann")
+    for step in steps {
+      set_peer("smtp", :status(step.spell.code), optional: true)
+      match step.happening {
+        :nothing => {}
+        :bo_comes_on_duty => {
+          roster.bo.set_duty(true)
+          on_duty.add("bo")
+        }
+        :disagree_anew => {
+          _ = report(north.b, "established", generation)
+          generation += 1
+          _ = report(north.a, "established", generation)
+        }
+        :lose_power => {
+          power_loss()
+          start([])
+        }
+      }
+
+      wait(step.spell.length, jumps: 20)
+    }
+
+    set_peer("smtp", :ok)
+    wait(3m)
+    for name in on_duty {
+      alerts = since.outgoing_calls("MAIL {name}@example.com")
+        .count(call => call.contains("(Oslo): established on generation {generation}"))
+      expect alerts == 1
+    }
+  })
+}

@@ -263,6 +263,12 @@ fn count_refusal(edit state: State, now: Moment, slot: Slot, refusal: Refusal) -
     }
   }
 
+  // The harm: whoever was alerted to an open disagreement keeps their copy, which is the last in
+  // their line.
+  claim if result and is_listed(state, slot.operator_id, slot.tunnel_id) {
+    state.outbox.count_under((slot.operator_id, slot.tunnel_id)) > 1
+  }
+
   claim if state.refusals.row(slot.key()) is some(later) {
     was = (old state).refusals.row(slot.key())
     later.in_all <= (was?.in_all else 0s) + 5m and later.outright <= (was?.outright else 0s) + 5m
