@@ -16,6 +16,8 @@
 10. A heartbeat never changes a report.
 11. Nobody comes on duty and is left without the alert of an open disagreement, even if the server restarts or the relay is down.
 12. Coming on duty brings no email about a disagreement that has already ended, and moves no deadline.
+13. While a disagreement is open, each operator who's owed its alert gets it once the relay will take their mail.
+14. One operator's bad address never holds up another's emails.
 
 ## Other rules
 - A disagreement lasts until neither end is silent and the reports agree, however they change meanwhile. If it starts again, it's a new one, with a new grace period.
@@ -35,7 +37,7 @@
 - Of two reports with the same generation, the one that arrives last wins, so an end has to send them one at a time.
 - An alert goes to those on duty as it's raised, or to every operator if nobody is.
 - An operator *comes on duty* when their `on_duty` goes from false to true, whoever sets it. They're then sent the alert of each open disagreement that has outlasted its grace period, unless they have it already or it's waiting for them. It shows the ends as they are then, and has a line that says why it was sent. It's a copy like any other, so it can be refused or accepted, going off duty doesn't cancel it, and the resolution follows it.
-- An operator whose copy was dropped is sent a new one as they next come on duty, with its own 15 minutes. A copy that was dropped before the server kept a record of drops counts as sent.
+- An operator whose copy an earlier release dropped is sent a new one as they next come on duty, with its own 15 minutes. A copy that was dropped before the server kept a record of drops counts as sent.
 - An alert that's overdue as someone comes on duty, as just after a restart, is first raised for those who were on duty until then, or for every operator if nobody was.
 - An open disagreement's alert has *failed* when the relay has accepted no copy, and has been refusing the copy of each remaining recipient for 15 minutes. Any wording of a refusal counts, and a copy that waits behind a refused email is being refused too. The time is counted as it is for dropping an email, below, so an outage isn't a refusal. Each copy's refusals are counted only as it's tried, so a large backlog takes longer to fail. But a refusal that takes over a minute, as when the relay hangs, counts from the start of that try, and for every alert that's waiting for that operator.
 - The relay may take two minutes over each reply, and ten at the end of the text, however long that makes in all. That's no refusal.
@@ -45,7 +47,7 @@
 - The resolution goes to those who got the alert, even if they're now off duty. If they've all been removed, it goes to those whom a new alert would.
 - Removing a tunnel revokes its keys, and sends the resolution if its disagreement has outlasted the grace period.
 - Each operator gets a tunnel's emails in order, over as many as eight connections of their own. They wait in memory and on disk for as long as the relay is down, and the page shows how many are waiting.
-- If the relay keeps refusing an email's address or text for an hour, it's dropped and an error is logged. So is one that it has turned away for a day in any other way, as with a 451 or a 554, but only if a newer one about the same tunnel is waiting behind it. A gap between two refusals, such as an outage, counts as five minutes at most.
+- No copy of an alert is dropped while its disagreement is open, but its refusals are counted. Any other email is dropped at a refusal of its address or text, once those have lasted an hour, and an error is logged. So is one that it has turned away for a day in any other way, as with a 451 or a 554, but only if a newer one about the same tunnel is waiting behind it. A gap between two refusals, such as an outage, counts as five minutes at most.
 - A new operator is off duty. A removed one is logged out, and isn't sent what was waiting for them. If that includes the alert of an open disagreement, and nobody else who was alerted is left, it's raised again, as a new alert with its own 15 minutes. Nobody gets their emails about disagreements that have ended.
 - Only the admin whom `ADMIN_EMAIL` names at the current start may remove another admin, and nobody can remove that one. It works as any operator's removal does, and the ends' keys that the removed admin issued keep working.
 - A start never changes an operator's role or password, and never brings back a removed admin.

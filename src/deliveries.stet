@@ -33,12 +33,6 @@ pub fn note_acceptance(edit state: State, operator_id: Str, tunnel_id: Str) {
   if was_alerted(state, operator_id, tunnel_id) { state.deliveries.put(tunnel_id, :accepted) }
 }
 
-// The last email in this operator's line for the tunnel has been given up.
-pub fn note_drop(edit state: State, operator_id: Str, tunnel_id: Str) {
-  if not was_alerted(state, operator_id, tunnel_id) { return }
-  state.dropped.put(tunnel_id, (state.dropped.get(tunnel_id) else []) + [operator_id])
-}
-
 // Whether they've had the alert of the tunnel's open disagreement, or it's waiting for them.
 pub fn has_copy(state: State, operator_id: Str, tunnel_id: Str) -> Bool {
   claim result
@@ -116,7 +110,7 @@ pub fn forget(edit state: State, tunnel_id: Str) {
   _ = state.alert_refusals.remove_range(:under(tunnel_id))
 }
 
-fn was_alerted(state: State, operator_id: Str, tunnel_id: Str) -> Bool {
+pub fn was_alerted(state: State, operator_id: Str, tunnel_id: Str) -> Bool {
   state.alerted.get(tunnel_id) is some(alerted) and alerted.has(operator_id)
 }
 

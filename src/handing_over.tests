@@ -238,34 +238,10 @@ test "an alert that fell due while the server was down goes to both shifts" {
   })
 }
 
-test "a copy that was dropped is replaced as its operator comes on duty, and only once" {
-  with_disagreement(shift => {
-    for name in each(["ann"], ["ann", "bo", "cy", "admin"]) { refuse(name, 550) }
-    wait(90m, jumps: 90)
-    expect shift.mail.was_logged("dropped an email")
-    set_peer("smtp", :ok)
-    power_loss()
-    start([])
-    shift.ann.set_duty(true)
-    wait(2m)
-    expect shift.news("ann") == []
-    for on_duty in [false, true, false, true] {
-      shift.ann.set_duty(on_duty)
-      wait(1s)
-    }
-
-    expect shift.alerts("ann", has_new_line: true) == ["north"]
-    expect not shift.admin.get("/board").contains("Alert refused")
-    _ = report(shift.north.b, "closed", 7)
-    wait(1s)
-    expect shift.news("ann") == ["ALERT", "RESOLVED"]
-  })
-}
-
 test "an earlier disagreement's dropped emails don't bring a second alert of this one" {
   with_disagreement(shift => {
     refuse("ann", 550)
-    wait(each(30m, 70m), jumps: 70)  // The first alert is dropped after, or before, the ends agree.
+    wait(each(30m, 70m), jumps: 70)  // The first alert's hour ends after the ends agree, or before.
     for event in ["closed", "established"] { _ = report(shift.north.b, event, 7) }
     wait(40m, jumps: 40)
     set_peer("smtp", :ok)

@@ -67,6 +67,7 @@ test "once the ends agree, that copy is dropped, counting its refusals so far" {
     agrees_at = each(10m, 70m)
     wait(agrees_at - 1m)
     _ = report(north.b, "established", 1)
+    wait(1s)  // for Ann's resolution
     expect roster.admin.get("/board").contains("2 emails waiting")
     wait(72m - agrees_at)
     expect roster.admin.get("/board").contains("1 email waiting")

@@ -91,7 +91,7 @@ fn sign_in(request: http.SignInRequest) -> auth.SignIn<Text> {
 }
 
 // Operators use a browser, so their sessions are cookies.
-const store_options: saved_state.Options = saved_state.Options {
+pub const store_options: saved_state.Options = saved_state.Options {
   members: members.Options { token_transport: :cookie, names: :emails },
   // Coming on duty may rewrite 10,000 lists of up to 1,000 recipients.
   max_change_bytes: 512 << 20,

@@ -12,7 +12,7 @@ import server/mail
 import server/rules
 import server/saved_state { Tx }
 import ./deliveries
-import ./owed { is_dropped, is_listed, is_new }
+import ./owed { is_listed, is_new }
 import ./refusals { Refusal, Refusals }
 import ./state { Email, State, database }
 import ./wording
@@ -283,8 +283,10 @@ fn count_refusal(edit state: State, now: Moment, slot: Slot, refusal: Refusal) -
   // Data from before `alert_refusals` has only the email's own count.
   so_far = if holds_up_another { Refusals { last_at: now } } else { earlier }
   deliveries.count_refusal(edit state, now, slot.operator_id, slot.tunnel_id, refusal, so_far)
+  is_open_alert =
+    not holds_up_another and deliveries.was_alerted(state, slot.operator_id, slot.tunnel_id)
   match refusal {
-    :outright => refusals.outright >= patience_with_outright
+    :outright => refusals.outright >= patience_with_outright and not is_open_alert
     :unclear => refusals.in_all >= patience_with_unclear and holds_up_another
   }
 }
@@ -311,16 +313,6 @@ fn send_next(edit state: State, edit tx: Tx, sent: Slot, outcome: Outcome) {
       state.outbox.row((sent.operator_id, sent.tunnel_id, id)) is none
     })
 
-  // The harms: a copy that was accepted isn't sent again, and a dropped one doesn't pass for sent.
-  claim if outcome is :accepted { identical(state.dropped, (old state).dropped) }
-  claim if outcome is :dropped
-      and is_listed(state, sent.operator_id, sent.tunnel_id)
-      and every id: Text {
-        state.outbox.row((sent.operator_id, sent.tunnel_id, id)) is none
-      } {
-    is_dropped(state, sent.operator_id, sent.tunnel_id)
-  }
-
   state.outbox.remove(sent.key())
   state.refusals.remove(sent.key())
   line = state.outbox.all().under((sent.operator_id, sent.tunnel_id)).limit(1).keys()
@@ -329,7 +321,5 @@ fn send_next(edit state: State, edit tx: Tx, sent: Slot, outcome: Outcome) {
     Sends {}.add(edit tx, sent.operator_id, Slot { ..sent, email_id })
   } else if outcome is :accepted {
     deliveries.note_acceptance(edit state, sent.operator_id, sent.tunnel_id)
-  } else {
-    deliveries.note_drop(edit state, sent.operator_id, sent.tunnel_id)
   }
 }

@@ -79,16 +79,17 @@ test "emails outlast a long outage and a power failure, and arrive in order" {
   })
 }
 
-test "a refused email is tried for an hour, and then holds up no other" {
+test "once its disagreement has ended, an email refused for an hour holds up no other" {
   with_server(() => {
     (_, north) = set_up()
     refused_for = each(30m, 2h)
     set_peer("smtp", :status(550))
     _ = report(north.a, "closed", 5)
     wait(refused_for)
+    _ = report(north.b, "closed", 5)
+    wait(2m)
     since = checkpoint()
     set_peer("smtp", :ok)
-    _ = report(north.b, "closed", 5)
     wait(5m)
     expected: List<Text> = if refused_for < 1h { ["ALERT", "RESOLVED"] } else { ["RESOLVED"] }
     expect news_for(since, "ann") == expected
@@ -260,5 +261,5 @@ test "refusals that an earlier release counted go toward an alert's failure" {
   state.alerted.put("t", ["ann"])
   state.outbox.put(slot.key(), Email { news: :alert, at: now, since: now, tunnel })
   state.refusals.put(slot.key(), Refusals { last_at: now, in_all: 59m, outright: 59m })
-  expect count_refusal(edit state, now + 1m, slot, :outright) and state.is_alert_refused("t")
+  expect not count_refusal(edit state, now + 1m, slot, :outright) and state.is_alert_refused("t")
 }

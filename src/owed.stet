@@ -57,13 +57,12 @@ pub spec fn Change.catches_up_for_new_duty(self) -> Bool {
   }
 }
 
-// A copy counts as dropped only from when it leaves the outbox, and until it's replaced.
+// Only an earlier release dropped an open episode's alert. That's remembered until it's replaced.
 pub spec fn Change.remembers_whose_copy_was_dropped(self) -> Bool {
   every operator: Text, tunnel: Text {
     match (is_dropped(@before, operator, tunnel), is_dropped(@after, operator, tunnel)) {
       (false, false) => true
-      (false, true) => is_listed(@before, operator, tunnel)
-        and every id: Text { @after.outbox.row((operator, tunnel, id)) is none }
+      (false, true) => false
       (true, true) => not @hands_over(operator, tunnel)
       (true, false) => @hands_over(operator, tunnel) or not is_alerted(@after, tunnel)
     }

@@ -123,7 +123,7 @@ test "an alert with nobody to go to is shown as refused, and goes to the next op
     expect live.read_for(3m).size == 1 and is_refused(admin, north)
     live.close()
     wait(2h)
-    expect since.was_logged("dropped an email") and is_refused(admin, north)
+    expect not since.was_logged("dropped an email") and is_refused(admin, north)
 
     _ = add_operator(admin, "cy")
     wait(1m)

@@ -85,7 +85,7 @@ pub type State {
   pub operators: store.Table<Text, Operator> = store.Table(),  // by member id
   // The operators who were alerted to each tunnel's open disagreement.
   pub alerted: store.Table<Text, List<Text>> = store.Table(),
-  // Those of them whose copy was dropped, and hasn't been replaced.
+  // Those of them whose copy was dropped by an earlier release, and hasn't been replaced.
   pub dropped: store.Table<Text, List<Text>> = store.Table(),
   // By tunnel. An alert has no row until it has been accepted or has failed.
   pub deliveries: store.Table<Text, Delivery, store.InMemory, DeliveryIndexes> = store.Table(),

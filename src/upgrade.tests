@@ -1,0 +1,57 @@
+// Data that only an earlier release could have written.
+import settings
+import server/rules
+import server/saved_state
+import server/scenarios {
+  checkpoint, last_as_reply, mail_relay_address, power_loss, set_peer, start, wait,
+}
+import ./main as this_release
+import ./outbox
+import ./scenes { broken_tunnel, is_refused, news_for, only_ann_on_duty, refuse, report }
+import ./state { Grace, database }
+
+with scenarios
+
+// Each start first drops the alerts that are waiting, as an earlier release did after an hour.
+fn main() -> u8 {
+  with settings.Given = settings.give(Grace { period: 1m }) {
+    with saved_state.Store = database.open(this_release.store_options) {
+      database.change(rules.no_caller(), (state, tx) => {
+        for (operator_id, tunnel_id, _) in state.outbox.keys_in(:all) {
+          outbox.remove_for(edit state, edit tx, operator_id)
+          state.dropped.put(tunnel_id, (state.dropped.get(tunnel_id) else []) + [operator_id])
+        }
+      })
+
+      database.close()
+    }
+  }
+
+  this_release.main()
+}
+
+test "a copy that was dropped is replaced as its operator comes on duty, and only once" {
+  variables = scenes.settings_for(1m, mail_relay_address("smtp"))
+  scenarios.run(main, settings: variables, () => {
+    roster = only_ann_on_duty()
+    for name in each(["ann"], ["ann", "bo", "admin"]) { refuse(name, 550) }
+    (north, since) = (broken_tunnel(roster.admin, "north"), checkpoint())
+    wait(90m, jumps: 90)
+    power_loss()
+    start([])
+    set_peer("smtp", :ok)
+    roster.ann.set_duty(true)
+    wait(2m)
+    expect news_for(since, "ann") == []
+    for on_duty in [false, true, false, true] {
+      roster.ann.set_duty(on_duty)
+      wait(1s)
+    }
+
+    expect news_for(since, "ann") == ["ALERT"] and not is_refused(roster.admin, north)
+    expect last_as_reply(since.outgoing_calls("MAIL ann@example.com")).contains("you came on duty")
+    _ = report(north.b, "established", 1)
+    wait(1s)
+    expect news_for(since, "ann") == ["ALERT", "RESOLVED"]
+  })
+}
