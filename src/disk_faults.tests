@@ -1,6 +1,10 @@
 // What operators and monitors see while reports can't be saved.
-import server/scenarios { TestClient, anonymous, set_disk_fault, wait }
-import ./scenes { broken_tunnel, established_tunnel, log_in, only_ann_on_duty, report, with_server }
+import server/scenarios {
+  DiskFault, TestClient, anonymous, kill, main_host, set_disk_fault, start, wait,
+}
+import ./scenes {
+  broken_tunnel, established_tunnel, heartbeat, log_in, only_ann_on_duty, report, with_server,
+}
 
 with scenarios
 
@@ -68,5 +72,76 @@ test "a report that's refused for any other reason brings no warning" {
       wait(pause)
       expect not is_warning(admin)
     }
+  })
+}
+
+type Happening =
+  | disk_fills
+  | disk_fails
+  | disk_mends
+  | new_report
+  | stale_report
+  | heartbeat
+  | restart
+
+data Step { happening: Happening, then_pauses: Bool }
+type Steps = List<Step> where it.size <= 10
+
+fn check_warnings(steps: [Step]) {
+  with_server(() => {
+    admin = log_in("admin")
+    north = established_tunnel(admin, "north")
+    var fault: DiskFault = :ok, has_turned_away = false
+    for number, step in steps {
+      match step.happening {
+        :disk_fills => fault = :full
+        :disk_fails => fault = :error
+        :disk_mends => fault = :ok
+        :new_report => {
+          end = north.a.with_header("idempotency-key", "the-key-of-report-number-{number}")
+          if report(end, "rekeyed", 6).status() != 200 { has_turned_away = true }
+        }
+        :stale_report => _ = report(north.a, "closed", 4)
+        :heartbeat => _ = heartbeat(north.b, "established", 5)
+
+        // The server doesn't start on a disk whose syncs fail.
+        :restart => if fault is not :error {
+          kill()
+          start([])
+        }
+      }
+
+      set_disk_fault(fault, optional: true)
+      wait(if step.then_pauses { 1m } else { 1s })
+      if fault is :ok {
+        has_turned_away = false
+        expect not step.then_pauses or not is_warning(admin)
+      } else {
+        expect not has_turned_away or is_warning(admin)
+      }
+    }
+  })
+}
+
+test "once a report is turned away, the warning lasts just as long as saving fails" (steps: Steps) {
+  set_time_limit(5m)
+  opening: [Happening] = [:disk_fills, :new_report]
+  check_warnings(opening.map(happening => Step { happening, then_pauses: false }) + steps)
+}
+
+type Room = Int where 0 <= it <= 50_000
+
+test "a disk with a little room, but not enough for the report, doesn't end the warning" (
+  room: Room,
+) {
+  set_time_limit(5m)
+  with_server(() => {
+    admin = log_in("admin")
+    north = established_tunnel(admin, "north")
+    main_host().edit_disk(disk => { disk.free_bytes = room })
+    var generation = 6
+    while report(north.a, "established", generation).status() == 200 { generation += 1 }
+    wait(1m)
+    expect is_warning(admin) or report(north.a, "established", generation).status() == 200
   })
 }
