@@ -18,6 +18,7 @@
 12. Coming on duty brings no email about a disagreement that has already ended, and moves no deadline.
 13. While a disagreement is open, each operator who's owed its alert gets it once the relay will take their mail.
 14. One operator's bad address never holds up another's emails.
+15. The page never goes on looking well while reports can't be saved.
 
 ## Other rules
 - A disagreement lasts until neither end is silent and the reports agree, however they change meanwhile. If it starts again, it's a new one, with a new grace period.
@@ -51,6 +52,7 @@
 - A new operator is off duty. A removed one is logged out, and isn't sent what was waiting for them. If that includes the alert of an open disagreement, and nobody else who was alerted is left, it's raised again, as a new alert with its own 15 minutes. Nobody gets their emails about disagreements that have ended.
 - Only the admin whom `ADMIN_EMAIL` names at the current start may remove another admin, and nobody can remove that one. It works as any operator's removal does, and the ends' keys that the removed admin issued keep working.
 - A start never changes an operator's role or password, and never brings back a removed admin.
+- The warning that reports can't be saved begins when saving one fails with a 5xx, or when a trial save fails as the server starts. It ends when a trial works, at least 20 seconds after the last failure. A trial needs 4 KB for each operator, and 4 KB more.
 - A refresh of the page leaves its buttons in place, so that it can't take away the keyboard's focus or a click.
 - The admin chooses an operator's first password, and so knows it until they change it. If it's forgotten, remove the operator and add them again.
 - An end has one key, which is shown only once. Issuing another ends the old one at once.

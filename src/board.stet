@@ -10,6 +10,7 @@ import server/saved_state
 import server/updates
 import server/verbs { Verbs }
 import ./clocks
+import ./saving { Saving }
 import ./state { Grace, State, Tunnel, database }
 import ./wording
 
@@ -35,21 +36,21 @@ fn home(visitor: IfSignedIn<Text>, request: Request) -> Response {
   claim before saved_state.Database.read(_, _, _) { visitor.caller is not none }
 
   caller = visitor.caller else return page.html(200, layout(login_form))
-  now = Clock.now()
-  content = database.read(request, state => draw_board(state, caller.id, now))
+  (now, is_stale) = (Clock.now(), saving.is_failing())
+  content = database.read(request, state => draw_board(state, caller.id, now, is_stale))
   page.html(200, layout("<main id='board'>{content}</main>"))
 }
 
 fn board(caller: SignedIn<Text>, request: Request) -> Response {
-  now = Clock.now()
-  page.html(200, database.read(request, state => draw_board(state, caller.id, now)))
+  (now, is_stale) = (Clock.now(), saving.is_failing())
+  page.html(200, database.read(request, state => draw_board(state, caller.id, now, is_stale)))
 }
 
 fn events(caller: SignedIn<Text>, edit out: http.Stream, request: Request) {
   updates.notify_on_change(request, caller.id, edit out, () => {
     // The server would take up to 30 s to notice that the session has ended. It's read last, so
     // that nothing saved after its end is announced.
-    revision = database.state().revision()
+    revision = database.state().revision() + Saving.status().revision
     sessions = database.members().list_sessions(rules.caller(caller))
     if sessions.any(session => session.is_current) { revision } else { none }
   })
@@ -81,11 +82,11 @@ const login_form: Html = """
   """
 
 // board.js refreshes only the parts that have an id.
-fn draw_board(state: State, viewer_id: Str, now: Moment) -> Html {
+fn draw_board(state: State, viewer_id: Str, now: Moment, is_stale: Bool) -> Html {
   rows = clocks.disagreeing(state, now, settings.Given<Grace>.get().period)
     .map(((id, tunnel)) => draw_row(tunnel, state.is_alert_refused(id)))
   listing: Html = if rows.is_empty() {
-    "<p class='calm'>No tunnel's ends disagree.</p>"
+    ""
   } else {
     """
       <table>
@@ -93,6 +94,14 @@ fn draw_board(state: State, viewer_id: Str, now: Moment) -> Html {
       {rows}
       </table>
       """
+  }
+
+  notice: Html = if is_stale {
+    "<p role='alert'>Reports can't be saved. What you see may be out of date.</p>"
+  } else if rows.is_empty() {
+    "<p class='calm'>No tunnel's ends disagree.</p>"
+  } else {
+    ""
   }
 
   waiting = state.outbox.size()
@@ -106,7 +115,7 @@ fn draw_board(state: State, viewer_id: Str, now: Moment) -> Html {
     {draw_duty(state, viewer_id)}
     <div id="status">{backlog}
     <h2>Disagreements: {rows.size} of {state.tunnels.size().with_noun("tunnel", "tunnels")}</h2>
-    {listing}
+    {notice}{listing}
     </div>
     """
 }

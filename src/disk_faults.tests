@@ -1,6 +1,7 @@
 // What operators and monitors see while reports can't be saved.
 import server/scenarios {
-  DiskFault, TestClient, anonymous, kill, main_host, set_disk_fault, start, wait,
+  DiskFault, TestClient, anonymous, checkpoint, kill, main_host, program_is_running, set_disk_fault,
+  start, stored_rows, wait,
 }
 import ./scenes {
   broken_tunnel, established_tunnel, heartbeat, log_in, only_ann_on_duty, report, with_server,
@@ -56,6 +57,22 @@ test "the page keeps its rows while it warns of a disk that fails" {
   })
 }
 
+test "a server that starts on a full disk warns at once, and until there's room" {
+  with_server(() => {
+    admin = log_in("admin")
+    _ = established_tunnel(admin, "north")
+    kill()
+    set_disk_fault(:full)
+    start([])
+    expect is_warning(admin)
+    wait(10m)
+    expect is_warning(admin)
+    set_disk_fault(:ok)
+    wait(1m)
+    expect not is_warning(admin) and stored_rows("trials").is_empty()
+  })
+}
+
 test "a report that's refused for any other reason brings no warning" {
   with_server(() => {
     admin = log_in("admin")
@@ -103,11 +120,16 @@ fn check_warnings(steps: [Step]) {
         }
         :stale_report => _ = report(north.a, "closed", 4)
         :heartbeat => _ = heartbeat(north.b, "established", 5)
-
-        // The server doesn't start on a disk whose syncs fail.
-        :restart => if fault is not :error {
+        :restart => {
           kill()
+          since = checkpoint()
           start([])
+
+          // It exits if the store can't repair a write that failed, and so doesn't look well.
+          if not program_is_running() {
+            expect fault is not :ok and since.exit_codes() == [1]
+            return
+          }
         }
       }
 

@@ -13,6 +13,7 @@ import server/verbs { Verbs }
 import ./ends { End }
 import ./episodes
 import ./merge { Report }
+import ./saving
 import ./state { Grace, database }
 import ./watch { Side }
 
@@ -114,7 +115,10 @@ fn post_report(key: SignedIn<Text>, request: Request, report: Report) -> Respons
     end = End.from_team(team) else panic("every key is issued for an end")
     applied = episodes.record_report(edit state, edit tx, end.tunnel_id, end.side, report, grace)
     http.json_of(200, ReportReply { applied })
-  })
+  }) catch why {
+    saving.note_turned_away(why)
+    fail why
+  }
 }
 
 data HeartbeatReply is Json { current: Bool }

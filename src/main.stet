@@ -18,6 +18,7 @@ import ./endpoints
 import ./episodes
 import ./operators { NamedAdmin }
 import ./outbox { Mailer }
+import ./saving { Saving }
 import ./state { Grace, admin_role, database }
 import ./tunnels
 import ./watch
@@ -66,6 +67,7 @@ fn add_routes(edit router: http.Router<Text>, mailer: Mailer) {
   add_health_check(edit router)
   episodes.add_timers(edit router)
   outbox.add_sender(edit router, mailer)
+  saving.add_recovery_check(edit router)
 }
 
 fn add_operator_routes(edit router: http.Router<Text>) {
@@ -83,7 +85,7 @@ fn add_operator_routes(edit router: http.Router<Text>) {
 fn add_health_check(edit router: http.Router<Text>) {
   claim never uses saved_state.Store
 
-  router.health("/healthz", () => true)
+  router.health("/healthz", () => not saving.is_failing())
 }
 
 fn sign_in(request: http.SignInRequest) -> auth.SignIn<Text> {
@@ -109,9 +111,10 @@ fn main() {
   http_config.validate(host)
   _ = Mailer.from_settings()
   with settings.Given = settings.give(grace), settings.Given = settings.give(named_admin) {
-    with saved_state.Store = database.open(store_options) {
+    with saved_state.Store = database.open(store_options), Saving = saving.Status {} {
       operators.add_admin()
       database.change(rules.no_caller(), (state, tx) => clocks.restart_all(edit state, tx.now))
+      saving.check_at_start()
       cores.each(config.core_count(port), _ => {
         mailer = Mailer.from_settings()
         http.serve(

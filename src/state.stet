@@ -98,6 +98,8 @@ pub type State {
   pub refusals: store.Table<(Text, Text, Text), Refusals> = store.Table(),
   // It's in a row, since a change to a plain field would wake every stream.
   pub revisions: store.Table<Text, Int> = store.Table(),
+  // What saving.stet writes for a moment, to see whether it can.
+  pub trials: store.Table<Text, Text> = store.Table(),
 }
 
 pub State is store.Tables
@@ -138,6 +140,7 @@ pub State is saved_state.Stored {
       outbox,
       refusals: _,
       revisions: _,
+      trials: _,
     } = after
 
     may_add_or_remove = tunnels.all_changes(before.tunnels, (_, was, is_now) => {

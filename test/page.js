@@ -4,6 +4,7 @@
 const assert = require("node:assert/strict");
 const { spawn } = require("node:child_process");
 const { once } = require("node:events");
+const { renameSync } = require("node:fs");
 const { after, afterEach, before, test } = require("node:test");
 const { setImmediate: nextTurn, setTimeout: sleep } = require("node:timers/promises");
 const vm = require("node:vm");
@@ -365,6 +366,25 @@ test("it warns while only the stream is lost, and keeps trying to get it back", 
   await tab.pass(2 * SECOND);
   assert(!tab.isWarning);
   assert.equal(tab.streams.filter((stream) => stream.readyState !== CLOSED).length, 1);
+});
+
+test("an open page warns while reports can't be saved, and keeps its rows", async () => {
+  const warning = "Reports can't be saved. What you see may be out of date.";
+  const report = await addTunnel("unsaved");
+  await report("established");
+  await openBoard();
+  renameSync("data", "moved");
+  try {
+    await sleep(2 * SECOND); // The store takes a moment to notice.
+    await tab.hear(() => assert.rejects(report("closed"), /gave 503/));
+    await tab.pass(SECOND);
+    assert(tab.board.includes(warning) && tab.board.includes("unsaved"));
+    assert.equal((await fetch(`${ORIGIN}/healthz`)).status, 503);
+  } finally {
+    await tab.hear(() => renameSync("moved", "data"));
+  }
+  await tab.pass(SECOND);
+  assert(!tab.board.includes(warning));
 });
 
 test("a session that has ended elsewhere takes the board away", async () => {
