@@ -1,7 +1,7 @@
 # Notes
 
 ## Open questions
-- **Should an operator who already has a disagreement's alert be sent it again as they come on duty?** The ticket says to send each open alert, but rule 8 says that nobody gets two. Here rule 8 wins, so they're sent nothing if their copy has been accepted or is still waiting, even if it's days old. They're sent a new one if theirs was dropped, since they never got it.
+- **Should the page warn of a full disk before any report has been turned away?** The ticket starts the warning at such a report, but rule 15 could be read as asking for more. Here the server tries the disk only as it starts and while it's warning, so that an idle one writes nothing. No report has been lost until then, but an alert that falls due waits for room, with its row still saying "Due".
 
 ## Rules that must always hold
 1. A normal rekey is never called a disagreement unless an end is silent, and ends that share no key always are, unless neither has one.
@@ -37,7 +37,7 @@
 - If a reset, or taking the limit off, ends a disagreement that has outlasted its grace period, the resolution has the usual subject, and says that an admin's change ended it.
 - Of two reports with the same generation, the one that arrives last wins, so an end has to send them one at a time.
 - An alert goes to those on duty as it's raised, or to every operator if nobody is.
-- An operator *comes on duty* when their `on_duty` goes from false to true, whoever sets it. They're then sent the alert of each open disagreement that has outlasted its grace period, unless they have it already or it's waiting for them. It shows the ends as they are then, and has a line that says why it was sent. It's a copy like any other, so it can be refused or accepted, going off duty doesn't cancel it, and the resolution follows it.
+- An operator *comes on duty* when their `on_duty` goes from false to true, whoever sets it. They're then sent the alert of each open disagreement that has outlasted its grace period, unless they have it already, however long ago that was, or it's waiting for them. It shows the ends as they are then, and has a line that says why it was sent. It's a copy like any other, so it can be refused or accepted, going off duty doesn't cancel it, and the resolution follows it.
 - An operator whose copy an earlier release dropped is sent a new one as they next come on duty, with its own 15 minutes. A copy that was dropped before the server kept a record of drops counts as sent.
 - An alert that's overdue as someone comes on duty, as just after a restart, is first raised for those who were on duty until then, or for every operator if nobody was.
 - An open disagreement's alert has *failed* when the relay has accepted no copy, and has been refusing the copy of each remaining recipient for 15 minutes. Any wording of a refusal counts, and a copy that waits behind a refused email is being refused too. The time is counted as it is for dropping an email, below, so an outage isn't a refusal. Each copy's refusals are counted only as it's tried, so a large backlog takes longer to fail. But a refusal that takes over a minute, as when the relay hangs, counts from the start of that try, and for every alert that's waiting for that operator.

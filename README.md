@@ -44,6 +44,15 @@ An end sends `POST /reports` with its own key, which says which end it is. `gene
 
 The ends agree if they share a key, or if neither has one. The reply is `{"applied": true}`, or `false` if the generation is lower than that of this end's last report. Give each report a random `idempotency-key` header, and send the same one with its retries. Then for a day, a late retry can't undo a newer report of the same generation, even if the end has a new key.
 
+**An end has to retry a report that gets a 5xx or no reply,** until it gets 200, and before it sends the next. The server doesn't keep a report that it turned away.
+
+### When reports can't be saved
+A report gets 507 if there's no room to save it, and 503 if the disk fails or the data's files have been replaced. From then on, and also if the server can't save as it starts:
+- The page, even one that's already open, warns "Reports can't be saved. What you see may be out of date." It keeps its rows, but never says "No tunnel's ends disagree."
+- `GET /healthz`, which anyone may call, answers 503 in place of `ok`, with nothing about any tunnel.
+
+Both last while saving fails, and end within a minute of its working again, even if no report comes. A report that's refused for any other reason causes neither. No alert can be raised meanwhile, so have a monitor watch `/healthz`.
+
 ## Heartbeats and silence
 An end that loses power never reports `closed`. To hear of that, give its tunnel a silence limit, from 1 to 86,400 seconds. A tunnel has none at first, and its ends then never go silent.
 
@@ -67,16 +76,27 @@ When an operator's `on_duty` goes from false to true, whether they set it or an 
 
 It waits for the relay like any other copy, even if they go off duty, and they get the resolution too. A disagreement that's still within its grace period is alerted as usual when that ends. Starting the server sends nothing to those who are already on duty.
 
-- **Nobody gets two alerts for one disagreement.** So an operator who comes back on duty isn't sent one that they've had, or that's waiting for them. If their copy was dropped, they're sent a new one.
+- **Nobody gets two alerts for one disagreement.** So an operator who comes back on duty isn't sent one that they've had, or that's waiting for them. If an earlier release dropped their copy, they're sent a new one.
 - If the server is behind with its alerts, as just after a restart, it raises them before it answers. With 10,000 overdue for ten operators, that takes about six seconds. If it takes over 30, the request fails, the operator stays off duty, and they can try again.
 
 ## When an alert is refused
 If the relay has accepted no copy of an alert, and has refused each recipient's for 15 minutes, it's passed on to all the other operators. Until the relay accepts a copy, the page says "Alert refused", and the tunnel's `disagreement` has `"refused": true`.
 
-- **A relay's sending limit can look the same as a bad address,** and the server doesn't try to tell them apart. So a limit that lasts 15 minutes can bring the alert to everyone, on duty or not. One that's worded as a bad address and lasts an hour loses the emails that it refuses, even those that were passed on.
-- Refused emails are tried about four a second in all. With over about 1,200 waiting, the 15 minutes take longer to count, and with 10,000 they take about two hours.
+Once the relay has the recipient's address, any failure is a refusal, including a 530, a hang-up or no answer. A 530 before that, or a refused login, is an outage, and emails just wait. A slow relay is neither: it may take two minutes over each reply, and ten at the end of the text. Its TLS handshake gets 25 seconds.
+
+No copy of an alert is dropped while its disagreement is open. Once that has ended, its emails are dropped after an hour of being refused as a bad address, counting the refusals so far.
+
+- **A relay's sending limit can look the same as a bad address,** and the server doesn't try to tell them apart. So a limit that lasts 15 minutes can bring the alert to everyone, on duty or not. One that's worded as a bad address and lasts an hour loses the emails about disagreements that have ended.
+- Each operator's refused emails are tried about eight a second. With over about 2,400 waiting for one, the 15 minutes take longer to count, and with 10,000 they take over an hour.
+- The server waits six minutes for a relay that has stopped answering, or ten at the end of the text, before it tries again. Such an alert is passed on after about 20 minutes, or 35.
 - **Copies may repeat** if the relay hangs up, or hangs, at the end of an email's text. The server can't know whether it was delivered, so it counts a refusal, and goes on trying up to once a minute with the same Message-ID.
 - Only the relay's own answer counts. An email that it accepts and later bounces isn't noticed.
+
+## Limits
+- A relay that limits its connections can slow alerts. The server opens up to eight for each operator, and 512 in all.
+- Changing the server's clock changes a grace period. Setting it back delays an alert, and setting it forward brings one early.
+- A tunnel that keeps breaking briefly is never alerted, since each disagreement has its own grace period.
+- An end may send 100,000 reports with an `idempotency-key` in a day. Any more get 429.
 
 ## Other routes
 Bodies are JSON, and these routes use the cookie from `POST /login`.
@@ -123,11 +143,13 @@ Three things that these rules depend on are only tested:
 - An alert fails exactly when 15 minutes of refusals have been counted for each remaining recipient, and no copy is recorded as accepted. It stays failed until one is, or until it's resolved or raised again. Counting those minutes is only tested.
 - While its disagreement is open, a failed alert is passed on, with exactly one copy for each operator who hasn't been alerted.
 - An operator who comes on duty has exactly one alert queued for each open disagreement that's past its deadline, unless they've already been alerted and their copy isn't recorded as dropped. Nothing is queued about one that has ended or is within its grace period.
-- Dropping an email never records an acceptance, and an acceptance never records a drop. That the right one is recorded for each copy of an alert is only tested.
+- The sender treats every failed try as a refusal, unless the mail library calls it an outage. Telling a 530 for one address from an outage is only tested.
+- Dropping an email never records an acceptance. That an accepted copy of an alert is recorded is only tested.
 - When a disagreement ends after its deadline, exactly one resolution is queued for each operator who was alerted. If they've all been removed, it's queued for those whom a new alert would go to.
 - No other email is ever queued.
 - A queued email has its own tunnel's name and its disagreement's start, and is never edited. A resolution records whether the tunnel was removed.
-- The sender drops an email only once it has counted an hour of outright refusals, or a day of any refusals while another email waits behind it. Each refusal adds five minutes at most, however long an outage came before it. That a real hour or day has passed, and that a refused email is dropped in the end, are only tested.
+- The sender never gives up the last email waiting for an operator about a tunnel whose open disagreement they were alerted to. That this email is their copy of the alert is only tested.
+- The sender drops any other email only once it has counted an hour of outright refusals, or a day of any refusals while another email waits behind it. Each refusal adds five minutes at most, however long an outage came before it. That a real hour or day has passed, and that a refused email is dropped in the end, are only tested.
 
 *Access*
 - A report is recorded as it was sent, for the end that its key was issued for, and changes no other end's report. A heartbeat is checked as it was sent, for that end too.
@@ -143,6 +165,8 @@ Three things that these rules depend on are only tested:
 **Only tested:**
 - That queued emails are sent, to the right address and in order, through crashes, power failures and relay outages. The whole server is compared with a slow model. If it stops just as the relay accepts an email, that's sent again with the same Message-ID.
 - That somebody is told whenever any operator's address works, for drawn mailboxes, removals and outages.
+- That a slow relay gets each email once, for drawn delays, and that an address which is refused, cut off or left hanging at any step holds up nobody else.
+- That the page and `/healthz` warn while reports can't be saved, and stop afterward, for drawn disk faults and restarts.
 - What each email says: the ends' reports and silences, whether it's called an alert or a resolution, and why the disagreement ended.
 - Reading `GRACE_PERIOD`.
 - That a key stops working once it's replaced or revoked, and a session and its open stream once its operator is removed.
