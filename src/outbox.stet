@@ -206,10 +206,9 @@ fn came_after_address(why: error.Error) -> Bool {
   ["recipients", "data", "body", "end_of_data"].any(step => reason.contains("(530 at {step}"))
 }
 
-// The error that a 451 gives. It delays only this email, and doesn't pause the queue.
-fn as_deferral(why: error.Error) -> error.Error {
-  busy = error.failed(error.any_text(why.reason), :busy, :peer)
-  error.with_server_kind(error.with_retry_after(busy, longest_wait), :deferred)
+// As with a 451, the queue then delays only this email, and doesn't pause for the others.
+fn as_deferral(take why: error.Error) -> error.Error {
+  error.with_server_kind(error.with_retry_after(why, longest_wait), :deferred)
 }
 
 fn gives_up(slot: Slot, refusal: Refusal, took: Duration) -> Bool {

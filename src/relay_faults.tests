@@ -127,11 +127,17 @@ test "whatever the relay does with Ann's alert, it's passed on" {
   with_relay(() => check_that_it_is_passed_on(stage, answer, deadline))
 }
 
-test "a hundred alerts for an address that hangs are passed on as soon as one is" {
-  (stage, deadline) = each((Stage.recipient, 21m), (Stage.final_dot, 45m))
+test "a hundred alerts for a bad address are passed on as soon as one is" {
+  set_time_limit(5m)
+  (stage, answer, deadline) = each(
+    (Stage.recipient, Answer.code(530), 21m),
+    (Stage.recipient, Answer.hang, 21m),
+    (Stage.final_dot, Answer.hang_up, 21m),
+    (Stage.final_dot, Answer.hang, 45m),
+  )
   with_relay(() => {
     admin = only_ann_on_duty().admin
-    Relay.set_quirks([Quirk { stage, answer: :hang, name: "ann" }])
+    Relay.set_quirks([Quirk { stage, answer, name: "ann" }])
     for number in 0..100 { _ = broken_tunnel(admin, "{number}") }
     wait(1m + 14m)
     expect news_for("bo") == []
