@@ -1,4 +1,5 @@
 // What operators and monitors see while reports can't be saved.
+import tasks
 import server/scenarios {
   DiskFault, TestClient, anonymous, checkpoint, kill, main_host, program_is_running, set_disk_fault,
   start, stored_rows, wait,
@@ -165,5 +166,25 @@ test "a disk with a little room, but not enough for the report, doesn't end the 
     while report(north.a, "established", generation).status() == 200 { generation += 1 }
     wait(1m)
     expect is_warning(admin) or report(north.a, "established", generation).status() == 200
+  })
+}
+
+test "ends that are turned away together, around a trial on a slow disk, leave the warning on" {
+  set_time_limit(5m)
+  with_server(() => {
+    admin = log_in("admin")
+    north = established_tunnel(admin, "north")
+    set_disk_fault(:full)
+    expect report(north.a, "closed", 5).status() == 507
+    set_disk_fault(:slow(1s), optional: true)
+    wait(1s * each(24..29))
+    set_disk_fault(:full)
+    replies =
+      simulate(only: [], () => tasks.map([north.a, north.b], end => report(end, "closed", 5)))
+    expect replies.all(reply => reply.status() == 507)
+    for pause in [1s, 1m] {
+      wait(pause)
+      expect is_warning(admin)
+    }
   })
 }
