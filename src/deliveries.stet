@@ -1,25 +1,11 @@
 // Follows what the relay does with each open disagreement's alert, and decides when it has failed.
 // A timer in episodes.stet then passes it on.
 import ./owed { is_dropped, is_listed, is_refused_for_all }
-import ./refusals { Refusal, Refusals }
+import ./refusals { patience_with_alert }
 import ./state { Delivery, State }
 
-const patience = 15m
-
-// The relay has refused an email that holds up this operator's line for the tunnel. If they were
-// alerted to its open disagreement, the last in the line is their copy, so that's refused too.
-// `so_far` is what's known of that copy's refusals if none has been counted here.
-pub fn count_refusal(
-  edit state: State,
-  now: Moment,
-  operator_id: Str,
-  tunnel_id: Str,
-  refusal: Refusal,
-  so_far: Refusals,
-) {
-  if not awaits_outcome(state, operator_id, tunnel_id) { return }
-  earlier = state.alert_refusals.get((tunnel_id, operator_id)) else so_far
-  state.alert_refusals.put((tunnel_id, operator_id), earlier.and_another(refusal, now))
+// Call this after counting a refusal of one of the alert's copies.
+pub fn note_refusal(edit state: State, tunnel_id: Str) {
   if has_just_failed(state, tunnel_id) { state.deliveries.put(tunnel_id, :failed) }
 }
 
@@ -121,6 +107,7 @@ fn has_just_failed(state: State, tunnel_id: Str) -> Bool {
   alerted = state.alerted.get(tunnel_id) else return false
   remaining = alerted.filter(id => state.operators.has(id))
   not remaining.is_empty() and remaining.all(id => {
-    state.alert_refusals.get((tunnel_id, id)) is some(refusals) and refusals.in_all >= patience
+    state.alert_refusals.get((tunnel_id, id)) is some(counted)
+      and counted.in_all >= patience_with_alert
   })
 }

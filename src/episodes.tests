@@ -78,8 +78,8 @@ test "an alert is raised again only if it was waiting for the last of its recipi
 }
 
 fn refuse_for(edit state: State, name: Str, length: Duration) {
-  so_far = Refusals { last_at: Moment.epoch(), in_all: length }
-  deliveries.count_refusal(edit state, Moment.epoch(), name, "t", :outright, so_far)
+  state.alert_refusals.put(("t", name), Refusals { last_at: Moment.epoch(), in_all: length })
+  deliveries.note_refusal(edit state, "t")
 }
 
 test "an alert fails as the last recipient whose copy wasn't being refused is removed" {

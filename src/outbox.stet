@@ -9,11 +9,10 @@ import smtp
 import server/http
 import server/jobs
 import server/mail
-import server/rules
 import server/saved_state { Tx }
 import ./deliveries
 import ./owed { is_listed, is_new }
-import ./refusals { Refusal, Refusals }
+import ./refusals { Refusal }
 import ./state { Email, State, database }
 import ./wording
 
@@ -28,10 +27,10 @@ pub fn Mailer.from_settings() -> Mailer {
 }
 
 // An email's key in the outbox.
-data Slot { operator_id: Text, tunnel_id: Text, email_id: Text }
-Slot is Json { is_saved = true }
+pub data Slot { operator_id: Text, tunnel_id: Text, email_id: Text }
+pub Slot is Json { is_saved = true }
 
-fn Slot.key(self) -> (Text, Text, Text) { (@operator_id, @tunnel_id, @email_id) }
+pub fn Slot.key(self) -> (Text, Text, Text) { (@operator_id, @tunnel_id, @email_id) }
 
 data Sends {}
 
@@ -98,7 +97,7 @@ pub fn remove_for(edit state: State, edit tx: Tx, operator_id: Str) {
   Sends {}.remove_for(edit tx, operator_id)
 }
 
-const longest_wait = 1m
+const longest_retry_wait = 1m
 
 // The queue mustn't give up on a job, since its line would then never move again. It's paced
 // for each operator apart, so that tries which hang for some can't use up the turns of others.
@@ -107,7 +106,7 @@ pub fn add_sender(edit router: http.Router<Text>, mailer: Mailer) {
 
   router.background(() => {
     options = jobs.Options {
-      waits: jobs.doubling(1s, longest_wait),
+      waits: jobs.doubling(1s, longest_retry_wait),
       give_up: :not_ever,
       try_timeout: forever,
     }
@@ -143,15 +142,15 @@ fn send(mailer: Mailer, job: jobs.Job<Slot>) -> Outcome {
     look_up returned none
       or mail.try_send_smtp_if returned :done(_)
       or (mail.try_send_smtp_if returned :give_up(_, _)
-        and gives_up(job.value, :outright) returned true)
+        and refusals.record(job.value, :outright) returned :drop)
       or (mail.try_send_smtp_if returned :retry(_) | :outcome_unknown(_)
-        and gives_up(job.value, :unclear) returned true)
-      or (came_after_address returned true and gives_up(job.value, :unclear) returned true)
+        and refusals.record(job.value, :unclear) returned :drop)
+      or (came_after_address returned true and refusals.record(job.value, :unclear) returned :drop)
   }
 
   // The harm: unless the relay is down, no try fails without counting toward the alert's failure.
   claim after mail.try_send_smtp_if returned answer {
-    answer is :done(_) | :busy(_) or gives_up(job.value) called
+    answer is :done(_) | :busy(_) or refusals.record(job.value) called
   }
 
   // The harm: an alert that was dropped doesn't count as having reached anyone.
@@ -180,18 +179,15 @@ fn send(mailer: Mailer, job: jobs.Job<Slot>) -> Outcome {
   )
 
   took = Clock.monotonic() - began
-  match verdict {
+  (refusal, failure): (Refusal, error.Error) = match verdict {
     :done(_) => return :accepted
-    :give_up(why, _) => if not gives_up(job.value, :outright, took) {
-      fail error.other("the relay refused an email: {why}")
-    }
-    :retry(why) => if not gives_up(job.value, :unclear, took) { fail why }
-    :busy(why) if not came_after_address(why) => fail why
-    :busy(why) | :outcome_unknown(why) => if not gives_up(job.value, :unclear, took) {
-      fail as_deferral(why)
-    }
+    :busy(why) if not came_after_address(why) => fail why  // An outage counts toward nothing.
+    :give_up(why, _) => (:outright, error.other("the relay refused an email: {why}"))
+    :retry(why) => (:unclear, why)
+    :busy(why) | :outcome_unknown(why) => (:unclear, as_deferral(why))
   }
 
+  if refusals.record(job.value, refusal, took) is :keep { fail failure }
   logging.error("dropped an email that the relay kept refusing", [
     ("operator", "{job.value.operator_id}"),
     ("tunnel", "{job.value.tunnel_id}"),
@@ -208,86 +204,7 @@ fn came_after_address(why: error.Error) -> Bool {
 
 // As with a 451, the queue then delays only this email, and doesn't pause for the others.
 fn as_deferral(take why: error.Error) -> error.Error {
-  error.with_server_kind(error.with_retry_after(why, longest_wait), :deferred)
-}
-
-fn gives_up(slot: Slot, refusal: Refusal, took: Duration) -> Bool {
-  claim if succeeds {
-    any count_refusal(_, _, counted, kind) returned answer {
-      counted == slot and kind == refusal and answer == result
-    }
-  }
-
-  if took > longest_wait { count_held_up_alerts(slot.operator_id, took) }
-  database.change(
-    rules.no_caller(),
-    (state, tx) => count_refusal(edit state, tx.now, slot, refusal),
-  )
-}
-
-// A slow refusal keeps the operator's other emails from being tried, so its time counts for all of
-// their alerts. Otherwise a hundred for an address that hangs would take hours to be passed on.
-fn count_held_up_alerts(operator_id: Str, took: Duration) {
-  began = Clock.now() - took
-
-  // An open alert's copy is the last in its line, and wasn't held up until it was queued.
-  var held_up = Map<Text, Moment>()
-  for row in database.state().outbox.all().under(operator_id) {
-    held_up[row.key().1] = max(began, row.value().at)
-  }
-
-  for tunnel_id, since in held_up {
-    if not deliveries.awaits_outcome(database.state(), operator_id, tunnel_id) { continue }
-    database.change(rules.no_caller(), (state, tx) => {
-      so_far = Refusals { last_at: since }
-      deliveries.count_refusal(edit state, tx.now, operator_id, tunnel_id, :unclear, so_far)
-    })
-  }
-}
-
-// Some relays word a sending limit as an outright refusal, so one isn't believed at once.
-const patience_with_outright = 1h
-
-// This outlasts a daily sending limit.
-const patience_with_unclear = 24h
-
-// Returns whether to give the email up.
-fn count_refusal(edit state: State, now: Moment, slot: Slot, refusal: Refusal) -> Bool {
-  // The harm: an email isn't lost to a short spell of refusals, nor a tunnel's latest to a limit.
-  claim if result {
-    state.refusals.row(slot.key()) is some(counted) and match refusal {
-      :outright => counted.outright >= 1h
-      :unclear =>
-        counted.in_all >= 24h and state.outbox.count_under((slot.operator_id, slot.tunnel_id)) > 1
-    }
-  }
-
-  // The harm: whoever was alerted to an open disagreement keeps their copy, which is the last in
-  // their line.
-  claim if result and is_listed(state, slot.operator_id, slot.tunnel_id) {
-    state.outbox.count_under((slot.operator_id, slot.tunnel_id)) > 1
-  }
-
-  claim if state.refusals.row(slot.key()) is some(later) {
-    was = (old state).refusals.row(slot.key())
-    later.in_all <= (was?.in_all else 0s) + 5m and later.outright <= (was?.outright else 0s) + 5m
-  }
-
-  if not state.outbox.has(slot.key()) { return false }  // The operator has just been removed.
-  earlier = state.refusals.get(slot.key()) else Refusals { last_at: now }
-  refusals = earlier.and_another(refusal, now)
-  state.refusals.put(slot.key(), refusals)
-  holds_up_another = state.outbox.count_under((slot.operator_id, slot.tunnel_id)) > 1
-
-  // Data from before `alert_refusals` has only the email's own count.
-  so_far = if holds_up_another { Refusals { last_at: now } } else { earlier }
-  deliveries.count_refusal(edit state, now, slot.operator_id, slot.tunnel_id, refusal, so_far)
-  is_open_alert =
-    not holds_up_another and deliveries.was_alerted(state, slot.operator_id, slot.tunnel_id)
-  match refusal {
-    :outright => refusals.outright >= patience_with_outright and not is_open_alert
-    :unclear => refusals.in_all >= patience_with_unclear and holds_up_another
-  }
+  error.with_server_kind(error.with_retry_after(why, longest_retry_wait), :deferred)
 }
 
 fn look_up(slot: Slot) -> (Email, smtp.Address)? {

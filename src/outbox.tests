@@ -5,7 +5,6 @@ import server/scenarios {
 import ./scenes {
   Ends, Person, add_operator, established_tunnel, log_in, news_for, report, with_server,
 }
-import ./state { Operator, Tunnel }
 
 with scenarios
 
@@ -251,15 +250,4 @@ test "whatever fails, an episode brings one alert and then one resolution" {
     copies.dedup_by(call => call.header("message-id"))
     expect copies.map(call => call.header("subject").starts_with("ALERT")) == [true, false]
   })
-}
-
-test "refusals that an earlier release counted go toward an alert's failure" {
-  var state = State {}
-  (slot, now) = (Slot { operator_id: "ann", tunnel_id: "t", email_id: "1" }, Moment.epoch())
-  tunnel = Tunnel { name: "north", site_a: "Oslo", site_b: "Bergen" }
-  state.operators.put("ann", Operator { email: "ann@example.com" })
-  state.alerted.put("t", ["ann"])
-  state.outbox.put(slot.key(), Email { news: :alert, at: now, since: now, tunnel })
-  state.refusals.put(slot.key(), Refusals { last_at: now, in_all: 59m, outright: 59m })
-  expect not count_refusal(edit state, now + 1m, slot, :outright) and state.is_alert_refused("t")
 }
