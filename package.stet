@@ -7,8 +7,8 @@ limits src/main.stet
   // `including` lets an operator link a subfolder to another disk, which they name in MORE_DATA.
   may edit ($DATA or data) including $MORE_DATA
   may connect to $SMTP
-  // Every email goes through the outbox, which the rules about emails cover.
-  only src/outbox may use server/mail
-  only src/main, src/outbox may use network except network.io
+  // The sender takes every email from the outbox, which the rules about emails cover.
+  only src/sender may use server/mail
+  only src/main, src/sender may use network except network.io
   // The rules in src/owed.stet are only proved, so nothing would stop a change that skipped them.
   nobody may use saved_state.Tx.skip_proof

@@ -17,8 +17,8 @@ import ./clocks
 import ./endpoints
 import ./episodes
 import ./operators { NamedAdmin }
-import ./outbox { Mailer }
 import ./saving { Saving }
+import ./sender { Mailer }
 import ./state { Grace, admin_role, database }
 import ./tunnels
 import ./watch
@@ -66,7 +66,7 @@ fn add_routes(edit router: http.Router<Text>, mailer: Mailer) {
   endpoints.add_key_routes(edit router)
   add_health_check(edit router)
   episodes.add_timers(edit router)
-  outbox.add_sender(edit router, mailer)
+  sender.add_job(edit router, mailer)
   saving.add_recovery_check(edit router)
 }
 
