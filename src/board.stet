@@ -2,7 +2,6 @@
 // whenever /board/events says that it has changed.
 import error
 import markup
-import settings
 import server/http { Anyone, IfSignedIn, Request, Response, SignedIn }
 import server/page
 import server/rules
@@ -11,7 +10,7 @@ import server/updates
 import server/verbs { Verbs }
 import ./clocks
 import ./saving { Saving }
-import ./state { Grace, State, Tunnel, database }
+import ./state { State, Tunnel, database }
 import ./wording
 
 const script: Literal = embed "board.js"
@@ -83,7 +82,7 @@ const login_form: Html = """
 
 // board.js refreshes only the parts that have an id.
 fn draw_board(state: State, viewer_id: Str, now: Moment, is_stale: Bool) -> Html {
-  rows = clocks.disagreeing(state, now, settings.Given<Grace>.get().period)
+  rows = clocks.disagreeing(state, now)
     .map(((id, tunnel)) => draw_row(tunnel, state.is_alert_refused(id)))
   listing: Html = if rows.is_empty() {
     ""

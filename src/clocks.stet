@@ -21,9 +21,9 @@ pub fn restart_all(edit state: State, now: Moment) {
 }
 
 // Marks each end whose clock has run out as silent, and stops that clock.
-pub fn note_silence(edit state: State, id: Str, edit watch: Watch, now: Moment, grace: Duration) {
+pub fn note_silence(edit state: State, id: Str, edit watch: Watch, now: Moment) {
   var runs_out = state.clocks.get(id) else return
-  watch.note_silence(runs_out, now, grace)
+  watch.note_silence(runs_out, now)
   for side in Side.all {
     if runs_out.has_come(side, now) { runs_out.set(side, none) }
   }
@@ -33,7 +33,7 @@ pub fn note_silence(edit state: State, id: Str, edit watch: Watch, now: Moment, 
 
 // The tunnel as operators should see it. Its row may not have a silence yet, since the timer can be
 // late, and saves nothing while the disk is full.
-pub fn as_of(state: State, id: Str, now: Moment, grace: Duration) -> Tunnel? {
+pub fn as_of(state: State, id: Str, now: Moment) -> Tunnel? {
   claim (result is none) == (state.tunnels.row(id) is none)
 
   claim if result is some(shown) and state.tunnels.row(id) is some(saved) {
@@ -54,16 +54,16 @@ pub fn as_of(state: State, id: Str, now: Moment, grace: Duration) -> Tunnel? {
   }
 
   var tunnel = try state.tunnels.get(id)
-  if state.clocks.get(id) is some(runs_out) { tunnel.watch.note_silence(runs_out, now, grace) }
+  if state.clocks.get(id) is some(runs_out) { tunnel.watch.note_silence(runs_out, now) }
   tunnel
 }
 
 // Those that are in disagreement by that reckoning, with the oldest first.
-pub fn disagreeing(state: State, now: Moment, grace: Duration) -> List<(Text, Tunnel)> {
+pub fn disagreeing(state: State, now: Moment) -> List<(Text, Tunnel)> {
   var ids = Set.of(state.tunnels.all_by(it => it.disagreeing_since).keys())
   ids.extend(state.clocks.all_by(it => it.runs_out.index).through(now).keys())
   var found = ids.map(id => {
-    (copy id, as_of(state, id, now, grace) else panic("a tunnel's clocks go as it's removed"))
+    (copy id, as_of(state, id, now) else panic("a tunnel's clocks go as it's removed"))
   })
 
   found.sort_by(((_, tunnel)) => tunnel.watch.episode?.since else now)

@@ -2,7 +2,6 @@
 // says which end is reporting, so a report can't name another.
 import error
 import json { Json }
-import settings
 import server/account
 import server/api_keys
 import server/auth
@@ -14,7 +13,7 @@ import ./ends { End }
 import ./episodes
 import ./merge { Report }
 import ./saving
-import ./state { Grace, database }
+import ./state { database }
 import ./watch { Side }
 
 pub fn add_routes(edit router: http.Router<Text>) {
@@ -93,7 +92,7 @@ fn post_report(key: SignedIn<Text>, request: Request, report: Report) -> Respons
   claim saved_state.Database.write.calls.size <= 1
 
   // What was sent is recorded for the end that the caller's key belongs to.
-  claim before episodes.record_report(_, _, tunnel_id, side, recorded, _) {
+  claim before episodes.record_report(_, _, tunnel_id, side, recorded) {
     recorded == report and any api_keys.team_of(_, caller) returned some(team) {
       caller.id == key.id and team == End { tunnel_id, side }.team()
     }
@@ -110,10 +109,9 @@ fn post_report(key: SignedIn<Text>, request: Request, report: Report) -> Respons
     // It's refused only if the key has just been revoked, so a refusal gives nothing away either.
     claim fails == (api_keys.team_of returned none)
 
-    grace = settings.Given<Grace>.get().period
     team = api_keys.team_of(tx.members, key) else fail error.new(401)
     end = End.from_team(team) else panic("every key is issued for an end")
-    applied = episodes.record_report(edit state, edit tx, end.tunnel_id, end.side, report, grace)
+    applied = episodes.record_report(edit state, edit tx, end.tunnel_id, end.side, report)
     http.json_of(200, ReportReply { applied })
   }) catch why {
     saving.note_turned_away(why)
@@ -142,10 +140,9 @@ fn post_heartbeat(key: SignedIn<Text>, beat: Report) -> HeartbeatReply {
 
     claim fails == (api_keys.team_of returned none)
 
-    grace = settings.Given<Grace>.get().period
     team = api_keys.team_of(tx.members, key) else fail error.new(401)
     end = End.from_team(team) else panic("every key is issued for an end")
-    current = episodes.record_heartbeat(edit state, edit tx, end.tunnel_id, end.side, beat, grace)
+    current = episodes.record_heartbeat(edit state, edit tx, end.tunnel_id, end.side, beat)
     HeartbeatReply { current }
   })
 }

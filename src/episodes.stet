@@ -1,7 +1,6 @@
 // The changes that open, alert and end a stored tunnel's disagreements. Each email goes into the
 // outbox in the change that causes it, so a crash can't lose one or add a second.
 import error
-import settings
 import server/http
 import server/jobs
 import server/rules
@@ -12,7 +11,7 @@ import ./handover
 import ./merge { Report }
 import ./outbox
 import ./owed { Change, is_listed, is_on_call, is_on_duty, is_operator }
-import ./state { Email, Grace, News, Operator, State, Tunnel, database }
+import ./state { Email, News, Operator, State, Tunnel, database }
 import ./unheard { has_been_heard, is_due_to_be_silent, is_left_alone, silent_since }
 import ./watch { Episode, Side, SilenceLimit }
 
@@ -29,20 +28,18 @@ pub fn add_timers(edit router: http.Router<Text>) {
     jobs.when_due(
       database,
       state => state.clocks.times(it => it.runs_out),
-      (state, tx, id) => {
-        go_silent(edit state, tx.now, id, settings.Given<Grace>.get().period)
-      },
+      (state, tx, id) => { go_silent(edit state, tx.now, id) },
     )
   })
 }
 
-fn go_silent(edit state: State, now: Moment, id: Str, grace: Duration) {
+fn go_silent(edit state: State, now: Moment, id: Str) {
   claim every side: Side {
     (silent_since(state, id, side) is not none) == is_due_to_be_silent(old state, id, side, now)
   }
 
   var tunnel = state.tunnels.get(id) else panic("a tunnel's clocks go as it's removed")
-  clocks.note_silence(edit state, id, edit tunnel.watch, now, grace)
+  clocks.note_silence(edit state, id, edit tunnel.watch, now)
   state.tunnels.put(id, tunnel)
 }
 
@@ -79,14 +76,7 @@ fn pass_on_alert(edit state: State, edit tx: Tx, id: Str) {
 }
 
 // Returns false if the report is stale, and then changes nothing.
-pub fn record_report(
-  edit state: State,
-  edit tx: Tx,
-  id: Str,
-  side: Side,
-  report: Report,
-  grace: Duration,
-) -> Bool {
+pub fn record_report(edit state: State, edit tx: Tx, id: Str, side: Side, report: Report) -> Bool {
   spec is_lower =
     last_report(old state, id, side) is some(last) and report.generation < last.generation
   claim result == not is_lower
@@ -110,24 +100,15 @@ pub fn record_report(
   if tunnel.watch.is_stale(side, report) { return false }
 
   clocks.restart(edit state, id, side, tunnel.watch, tx.now)
-  catch_up(edit state, edit tx, id, edit tunnel, grace)
-  if tunnel.watch.apply(side, report, tx.now, grace) {
-    resolve(edit state, edit tx, id, :agreed, tunnel)
-  }
+  catch_up(edit state, edit tx, id, edit tunnel)
+  if tunnel.watch.apply(side, report, tx.now) { resolve(edit state, edit tx, id, :agreed, tunnel) }
 
   state.tunnels.put(id, tunnel)
   true
 }
 
 // Returns false if the heartbeat isn't current, and then changes nothing.
-pub fn record_heartbeat(
-  edit state: State,
-  edit tx: Tx,
-  id: Str,
-  side: Side,
-  beat: Report,
-  grace: Duration,
-) -> Bool {
+pub fn record_heartbeat(edit state: State, edit tx: Tx, id: Str, side: Side, beat: Report) -> Bool {
   claim result == (last_report(old state, id, side) == beat)
   claim if result {
     hears_just(old state, state, id, side, tx.now)
@@ -145,13 +126,13 @@ pub fn record_heartbeat(
   clocks.restart(edit state, id, side, tunnel.watch, tx.now)
   if not tunnel.watch.is_silent(side) { return true }
 
-  catch_up(edit state, edit tx, id, edit tunnel, grace)
-  if tunnel.watch.end_silence(side) { resolve(edit state, edit tx, id, :agreed, tunnel) }
+  catch_up(edit state, edit tx, id, edit tunnel)
+  if tunnel.watch.end_silence(side, tx.now) { resolve(edit state, edit tx, id, :agreed, tunnel) }
   state.tunnels.put(id, tunnel)
   true
 }
 
-pub fn reset_end(edit state: State, edit tx: Tx, id: Str, side: Side, grace: Duration) {
+pub fn reset_end(edit state: State, edit tx: Tx, id: Str, side: Side) {
   claim fails == ((old state).tunnels.row(id) is none)
   claim every tunnel_id: Text, end: Side {
     is_left_alone(old state, state, tunnel_id, end, tx.now)
@@ -164,8 +145,8 @@ pub fn reset_end(edit state: State, edit tx: Tx, id: Str, side: Side, grace: Dur
   }
 
   var tunnel = error.found(state.tunnels.get(id))
-  catch_up(edit state, edit tx, id, edit tunnel, grace)
-  if tunnel.watch.forget_report(side, tx.now, grace) {
+  catch_up(edit state, edit tx, id, edit tunnel)
+  if tunnel.watch.forget_report(side, tx.now) {
     resolve(edit state, edit tx, id, :ended_by_admin, tunnel)
   }
 
@@ -183,13 +164,7 @@ spec fn last_report(state: State, id: Str, side: Side) -> Report? {
   if side is :a { tunnel.watch.a } else { tunnel.watch.b }
 }
 
-pub fn set_silence_limit(
-  edit state: State,
-  edit tx: Tx,
-  id: Str,
-  limit: SilenceLimit?,
-  grace: Duration,
-) {
+pub fn set_silence_limit(edit state: State, edit tx: Tx, id: Str, limit: SilenceLimit?) {
   claim if succeeds { state.tunnels.row(id)?.watch.silence_limit == limit }
   claim if (old state).tunnels.row(id)?.watch.silence_limit == limit { identical(state, old state) }
 
@@ -204,14 +179,17 @@ pub fn set_silence_limit(
   var tunnel = error.found(state.tunnels.get(id))
   if limit == tunnel.watch.silence_limit { return }
   if limit is none { state.clocks.remove(id) }
-  catch_up(edit state, edit tx, id, edit tunnel, grace)
+  catch_up(edit state, edit tx, id, edit tunnel)
   prove every side: Side {
     if limit is not none and is_due_to_be_silent(old state, id, side, tx.now) {
       tunnel.watch.is_silent(side)
     }
   }
 
-  if tunnel.watch.set_limit(limit) { resolve(edit state, edit tx, id, :ended_by_admin, tunnel) }
+  if tunnel.watch.set_limit(limit, tx.now) {
+    resolve(edit state, edit tx, id, :ended_by_admin, tunnel)
+  }
+
   for side in Side.all { clocks.restart(edit state, id, side, tunnel.watch, tx.now) }
   state.tunnels.put(id, tunnel)
 }
@@ -245,7 +223,7 @@ fn first_overdue(state: State, now: Moment) -> Text? {
 }
 
 // An alert for which the timer is late is raised first, so it goes to those who were on call.
-pub fn come_on_duty(edit state: State, edit tx: Tx, operator_id: Str, grace: Duration) {
+pub fn come_on_duty(edit state: State, edit tx: Tx, operator_id: Str) {
   proved require is_operator(state, operator_id) and not is_on_duty(state, operator_id)
   claim state.operators.differs_only_at((old state).operators, operator_id)
     and is_on_duty(state, operator_id)
@@ -259,14 +237,14 @@ pub fn come_on_duty(edit state: State, edit tx: Tx, operator_id: Str, grace: Dur
   claim handover.adds_only_true_alerts(Change { before: old state, after: state, now: tx.now })
 
   var operator = state.operators.get(operator_id) else panic("the caller has found them")
-  hand_over_alerts(edit state, edit tx, operator_id, grace)
+  hand_over_alerts(edit state, edit tx, operator_id)
   spec done = handover.of(old state, state, tx.now, operator_id)
   operator.is_on_duty = true
   state.operators.put(operator_id, operator)
   proof handover.keeps_the_rules(done, operator_id, state)
 }
 
-fn hand_over_alerts(edit state: State, edit tx: Tx, operator_id: Str, grace: Duration) {
+fn hand_over_alerts(edit state: State, edit tx: Tx, operator_id: Str) {
   claim handover.of(old state, state, tx.now, operator_id).covers(_ => true)
 
   tunnel_ids = Set.of(state.tunnels.keys_in(:all))
@@ -285,16 +263,16 @@ fn hand_over_alerts(edit state: State, edit tx: Tx, operator_id: Str, grace: Dur
       .misses_no_copy(it => not _rest.has(it))
     invariant handover.of(old state, state, tx.now, operator_id).repeats_nothing()
 
-    hand_over(edit state, edit tx, id, operator_id, grace)
+    hand_over(edit state, edit tx, id, operator_id)
   }
 }
 
-fn hand_over(edit state: State, edit tx: Tx, id: Str, operator_id: Str, grace: Duration) {
+fn hand_over(edit state: State, edit tx: Tx, id: Str, operator_id: Str) {
   claim handover.of(old state, state, tx.now, operator_id).covers(it => it == id)
 
   raise_if_overdue(edit state, edit tx, id)
   spec raised = state
-  queue_copy(edit state, edit tx, id, operator_id, grace)
+  queue_copy(edit state, edit tx, id, operator_id)
   proof handover.raises_then_copies(old state, raised, state, tx.now, operator_id, id)
 }
 
@@ -311,7 +289,7 @@ fn raise_if_overdue(edit state: State, edit tx: Tx, id: Str) {
   }
 }
 
-fn queue_copy(edit state: State, edit tx: Tx, id: Str, operator_id: Str, grace: Duration) {
+fn queue_copy(edit state: State, edit tx: Tx, id: Str, operator_id: Str) {
   proved require not handover.of(state, state, tx.now, none).raises(id)
   claim handover.of(old state, state, tx.now, operator_id).marks_overdue_episodes(it => it == id)
   claim handover.of(old state, state, tx.now, operator_id).leaves_the_rest(it => it == id)
@@ -321,7 +299,7 @@ fn queue_copy(edit state: State, edit tx: Tx, id: Str, operator_id: Str, grace: 
   claim handover.of(old state, state, tx.now, operator_id).misses_no_copy(it => it == id)
   claim handover.of(old state, state, tx.now, operator_id).repeats_nothing()
 
-  tunnel = clocks.as_of(state, id, tx.now, grace) else panic("a row that's listed is there")
+  tunnel = clocks.as_of(state, id, tx.now) else panic("a row that's listed is there")
   episode = tunnel.watch.episode else return
   if not episode.is_alerted or deliveries.has_copy(state, operator_id, id) { return }
 
@@ -398,9 +376,9 @@ spec fn has_taken_back(before: State, after: State, is_chosen: fn(Text) -> Bool)
 }
 
 // The timers may be late, as they are just after a restart, so a change first does what's due.
-fn catch_up(edit state: State, edit tx: Tx, id: Str, edit tunnel: Tunnel, grace: Duration) {
+fn catch_up(edit state: State, edit tx: Tx, id: Str, edit tunnel: Tunnel) {
   alert_if_due(edit state, edit tx, id, edit tunnel)
-  clocks.note_silence(edit state, id, edit tunnel.watch, tx.now, grace)
+  clocks.note_silence(edit state, id, edit tunnel.watch, tx.now)
 }
 
 fn alert_if_due(edit state: State, edit tx: Tx, id: Str, edit tunnel: Tunnel) {

@@ -1,15 +1,17 @@
+import settings
 import server/saved_state
 import ./merge { Event }
 import ./refusals { Refusals }
 import ./state { News, Operator }
+import ./watch { Grace }
 
-const grace = 60s
+with settings.Given = settings.give(Grace { period: 60s })
 
 fn tx_at(second: Int) -> Tx { saved_state.fake_tx("", Moment.epoch() + 1s * second) }
 
 fn hear(edit state: State, side: Side, event: Event, generation: u8, at: Int) {
   var tx = tx_at(at)
-  _ = record_report(edit state, edit tx, "t", side, Report { event, generation }, grace)
+  _ = record_report(edit state, edit tx, "t", side, Report { event, generation })
 }
 
 fn run_timer(edit state: State, at: Int) {
@@ -113,7 +115,7 @@ test "coming on duty ahead of a late timer brings what it would have had the tim
   var state = disagreeing(), tx = tx_at(at)
   set_duty(edit state, "ann", ann_is_on_duty)
   if each(false, true) { run_timer(edit state, at) }
-  come_on_duty(edit state, edit tx, "bo", grace)
+  come_on_duty(edit state, edit tx, "bo")
   (for_ann, for_bo): (List<News>, List<News>) = if at < 60 {
     ([], [])
   } else if ann_is_on_duty {
@@ -137,7 +139,7 @@ test "removing a tunnel is news only after the grace period" {
 fn alerted_with_limit() -> State {
   var state = disagreeing(), tx = tx_at(0)
   hear(edit state, :b, :closed, 1, at: 0)
-  set_silence_limit(edit state, edit tx, "t", 100, grace)
+  set_silence_limit(edit state, edit tx, "t", 100)
   run_timer(edit state, at: 60)
   state
 }
@@ -148,8 +150,8 @@ test "a change that beats a late timer neither ends the disagreement nor escapes
   var state = alerted_with_limit(), tx = tx_at(100)
   match each(LateChange.all) {
     :report => hear(edit state, :a, :closed, 1, at: 100)
-    :reset => reset_end(edit state, edit tx, "t", :a, grace)
-    :new_limit => set_silence_limit(edit state, edit tx, "t", 600, grace)
+    :reset => reset_end(edit state, edit tx, "t", :a)
+    :new_limit => set_silence_limit(edit state, edit tx, "t", 600)
   }
 
   expect state.tunnels.get("t")?.watch.silent_since.b == tx.now
@@ -158,7 +160,7 @@ test "a change that beats a late timer neither ends the disagreement nor escapes
 
 test "an alert that's handed over shows a silence that the timer hasn't saved yet" {
   var state = alerted_with_limit(), tx = tx_at(100)
-  come_on_duty(edit state, edit tx, "bo", grace)
+  come_on_duty(edit state, edit tx, "bo")
   expect state.outbox.all().under("bo").values().map(email => email.tunnel.watch.silent_since)
     == [watch.Times { a: tx.now, b: tx.now }]
 }
@@ -166,15 +168,12 @@ test "an alert that's handed over shows a silence that the timer hasn't saved ye
 test "a heartbeat that beats a late timer doesn't end the disagreement while the other is silent" {
   var state = alerted_with_limit(), tx = tx_at(170)
   hear(edit state, :b, :established, 1, at: 70)
-  go_silent(edit state, Moment.epoch() + 100s, "t", grace)
-  expect record_heartbeat(
-    edit state,
-    edit tx,
-    "t",
-    :a,
-    Report { event: :established, generation: 1 },
-    grace,
-  )
+  go_silent(edit state, Moment.epoch() + 100s, "t")
+  expect record_heartbeat(edit state, edit tx, "t", :a, Report {
+    event: :established,
+    generation: 1,
+  })
+
   expect state.tunnels.get("t")?.watch.silent_since == watch.Times { b: tx.now }
   expect news_for(state, "ann") == [:alert, :agreed, :alert]
 }
@@ -230,7 +229,10 @@ test "any reports bring the model's emails, however late the timer is" (steps: L
     tx = saved_state.fake_tx("", tx.now + 1s * step.pause)
     if step.timer_runs { end_grace_period(edit state, edit tx, "t") }
     report = Report { event: step.event, generation: step.generation }
-    _ = record_report(edit state, edit tx, "t", step.side, report, 1s * model_grace)
+    with settings.Given = settings.give(Grace { period: 1s * model_grace }) {
+      _ = record_report(edit state, edit tx, "t", step.side, report)
+    }
+
     sent.append(state.outbox.all().values().map(email => email.news))
     state.outbox.clear()
   }

@@ -19,9 +19,9 @@ import ./episodes
 import ./operators { NamedAdmin }
 import ./saving { Saving }
 import ./sender { Mailer }
-import ./state { Grace, admin_role, database }
+import ./state { admin_role, database }
 import ./tunnels
-import ./watch
+import ./watch { Grace }
 
 // The claims on these functions cover every report, silence and key, since there's no way round
 // them.

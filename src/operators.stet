@@ -9,7 +9,7 @@ import server/members
 import server/saved_state { Tx }
 import server/verbs { Verbs }
 import ./episodes
-import ./state { Grace, Operator, admin_role, database }
+import ./state { Operator, admin_role, database }
 
 // For a change that may edit every tunnel's alert. The limits on tunnels and operators bound it.
 const every_tunnel = http.Options { cpu: 10s, memory: system.no_limit }
@@ -75,7 +75,7 @@ fn set_duty(caller: SignedIn<Text>, request: Request, id: Str, duty: Duty) -> Re
     comes_on_duty = duty.on_duty and not operator.is_on_duty
     operator.is_on_duty = duty.on_duty
     if comes_on_duty {
-      episodes.come_on_duty(edit state, edit tx, id, settings.Given<Grace>.get().period)
+      episodes.come_on_duty(edit state, edit tx, id)
     } else {
       state.operators.put(id, operator)
     }

@@ -7,7 +7,7 @@ import ./merge { Report }
 import ./owed { Change }
 import ./refusals { Refusals }
 import ./unheard
-import ./watch { Episode, Side, Times, Watch }
+import ./watch { Episode, Grace, Side, Times, Watch }
 
 pub data Operator { email: Text, is_on_duty: Bool = false }
 
@@ -115,9 +115,6 @@ pub fn State.is_alert_refused(self, tunnel_id: Str) -> Bool {
 pub const database = saved_state.Database<State>.new()
 
 pub const admin_role = 1
-
-// The setting GRACE_PERIOD, which main gives to the routes and to the rules.
-pub data Grace { period: Duration }
 
 pub State is saved_state.Stored {
   keeps_members = true

@@ -11,7 +11,10 @@ fn unreported() -> Tunnel { Tunnel { name: "north", site_a: "Oslo", site_b: "Ber
 // Only end A is up, and the grace period ends at second 60.
 fn disagreeing(generation: u8 = 5, since: Int = 0, grace: Duration = 60s) -> Tunnel {
   var tunnel = unreported()
-  _ = tunnel.watch.apply(:a, Report { event: :established, generation }, second(since), grace)
+  with settings.Given = settings.give(Grace { period: grace }) {
+    _ = tunnel.watch.apply(:a, Report { event: :established, generation }, second(since))
+  }
+
   tunnel
 }
 
@@ -23,7 +26,7 @@ fn alerted() -> Tunnel {
 
 fn agreeing() -> Tunnel {
   var tunnel = disagreeing()
-  _ = tunnel.watch.apply(:b, Report { event: :established, generation: 5 }, second(1), 60s)
+  _ = tunnel.watch.apply(:b, Report { event: :established, generation: 5 }, second(1))
   tunnel
 }
 
@@ -93,10 +96,10 @@ test "a new episode gets the grace period, from now" {
 
 test "an episode that a silence opens dates from it, and still gets the grace period from now" {
   var limited = agreeing()
-  _ = limited.watch.set_limit(10)
+  _ = limited.watch.set_limit(10, second(1))
   for noticed in [20, 30] {
     var silent = copy limited
-    silent.watch.note_silence(Times { b: second(20) }, second(noticed), 60s)
+    silent.watch.note_silence(Times { b: second(20) }, second(noticed))
     expect may_become(limited, silent, at: 30) == (noticed == 30)
   }
 }
@@ -192,7 +195,7 @@ test "only an admin removes a tunnel or changes another operator" {
 
 test "only an admin changes a silence limit" {
   var limited = agreeing()
-  _ = limited.watch.set_limit(60)
+  _ = limited.watch.set_limit(60, second(1))
   expect not may_become(agreeing(), limited, at: 1) and not may_become(limited, agreeing(), at: 1)
 }
 

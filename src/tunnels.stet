@@ -1,14 +1,13 @@
 // The routes that register tunnels and show what their ends have reported.
 import error
 import json { Json }
-import settings
 import server/http { Created, Reply, Request, Response, SignedIn, Staff }
 import server/verbs { Verbs }
 import ./clocks
 import ./endpoints
 import ./episodes
 import ./merge { Report }
-import ./state { Grace, Label, State, Tunnel, database }
+import ./state { Label, State, Tunnel, database }
 import ./watch { Side, SilenceLimit }
 
 pub fn add_routes(edit router: http.Router<Text>) {
@@ -39,7 +38,7 @@ TunnelReply is Json { writes_null = true }
 TunnelsReply is Json { writes_null = true }
 
 fn reply_for(state: State, id: Str, now: Moment) -> TunnelReply {
-  tunnel = error.found(clocks.as_of(state, id, now, settings.Given<Grace>.get().period))
+  tunnel = error.found(clocks.as_of(state, id, now))
   silent_since = tunnel.watch.silent_since
   TunnelReply {
     id,
@@ -107,14 +106,14 @@ fn remove_limit(admin: Staff<Text>, request: Request, id: Str) -> Response {
 
 fn change_limit(admin: Staff<Text>, request: Request, id: Str, limit: SilenceLimit?) -> Response {
   database.write(request, admin, (state, tx) => {
-    episodes.set_silence_limit(edit state, edit tx, id, limit, settings.Given<Grace>.get().period)
+    episodes.set_silence_limit(edit state, edit tx, id, limit)
     http.json_of(200, reply_for(state, id, tx.now))
   })
 }
 
 fn reset_end(admin: Staff<Text>, request: Request, id: Str, side: Side) -> Response {
   database.write(request, admin, (state, tx) => {
-    episodes.reset_end(edit state, edit tx, id, side, settings.Given<Grace>.get().period)
+    episodes.reset_end(edit state, edit tx, id, side)
     http.json_of(200, reply_for(state, id, tx.now))
   })
 }

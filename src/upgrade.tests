@@ -8,7 +8,8 @@ import server/scenarios {
 import ./main as this_release
 import ./outbox
 import ./scenes { broken_tunnel, is_refused, news_for, only_ann_on_duty, refuse, report }
-import ./state { Grace, database }
+import ./state { database }
+import ./watch { Grace }
 
 with scenarios
 

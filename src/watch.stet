@@ -1,6 +1,7 @@
 // One tunnel's life: the last report of each end, its silence, and any disagreement between them.
 // This decides when an alert or a resolution is due, and uses no clock, store or mail.
 import json { Json }
+import settings
 import server/store
 import ./merge { Report, ends_agree }
 
@@ -9,6 +10,9 @@ pub Side is Json
 
 // An unbroken stretch of disagreement, however the reports or the silences change during it.
 pub data Episode { since: Moment, grace_ends: Moment, is_alerted: Bool = false }
+
+// The setting GRACE_PERIOD, which main gives to `settle` and to the store's rules.
+pub data Grace { period: Duration }
 
 // How many seconds an end may go unheard.
 pub type SilenceLimit = Int where 1 <= it <= 86_400
@@ -97,8 +101,10 @@ pub fn Watch.is_stale(self, side: Side, report: Report) -> Bool {
   @end(side) is some(last) and report.generation < last.generation
 }
 
-// Returns true if this resolves an episode whose alert was raised.
-pub fn Watch.apply(edit self, side: Side, report: Report, now: Moment, grace: Duration) -> Bool {
+// ## Changes to the ends
+// Each ends by calling `settle`. Those that can end an episode return its answer.
+
+pub fn Watch.apply(edit self, side: Side, report: Report, now: Moment) -> Bool {
   // An alert that's due has to be raised first, or its episode could end unnoticed.
   // It can't end while the other end is silent.
   proved require if @episode is some(open) {
@@ -116,79 +122,70 @@ pub fn Watch.apply(edit self, side: Side, report: Report, now: Moment, grace: Du
 
   // The grace period starts with the disagreement, and no later report extends it.
   claim if @episode is some(open) {
-    open == (old @episode else Episode { since: now, grace_ends: now + grace })
+    if old @episode is some(was) {
+      open == was
+    } else {
+      any settings.Given<Grace>.get returned grace {
+        open == Episode { since: now, grace_ends: now + grace.period }
+      }
+    }
   }
 
   claim result == (old @episode is some(open) and open.is_alerted and @episode is none)
 
   if @is_stale(side, report) { return false }
-  was_alerted = @is_alerted()
-  match side {
-    :a => @a = report
-    :b => @b = report
-  }
-
+  if side is :a { @a = report } else { @b = report }
   @silent_since.set(side, none)
-  if is_well(@a, @b, @silent_since) {
-    @episode = none
-    return was_alerted
-  }
-
-  if @episode is none { @episode = Episode { since: now, grace_ends: now + grace } }
-  false
+  settle(edit @episode, @a, @b, @silent_since, now)
 }
 
-// The end is then as if it had never reported, but stays silent if it was. Returns true if this
-// resolves an episode whose alert was raised.
-pub fn Watch.forget_report(edit self, side: Side, now: Moment, grace: Duration) -> Bool {
-  was_alerted = @is_alerted()
-  match side {
-    :a => @a = none
-    :b => @b = none
-  }
-
-  if is_well(@a, @b, @silent_since) {
-    @episode = none
-    return was_alerted
-  }
-
-  if @episode is none { @episode = Episode { since: now, grace_ends: now + grace } }
-  false
+// The end is then as if it had never reported, but stays silent if it was.
+pub fn Watch.forget_report(edit self, side: Side, now: Moment) -> Bool {
+  if side is :a { @a = none } else { @b = none }
+  settle(edit @episode, @a, @b, @silent_since, now)
 }
 
-fn is_well(a: Report?, b: Report?, silent_since: Times) -> Bool {
-  ends_agree(a, b) and silent_since == Times {}
-}
-
-// An end is silent from the time that its clock ran out. If that's noticed late, the grace period
-// still starts only now, or a pause of the server could bring an alert for every tunnel.
-pub fn Watch.note_silence(edit self, runs_out: Times, now: Moment, grace: Duration) {
+// An end is silent from the time that its clock ran out.
+pub fn Watch.note_silence(edit self, runs_out: Times, now: Moment) {
   if @silence_limit is none { return }
-  var silent_since = @silent_since
   for side in Side.all {
-    if runs_out.has_come(side, now) and not @is_silent(side) {
-      silent_since.set(side, runs_out.at(side))
+    if runs_out.has_come(side, now) and @silent_since.at(side) is none {
+      @silent_since.set(side, runs_out.at(side))
     }
   }
 
-  since = silent_since.earliest() else return
-  @silent_since = silent_since
-  if @episode is none { @episode = Episode { since, grace_ends: now + grace } }
+  _ = settle(edit @episode, @a, @b, @silent_since, now)
 }
 
-// Returns true if this resolves an episode whose alert was raised.
-pub fn Watch.end_silence(edit self, side: Side) -> Bool {
-  was_alerted = @is_alerted()
+pub fn Watch.end_silence(edit self, side: Side, now: Moment) -> Bool {
   @silent_since.set(side, none)
-  if is_well(@a, @b, @silent_since) { @episode = none }
-  was_alerted and @episode is none
+  settle(edit @episode, @a, @b, @silent_since, now)
 }
 
-// Returns true if this resolves an episode whose alert was raised, as taking the limit off can.
-pub fn Watch.set_limit(edit self, limit: SilenceLimit?) -> Bool {
-  was_alerted = @is_alerted()
+pub fn Watch.set_limit(edit self, limit: SilenceLimit?, now: Moment) -> Bool {
   @silence_limit = limit
   if limit is none { @silent_since = Times {} }
-  if is_well(@a, @b, @silent_since) { @episode = none }
-  was_alerted and @episode is none
+  settle(edit @episode, @a, @b, @silent_since, now)
+}
+
+// Ends the episode if all is well, and otherwise opens one unless it's open already. Returns true
+// if this resolves an episode whose alert was raised. It takes the fields and not the Watch, whose
+// claims don't hold until it has run.
+fn settle(
+  edit episode: Episode?,
+  a: Report?,
+  b: Report?,
+  silent_since: Times,
+  now: Moment,
+) -> Bool {
+  if ends_agree(a, b) and silent_since == Times {} { return episode.take()?.is_alerted == true }
+
+  // If a silence is noticed late, the grace period still starts only now, or a pause of the server
+  // could bring an alert for every tunnel.
+  if episode is none {
+    grace_ends = now + settings.Given<Grace>.get().period
+    episode = Episode { since: silent_since.earliest() else now, grace_ends }
+  }
+
+  false
 }

@@ -1,11 +1,11 @@
 import ./merge { Event }
 
-const grace = 60s
+with settings.Given = settings.give(Grace { period: 60s })
 
 fn second(n: Int) -> Moment { Moment.epoch() + 1s * n }
 
 fn Watch.hear(edit self, side: Side, event: Event, generation: u8, at: Int) -> Bool {
-  @apply(side, Report { event, generation }, second(at), grace)
+  @apply(side, Report { event, generation }, second(at))
 }
 
 // Both ends were established on generation 5, and end A closed at second 100.
