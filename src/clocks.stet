@@ -2,12 +2,12 @@
 // saved, so a heartbeat that's in time writes nothing to the disk.
 import ./state { State, Tunnel }
 import ./unheard { has_just_started, is_due_to_be_silent }
-import ./watch { Side, Times, Watch }
+import ./watch { Side, SilenceLimit, Times, Watch }
 
-pub fn restart(edit state: State, id: Str, side: Side, watch: Watch, now: Moment) {
-  limit = watch.silence_limit else return
+pub fn restart(edit state: State, id: Str, side: Side, limit: SilenceLimit?, now: Moment) {
+  seconds = limit else return
   var runs_out = state.clocks.get(id) else Times {}
-  runs_out.set(side, now + 1s * limit)
+  runs_out.set(side, now + 1s * seconds)
   state.clocks.put(id, runs_out)
 }
 
@@ -16,7 +16,9 @@ pub fn restart_all(edit state: State, now: Moment) {
   claim every id: Text, side: Side { has_just_started(state, id, side, now) }
 
   for id, tunnel in state.tunnels.all().to_map() {
-    for side in Side.all { restart(edit state, id, side, tunnel.watch, now) }
+    for side in Side.all {
+      restart(edit state, id, side, tunnel.watch.silence_limit, now)
+    }
   }
 }
 

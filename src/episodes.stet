@@ -13,7 +13,7 @@ import ./outbox
 import ./owed { Change, is_listed, is_on_call, is_on_duty, is_operator }
 import ./state { Email, News, Operator, State, Tunnel, database }
 import ./unheard { has_been_heard, is_due_to_be_silent, is_left_alone, silent_since }
-import ./watch { Episode, Side, SilenceLimit }
+import ./watch { Episode, Side, SilenceLimit, Watch }
 
 pub fn add_timers(edit router: http.Router<Text>) {
   router.background(() => {
@@ -96,14 +96,14 @@ pub fn record_report(edit state: State, edit tx: Tx, id: Str, side: Side, report
       }
   }
 
-  var tunnel = state.tunnels.get(id) else panic("a tunnel's keys are revoked as it's removed")
+  tunnel = state.tunnels.get(id) else panic("a tunnel's keys are revoked as it's removed")
   if tunnel.watch.is_stale(side, report) { return false }
 
-  clocks.restart(edit state, id, side, tunnel.watch, tx.now)
-  catch_up(edit state, edit tx, id, edit tunnel)
-  if tunnel.watch.apply(side, report, tx.now) { resolve(edit state, edit tx, id, :agreed, tunnel) }
+  clocks.restart(edit state, id, side, tunnel.watch.silence_limit, tx.now)
+  change_watch(edit state, edit tx, id, tunnel, :agreed, (watch, now) => {
+    watch.apply(side, report, now)
+  })
 
-  state.tunnels.put(id, tunnel)
   true
 }
 
@@ -121,14 +121,15 @@ pub fn record_heartbeat(edit state: State, edit tx: Tx, id: Str, side: Side, bea
     last_report(state, tunnel_id, end) == last_report(old state, tunnel_id, end)
   }
 
-  var tunnel = state.tunnels.get(id) else panic("a tunnel's keys are revoked as it's removed")
+  tunnel = state.tunnels.get(id) else panic("a tunnel's keys are revoked as it's removed")
   if tunnel.watch.end(side) != beat { return false }
-  clocks.restart(edit state, id, side, tunnel.watch, tx.now)
-  if not tunnel.watch.is_silent(side) { return true }
+  clocks.restart(edit state, id, side, tunnel.watch.silence_limit, tx.now)
+  if tunnel.watch.is_silent(side) {
+    change_watch(edit state, edit tx, id, tunnel, :agreed, (watch, now) => {
+      watch.end_silence(side, now)
+    })
+  }
 
-  catch_up(edit state, edit tx, id, edit tunnel)
-  if tunnel.watch.end_silence(side, tx.now) { resolve(edit state, edit tx, id, :agreed, tunnel) }
-  state.tunnels.put(id, tunnel)
   true
 }
 
@@ -144,13 +145,10 @@ pub fn reset_end(edit state: State, edit tx: Tx, id: Str, side: Side) {
         }
   }
 
-  var tunnel = error.found(state.tunnels.get(id))
-  catch_up(edit state, edit tx, id, edit tunnel)
-  if tunnel.watch.forget_report(side, tx.now) {
-    resolve(edit state, edit tx, id, :ended_by_admin, tunnel)
-  }
-
-  state.tunnels.put(id, tunnel)
+  tunnel = error.found(state.tunnels.get(id))
+  change_watch(edit state, edit tx, id, tunnel, :ended_by_admin, (watch, now) => {
+    watch.forget_report(side, now)
+  })
 }
 
 spec fn hears_just(before: State, after: State, id: Str, side: Side, now: Moment) -> Bool {
@@ -176,22 +174,14 @@ pub fn set_silence_limit(edit state: State, edit tx: Tx, id: Str, limit: Silence
     }
   }
 
-  var tunnel = error.found(state.tunnels.get(id))
+  tunnel = error.found(state.tunnels.get(id))
   if limit == tunnel.watch.silence_limit { return }
   if limit is none { state.clocks.remove(id) }
-  catch_up(edit state, edit tx, id, edit tunnel)
-  prove every side: Side {
-    if limit is not none and is_due_to_be_silent(old state, id, side, tx.now) {
-      tunnel.watch.is_silent(side)
-    }
-  }
+  change_watch(edit state, edit tx, id, tunnel, :ended_by_admin, (watch, now) => {
+    watch.set_limit(limit, now)
+  })
 
-  if tunnel.watch.set_limit(limit, tx.now) {
-    resolve(edit state, edit tx, id, :ended_by_admin, tunnel)
-  }
-
-  for side in Side.all { clocks.restart(edit state, id, side, tunnel.watch, tx.now) }
-  state.tunnels.put(id, tunnel)
+  for side in Side.all { clocks.restart(edit state, id, side, limit, tx.now) }
 }
 
 // Removing a tunnel ends its disagreement, so whoever was alerted is told.
@@ -375,10 +365,22 @@ spec fn has_taken_back(before: State, after: State, is_chosen: fn(Text) -> Bool)
     }
 }
 
-// The timers may be late, as they are just after a restart, so a change first does what's due.
-fn catch_up(edit state: State, edit tx: Tx, id: Str, edit tunnel: Tunnel) {
+// Makes the change and saves the tunnel. If `change` returns true, it has ended an alerted episode,
+// whose recipients are sent the `resolution`.
+inline fn change_watch(
+  edit state: State,
+  edit tx: Tx,
+  id: Str,
+  take tunnel: Tunnel,
+  resolution: News,
+  change: fn(edit Watch, Moment) -> Bool,
+) {
+  // The timers may be late, as they are just after a restart, so first do what's due.
   alert_if_due(edit state, edit tx, id, edit tunnel)
   clocks.note_silence(edit state, id, edit tunnel.watch, tx.now)
+
+  if change(edit tunnel.watch, tx.now) { resolve(edit state, edit tx, id, resolution, tunnel) }
+  state.tunnels.put(id, tunnel)
 }
 
 fn alert_if_due(edit state: State, edit tx: Tx, id: Str, edit tunnel: Tunnel) {
