@@ -1,7 +1,7 @@
 // Each end's clock, which runs out a whole silence limit after it was last started. Clocks aren't
 // saved, so a heartbeat that's in time writes nothing to the disk.
 import ./state { State, Tunnel }
-import ./unheard { has_just_started, is_due_to_be_silent }
+import ./unheard { has_just_started, is_due_to_be_silent, silent_since }
 import ./watch { Side, SilenceLimit, Times, Watch }
 
 pub fn restart(edit state: State, id: Str, side: Side, limit: SilenceLimit?, now: Moment) {
@@ -20,6 +20,17 @@ pub fn restart_all(edit state: State, now: Moment) {
       restart(edit state, id, side, tunnel.watch.silence_limit, now)
     }
   }
+}
+
+// The timer calls this as one of the tunnel's clocks runs out.
+pub fn go_silent(edit state: State, now: Moment, id: Str) {
+  claim every side: Side {
+    (silent_since(state, id, side) is not none) == is_due_to_be_silent(old state, id, side, now)
+  }
+
+  var tunnel = state.tunnels.get(id) else panic("a tunnel's clocks go as it's removed")
+  note_silence(edit state, id, edit tunnel.watch, now)
+  state.tunnels.put(id, tunnel)
 }
 
 // Marks each end whose clock has run out as silent, and stops that clock.

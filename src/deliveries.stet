@@ -1,5 +1,5 @@
 // Follows what the relay does with each open disagreement's alert, and decides when it has failed.
-// A timer in episodes.stet then passes it on.
+// A timer in timers.stet then passes it on.
 import ./owed { is_dropped, is_listed, is_refused_for_all }
 import ./refusals { patience_with_alert }
 import ./state { Delivery, State }

@@ -1,7 +1,10 @@
 import settings
 import server/saved_state
+import ./alerts
+import ./clocks
 import ./merge { Event }
 import ./refusals { Refusals }
+import ./roster
 import ./state { News, Operator }
 import ./watch { Grace }
 
@@ -16,7 +19,7 @@ fn hear(edit state: State, side: Side, event: Event, generation: u8, at: Int) {
 
 fn run_timer(edit state: State, at: Int) {
   var tx = tx_at(at)
-  end_grace_period(edit state, edit tx, "t")
+  alerts.end_grace_period(edit state, edit tx, "t")
 }
 
 fn set_duty(edit state: State, name: Str, is_on_duty: Bool) {
@@ -69,11 +72,11 @@ test "an alert is raised again only if it was waiting for the last of its recipi
   run_timer(edit state, at: 60)
   if was_sent { state.outbox.clear() }
 
-  remove_operator(edit state, edit tx, "ann")
+  roster.withdraw(edit state, edit tx, "ann")
   run_timer(edit state, at: 62)
   expect news_for(state, "cy") == [] and news_for(state, "bo").size <= 1
 
-  remove_operator(edit state, edit tx, "bo")
+  roster.withdraw(edit state, edit tx, "bo")
   run_timer(edit state, at: 63)
   expected: List<News> = if was_sent { [] } else { [:alert] }
   expect news_for(state, "cy") == expected
@@ -93,9 +96,9 @@ test "an alert fails as the last recipient whose copy wasn't being refused is re
   refuse_for(edit state, "bo", 15m - 1ms)
   expect not state.is_alert_refused("t")
 
-  remove_operator(edit state, edit tx, "bo")
+  roster.withdraw(edit state, edit tx, "bo")
   expect state.is_alert_refused("t")
-  pass_on_alert(edit state, edit tx, "t")
+  alerts.pass_on(edit state, edit tx, "t")
   expect news_for(state, "ann") == [:alert] and news_for(state, "cy") == [:passed_on]
 
   remove_tunnel(edit state, edit tx, "t")
@@ -150,7 +153,7 @@ test "a change that beats a late timer neither ends the disagreement nor escapes
   var state = alerted_with_limit(), tx = tx_at(100)
   match each(LateChange.all) {
     :report => hear(edit state, :a, :closed, 1, at: 100)
-    :reset => reset_end(edit state, edit tx, "t", :a)
+    :reset => record_reset(edit state, edit tx, "t", :a)
     :new_limit => set_silence_limit(edit state, edit tx, "t", 600)
   }
 
@@ -168,7 +171,7 @@ test "an alert that's handed over shows a silence that the timer hasn't saved ye
 test "a heartbeat that beats a late timer doesn't end the disagreement while the other is silent" {
   var state = alerted_with_limit(), tx = tx_at(170)
   hear(edit state, :b, :established, 1, at: 70)
-  go_silent(edit state, Moment.epoch() + 100s, "t")
+  clocks.go_silent(edit state, Moment.epoch() + 100s, "t")
   expect record_heartbeat(edit state, edit tx, "t", :a, Report {
     event: :established,
     generation: 1,
@@ -227,7 +230,7 @@ test "any reports bring the model's emails, however late the timer is" (steps: L
   var sent = List<News>()
   for step in steps {
     tx = saved_state.fake_tx("", tx.now + 1s * step.pause)
-    if step.timer_runs { end_grace_period(edit state, edit tx, "t") }
+    if step.timer_runs { alerts.end_grace_period(edit state, edit tx, "t") }
     report = Report { event: step.event, generation: step.generation }
     with settings.Given = settings.give(Grace { period: 1s * model_grace }) {
       _ = record_report(edit state, edit tx, "t", step.side, report)
@@ -237,7 +240,7 @@ test "any reports bring the model's emails, however late the timer is" (steps: L
     state.outbox.clear()
   }
 
-  end_grace_period(edit state, edit tx, "t")
+  alerts.end_grace_period(edit state, edit tx, "t")
   sent.append(state.outbox.all().values().map(email => email.news))
   expect sent == model_news(steps)
 }

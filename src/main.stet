@@ -20,6 +20,7 @@ import ./operators { NamedAdmin }
 import ./saving { Saving }
 import ./sender { Mailer }
 import ./state { admin_role, database }
+import ./timers
 import ./tunnels
 import ./watch { Grace }
 
@@ -28,8 +29,8 @@ import ./watch { Grace }
 claim never uses watch.Watch.apply except [episodes.record_report]
 claim never uses episodes.record_report except [endpoints.post_report]
 claim never uses episodes.record_heartbeat except [endpoints.post_heartbeat]
-claim never uses watch.Watch.forget_report except [episodes.reset_end]
-claim never uses episodes.reset_end except [tunnels.reset_end]
+claim never uses watch.Watch.forget_report except [episodes.record_reset]
+claim never uses episodes.record_reset except [tunnels.reset_end]
 claim never uses watch.Watch.end_silence except [episodes.record_heartbeat]
 claim never uses watch.Watch.set_limit except [episodes.set_silence_limit]
 
@@ -65,7 +66,7 @@ fn add_routes(edit router: http.Router<Text>, mailer: Mailer) {
   board.add_public_routes(edit router)
   endpoints.add_key_routes(edit router)
   add_health_check(edit router)
-  episodes.add_timers(edit router)
+  timers.add_jobs(edit router)
   sender.add_job(edit router, mailer)
   saving.add_recovery_check(edit router)
 }

@@ -9,7 +9,9 @@ import server/members
 import server/saved_state { Tx }
 import server/verbs { Verbs }
 import ./episodes
+import ./roster
 import ./state { Operator, admin_role, database }
+import ./timers
 
 // For a change that may edit every tunnel's alert. The limits on tunnels and operators bound it.
 const every_tunnel = http.Options { cpu: 10s, memory: system.no_limit }
@@ -29,7 +31,7 @@ pub data NamedAdmin { email: Text? }
 // Adds the admin whom the settings name, unless an earlier start did.
 pub fn add_admin() {
   members.add_admin_from_env_with("ADMIN_EMAIL", "ADMIN_PASSWORD", database, (draft, admin) => {
-    episodes.add_operator(edit draft.state, admin.id, new_operator(admin.name))
+    roster.enroll(edit draft.state, admin.id, new_operator(admin.name))
   })
 }
 
@@ -60,7 +62,7 @@ fn add(admin: Staff<Text>, request: Request, new: NewOperator) -> Response {
   hash = members.hash_password(new.password, database)
   database.write(request, admin, (state, tx) => {
     member = members.add_account(edit tx, operator.email, hash, database)
-    episodes.add_operator(edit state, member.id, operator)
+    roster.enroll(edit state, member.id, operator)
     Created(reply_for(member.id, operator)).respond()
   })
 }
@@ -68,7 +70,7 @@ fn add(admin: Staff<Text>, request: Request, new: NewOperator) -> Response {
 data Duty is Json { on_duty: Bool }
 
 fn set_duty(caller: SignedIn<Text>, request: Request, id: Str, duty: Duty) -> Response {
-  if duty.on_duty { episodes.raise_overdue_alerts() }
+  if duty.on_duty { timers.raise_overdue_alerts() }
   database.write(request, caller, (state, tx) => {
     if id != tx.user_id and tx.role < admin_role { fail error.forbidden() }
     var operator = error.found(state.operators.get(id))
@@ -95,7 +97,7 @@ fn remove(admin: Staff<Text>, request: Request, id: Str) -> Response {
     }
 
     members.remove_account(edit tx, id, permission, database)
-    episodes.remove_operator(edit state, edit tx, id)
+    roster.withdraw(edit state, edit tx, id)
     http.empty(204)
   })
 }

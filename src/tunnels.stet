@@ -113,7 +113,7 @@ fn change_limit(admin: Staff<Text>, request: Request, id: Str, limit: SilenceLim
 
 fn reset_end(admin: Staff<Text>, request: Request, id: Str, side: Side) -> Response {
   database.write(request, admin, (state, tx) => {
-    episodes.reset_end(edit state, edit tx, id, side)
+    episodes.record_reset(edit state, edit tx, id, side)
     http.json_of(200, reply_for(state, id, tx.now))
   })
 }
