@@ -4,12 +4,8 @@ import error
 import server/saved_state { Tx }
 import ./alerts
 import ./clocks
-import ./deliveries
-import ./handover
 import ./merge { Report }
-import ./outbox
-import ./owed { Change, is_on_duty, is_operator }
-import ./state { Email, News, State, Tunnel }
+import ./state { News, State, Tunnel }
 import ./unheard { has_been_heard, is_due_to_be_silent, is_left_alone }
 import ./watch { Side, SilenceLimit, Watch }
 
@@ -118,95 +114,6 @@ pub fn remove_tunnel(edit state: State, edit tx: Tx, id: Str) {
   if tunnel.watch.is_alerted() { alerts.resolve(edit state, edit tx, id, :removed, tunnel) }
   state.tunnels.remove(id)
   state.clocks.remove(id)
-}
-
-// An alert for which the timer is late is raised first, so it goes to those who were on call.
-pub fn come_on_duty(edit state: State, edit tx: Tx, operator_id: Str) {
-  proved require is_operator(state, operator_id) and not is_on_duty(state, operator_id)
-  claim state.operators.differs_only_at((old state).operators, operator_id)
-    and is_on_duty(state, operator_id)
-  claim handover.of(old state, state, tx.now, operator_id).marks_overdue_episodes(_ => true)
-  claim Change { before: old state, after: state, now: tx.now }.queues_all_that_is_owed()
-  claim Change { before: old state, after: state, now: tx.now }.queues_only_what_is_owed()
-  claim Change { before: old state, after: state, now: tx.now }.queues_nothing_twice()
-  claim Change { before: old state, after: state, now: tx.now }.remembers_who_was_alerted()
-  claim Change { before: old state, after: state, now: tx.now }.remembers_whose_copy_was_dropped()
-  claim Change { before: old state, after: state, now: tx.now }.overlooks_no_failure()
-  claim handover.adds_only_true_alerts(Change { before: old state, after: state, now: tx.now })
-
-  var operator = state.operators.get(operator_id) else panic("the caller has found them")
-  hand_over_alerts(edit state, edit tx, operator_id)
-  spec done = handover.of(old state, state, tx.now, operator_id)
-  operator.is_on_duty = true
-  state.operators.put(operator_id, operator)
-  proof handover.keeps_the_rules(done, operator_id, state)
-}
-
-fn hand_over_alerts(edit state: State, edit tx: Tx, operator_id: Str) {
-  claim handover.of(old state, state, tx.now, operator_id).covers(_ => true)
-
-  tunnel_ids = Set.of(state.tunnels.keys_in(:all))
-  for id in tunnel_ids {
-    invariant handover.of(old state, state, tx.now, operator_id)
-      .marks_overdue_episodes(it => not _rest.has(it))
-    invariant handover.of(old state, state, tx.now, operator_id)
-      .leaves_the_rest(it => not _rest.has(it))
-    invariant handover.of(old state, state, tx.now, operator_id)
-      .lists_recipients(it => not _rest.has(it))
-    invariant handover.of(old state, state, tx.now, operator_id)
-      .adds_only_copies(it => not _rest.has(it))
-    invariant handover.of(old state, state, tx.now, operator_id)
-      .misses_no_alert(it => not _rest.has(it))
-    invariant handover.of(old state, state, tx.now, operator_id)
-      .misses_no_copy(it => not _rest.has(it))
-    invariant handover.of(old state, state, tx.now, operator_id).repeats_nothing()
-
-    hand_over(edit state, edit tx, id, operator_id)
-  }
-}
-
-fn hand_over(edit state: State, edit tx: Tx, id: Str, operator_id: Str) {
-  claim handover.of(old state, state, tx.now, operator_id).covers(it => it == id)
-
-  raise_if_overdue(edit state, edit tx, id)
-  spec raised = state
-  queue_copy(edit state, edit tx, id, operator_id)
-  proof handover.raises_then_copies(old state, raised, state, tx.now, operator_id, id)
-}
-
-fn raise_if_overdue(edit state: State, edit tx: Tx, id: Str) {
-  claim handover.of(old state, state, tx.now, none).marks_overdue_episodes(it => it == id)
-  claim handover.of(old state, state, tx.now, none).leaves_the_rest(it => it == id)
-  claim handover.of(old state, state, tx.now, none).lists_recipients(it => it == id)
-  claim handover.of(old state, state, tx.now, none).adds_only_copies(it => it == id)
-  claim handover.of(old state, state, tx.now, none).misses_no_alert(it => it == id)
-  claim handover.of(old state, state, tx.now, none).repeats_nothing()
-
-  if state.tunnels.get(id)?.watch.alert_time() is some(due) and due <= tx.now {
-    alerts.end_grace_period(edit state, edit tx, id)
-  }
-}
-
-fn queue_copy(edit state: State, edit tx: Tx, id: Str, operator_id: Str) {
-  proved require not handover.of(state, state, tx.now, none).raises(id)
-  claim handover.of(old state, state, tx.now, operator_id).marks_overdue_episodes(it => it == id)
-  claim handover.of(old state, state, tx.now, operator_id).leaves_the_rest(it => it == id)
-  claim handover.of(old state, state, tx.now, operator_id).lists_recipients(it => it == id)
-  claim handover.of(old state, state, tx.now, operator_id).adds_only_copies(it => it == id)
-  claim handover.of(old state, state, tx.now, operator_id).misses_no_alert(it => it == id)
-  claim handover.of(old state, state, tx.now, operator_id).misses_no_copy(it => it == id)
-  claim handover.of(old state, state, tx.now, operator_id).repeats_nothing()
-
-  tunnel = clocks.as_of(state, id, tx.now) else panic("a row that's listed is there")
-  episode = tunnel.watch.episode else return
-  if not episode.is_alerted or deliveries.has_copy(state, operator_id, id) { return }
-
-  email = Email { news: :handed_over, at: tx.now, since: episode.since, tunnel }
-  prove email.tunnel.name == state.tunnels.row(id)?.name
-  prove email.since == owed.episode_of(state, id)?.since
-  prove handover.of(state, state, tx.now, operator_id).hands_over(operator_id, id)
-  outbox.add(edit state, edit tx, Set.of([operator_id]), id, email)
-  deliveries.note_new_copy(edit state, operator_id, id)
 }
 
 // Makes the change and saves the tunnel. If `change` returns true, it has ended an alerted episode,

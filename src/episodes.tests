@@ -2,6 +2,8 @@ import settings
 import server/saved_state
 import ./alerts
 import ./clocks
+import ./deliveries
+import ./duty
 import ./merge { Event }
 import ./refusals { Refusals }
 import ./roster
@@ -118,7 +120,7 @@ test "coming on duty ahead of a late timer brings what it would have had the tim
   var state = disagreeing(), tx = tx_at(at)
   set_duty(edit state, "ann", ann_is_on_duty)
   if each(false, true) { run_timer(edit state, at) }
-  come_on_duty(edit state, edit tx, "bo")
+  duty.come_on_duty(edit state, edit tx, "bo")
   (for_ann, for_bo): (List<News>, List<News>) = if at < 60 {
     ([], [])
   } else if ann_is_on_duty {
@@ -163,7 +165,7 @@ test "a change that beats a late timer neither ends the disagreement nor escapes
 
 test "an alert that's handed over shows a silence that the timer hasn't saved yet" {
   var state = alerted_with_limit(), tx = tx_at(100)
-  come_on_duty(edit state, edit tx, "bo")
+  duty.come_on_duty(edit state, edit tx, "bo")
   expect state.outbox.all().under("bo").values().map(email => email.tunnel.watch.silent_since)
     == [watch.Times { a: tx.now, b: tx.now }]
 }

@@ -1,11 +1,23 @@
-// What episodes.hand_over_alerts has done to the tunnels that its loop has reached. It's a step in
-// the proof that coming on duty keeps the rules in owed.stet, and never runs.
+// What duty.come_on_duty has done to the tunnels that its loop has reached. It's a step in the
+// proof that coming on duty keeps the rules in owed.stet, and never runs.
 import ./owed {
   Change, Kind, is_on_duty, is_operator, is_refused_for_all, episode_of, is_alerted, is_dropped,
   is_listed, is_new, is_on_call,
 }
 import ./state { State }
 import ./watch { Episode }
+
+// All that the store's rules need to know of the whole change.
+pub spec fn is_complete(change: Change) -> Bool {
+  of(change.before, change.after, change.now, none).marks_overdue_episodes(_ => true)
+    and change.queues_all_that_is_owed()
+    and change.queues_only_what_is_owed()
+    and change.queues_nothing_twice()
+    and change.remembers_who_was_alerted()
+    and change.remembers_whose_copy_was_dropped()
+    and change.overlooks_no_failure()
+    and adds_only_true_alerts(change)
+}
 
 // With no operator, it has only raised the alerts that were overdue.
 pub spec data Handover { before: State, after: State, now: Moment, operator_id: Text? }
@@ -117,6 +129,27 @@ pub proof fn raises_then_copies(
     both.queues(to, tunnel, email_id, is_handed: true)
       == second.queues(to, tunnel, email_id, is_handed: true)
   }
+}
+
+// `after` is what one more turn of the loop leaves.
+pub proof fn reaches_one_more(
+  so_far: Handover,
+  is_reached: fn(Text) -> Bool,
+  id: Text,
+  after: State,
+) {
+  require so_far.covers(is_reached) and not is_reached(id)
+  require identical(so_far.after.operators, so_far.before.operators)
+  require of(so_far.after, after, so_far.now, so_far.operator_id).covers(it => it == id)
+
+  spec both = of(so_far.before, after, so_far.now, so_far.operator_id)
+  claim both.marks_overdue_episodes(it => is_reached(it) or it == id)
+  claim both.leaves_the_rest(it => is_reached(it) or it == id)
+  claim both.lists_recipients(it => is_reached(it) or it == id)
+  claim both.adds_only_copies(it => is_reached(it) or it == id)
+  claim both.misses_no_alert(it => is_reached(it) or it == id)
+  claim both.misses_no_copy(it => is_reached(it) or it == id)
+  claim both.repeats_nothing()
 }
 
 // `after` has the operator on duty too.

@@ -8,10 +8,9 @@ import server/http { Created, Reply, Request, Response, SignedIn, Staff }
 import server/members
 import server/saved_state { Tx }
 import server/verbs { Verbs }
-import ./episodes
+import ./duty
 import ./roster
 import ./state { Operator, admin_role, database }
-import ./timers
 
 // For a change that may edit every tunnel's alert. The limits on tunnels and operators bound it.
 const every_tunnel = http.Options { cpu: 10s, memory: system.no_limit }
@@ -69,15 +68,15 @@ fn add(admin: Staff<Text>, request: Request, new: NewOperator) -> Response {
 
 data Duty is Json { on_duty: Bool }
 
-fn set_duty(caller: SignedIn<Text>, request: Request, id: Str, duty: Duty) -> Response {
-  if duty.on_duty { timers.raise_overdue_alerts() }
+fn set_duty(caller: SignedIn<Text>, request: Request, id: Str, wanted: Duty) -> Response {
+  if wanted.on_duty { duty.raise_overdue_alerts() }
   database.write(request, caller, (state, tx) => {
     if id != tx.user_id and tx.role < admin_role { fail error.forbidden() }
     var operator = error.found(state.operators.get(id))
-    comes_on_duty = duty.on_duty and not operator.is_on_duty
-    operator.is_on_duty = duty.on_duty
+    comes_on_duty = wanted.on_duty and not operator.is_on_duty
+    operator.is_on_duty = wanted.on_duty
     if comes_on_duty {
-      episodes.come_on_duty(edit state, edit tx, id)
+      duty.come_on_duty(edit state, edit tx, id)
     } else {
       state.operators.put(id, operator)
     }
