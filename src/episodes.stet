@@ -6,7 +6,7 @@ import ./alerts
 import ./clocks
 import ./merge { Report }
 import ./state { News, State, Tunnel }
-import ./unheard { has_been_heard, is_due_to_be_silent, is_left_alone }
+import ./unheard { has_been_heard, is_due_to_be_silent, is_left_alone, silent_since }
 import ./watch { Side, SilenceLimit, Watch }
 
 // Returns false if the report is stale, and then changes nothing.
@@ -62,6 +62,10 @@ pub fn record_heartbeat(edit state: State, edit tx: Tx, id: Str, side: Side, bea
     change_watch(edit state, edit tx, id, tunnel, :agreed, (watch, now) => {
       watch.end_silence(side, now)
     })
+
+    // These two steps spare the prover a long search.
+    prove has_been_heard(state, id, side, tx.now)
+    prove every end: Side { end == side or is_left_alone(old state, state, id, end, tx.now) }
   }
 
   true
@@ -103,6 +107,12 @@ pub fn set_silence_limit(edit state: State, edit tx: Tx, id: Str, limit: Silence
   change_watch(edit state, edit tx, id, tunnel, :ended_by_admin, (watch, now) => {
     watch.set_limit(limit, now)
   })
+
+  prove every side: Side {
+    if limit is not none and is_due_to_be_silent(old state, id, side, tx.now) {
+      silent_since(state, id, side) is not none
+    }
+  }
 
   for side in Side.all { clocks.restart(edit state, id, side, limit, tx.now) }
 }
