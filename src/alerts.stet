@@ -86,12 +86,12 @@ spec fn has_taken_back(before: State, after: State, is_chosen: fn(Text) -> Bool)
         and later.watch.episode
           == was.watch.episode.map(open => Episode { ..open, is_alerted: false })
         and after.alerted.row(id) is none
-        and after.dropped.row(id) is none
+        and after.legacy_drops.row(id) is none
         and after.deliveries.row(id) is none
     } else {
       identical(after.tunnels.row(id), before.tunnels.row(id))
         and identical(after.alerted.row(id), before.alerted.row(id))
-        and identical(after.dropped.row(id), before.dropped.row(id))
+        and identical(after.legacy_drops.row(id), before.legacy_drops.row(id))
         and after.deliveries.row(id) == before.deliveries.row(id)
     }
   }

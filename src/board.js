@@ -32,16 +32,16 @@ function show(html) {
 }
 
 let events;
-let isStale = false;
+let wantsRefresh = false;
 let isRefreshing = false;
 
 // One request runs at a time, so an old board never replaces a newer one.
 async function refresh() {
-  isStale = true;
+  wantsRefresh = true;
   if (isRefreshing) return;
   isRefreshing = true;
-  while (isStale) {
-    isStale = false;
+  while (wantsRefresh) {
+    wantsRefresh = false;
     try {
       const reply = await fetch("/board", { signal: AbortSignal.timeout(10_000) });
       if (reply.status === 401) return location.reload();
@@ -50,9 +50,9 @@ async function refresh() {
       offline.hidden = events.readyState === EventSource.OPEN;
     } catch {
       offline.hidden = false;
-      isStale = true;
+      wantsRefresh = true;
     }
-    await pause(isStale ? 1000 : 200);
+    await pause(wantsRefresh ? 1000 : 200);
   }
   isRefreshing = false;
 }

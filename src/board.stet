@@ -35,14 +35,14 @@ fn home(visitor: IfSignedIn<Text>, request: Request) -> Response {
   claim before saved_state.Database.read(_, _, _) { visitor.caller is not none }
 
   caller = visitor.caller else return page.html(200, layout(login_form))
-  (now, is_stale) = (Clock.now(), saving.is_failing())
-  content = database.read(request, state => draw_board(state, caller.id, now, is_stale))
+  (now, cannot_save) = (Clock.now(), saving.is_failing())
+  content = database.read(request, state => draw_board(state, caller.id, now, cannot_save))
   page.html(200, layout("<main id='board'>{content}</main>"))
 }
 
 fn board(caller: SignedIn<Text>, request: Request) -> Response {
-  (now, is_stale) = (Clock.now(), saving.is_failing())
-  page.html(200, database.read(request, state => draw_board(state, caller.id, now, is_stale)))
+  (now, cannot_save) = (Clock.now(), saving.is_failing())
+  page.html(200, database.read(request, state => draw_board(state, caller.id, now, cannot_save)))
 }
 
 fn events(caller: SignedIn<Text>, edit out: http.Stream, request: Request) {
@@ -81,7 +81,7 @@ const login_form: Html = """
   """
 
 // board.js refreshes only the parts that have an id.
-fn draw_board(state: State, viewer_id: Str, now: Moment, is_stale: Bool) -> Html {
+fn draw_board(state: State, viewer_id: Str, now: Moment, cannot_save: Bool) -> Html {
   rows = clocks.disagreeing(state, now)
     .map(((id, tunnel)) => draw_row(tunnel, state.is_alert_refused(id)))
   listing: Html = if rows.is_empty() {
@@ -95,7 +95,7 @@ fn draw_board(state: State, viewer_id: Str, now: Moment, is_stale: Bool) -> Html
       """
   }
 
-  notice: Html = if is_stale {
+  notice: Html = if cannot_save {
     "<p role='alert'>Reports can't be saved. What you see may be out of date.</p>"
   } else if rows.is_empty() {
     "<p class='calm'>No tunnel's ends disagree.</p>"

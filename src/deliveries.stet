@@ -1,6 +1,6 @@
 // Follows what the relay does with each open disagreement's alert, and decides when it has failed.
 // A timer in timers.stet then passes it on.
-import ./owed { is_dropped, is_listed, is_refused_for_all }
+import ./owed { is_legacy_drop, is_listed, is_refused_for_all }
 import ./refusals { patience_with_alert }
 import ./state { Delivery, State }
 
@@ -22,22 +22,24 @@ pub fn note_acceptance(edit state: State, operator_id: Str, tunnel_id: Str) {
 // Whether they've had the alert of the tunnel's open disagreement, or it's waiting for them.
 pub fn has_copy(state: State, operator_id: Str, tunnel_id: Str) -> Bool {
   claim result
-    == (is_listed(state, operator_id, tunnel_id) and not is_dropped(state, operator_id, tunnel_id))
+    == (is_listed(state, operator_id, tunnel_id)
+      and not is_legacy_drop(state, operator_id, tunnel_id))
 
   was_alerted(state, operator_id, tunnel_id)
-    and not (state.dropped.get(tunnel_id) is some(dropped) and dropped.has(operator_id))
+    and not (state.legacy_drops.get(tunnel_id) is some(dropped) and dropped.has(operator_id))
 }
 
-// It may take the place of one that was dropped, and has its own 15 minutes.
+// It has its own 15 minutes, even if it replaces one that an earlier release dropped.
 pub fn note_new_copy(edit state: State, operator_id: Str, tunnel_id: Str) {
   claim every operator: Text, id: Text {
     is_theirs = operator == operator_id and id == tunnel_id
     is_listed(state, operator, id) == (is_listed(old state, operator, id) or is_theirs)
-      and is_dropped(state, operator, id) == (is_dropped(old state, operator, id) and not is_theirs)
+      and is_legacy_drop(state, operator, id)
+        == (is_legacy_drop(old state, operator, id) and not is_theirs)
   }
 
   claim state.alerted.differs_only_at((old state).alerted, tunnel_id)
-    and state.dropped.differs_only_at((old state).dropped, tunnel_id)
+    and state.legacy_drops.differs_only_at((old state).legacy_drops, tunnel_id)
   claim every id: Text, operator: Text {
     state.alert_refusals.row((id, operator))
       == if id == tunnel_id and operator == operator_id {
@@ -49,8 +51,8 @@ pub fn note_new_copy(edit state: State, operator_id: Str, tunnel_id: Str) {
 
   alerted = state.alerted.get(tunnel_id) else panic("every alert saves its recipients")
   if not alerted.has(operator_id) { state.alerted.put(tunnel_id, alerted + [operator_id]) }
-  if state.dropped.get(tunnel_id) is some(dropped) {
-    state.dropped.put(tunnel_id, dropped.filter(id => id != operator_id))
+  if state.legacy_drops.get(tunnel_id) is some(dropped) {
+    state.legacy_drops.put(tunnel_id, dropped.filter(id => id != operator_id))
   }
 
   state.alert_refusals.remove((tunnel_id, operator_id))
@@ -91,7 +93,7 @@ pub fn forget(edit state: State, tunnel_id: Str) {
   }
 
   state.alerted.remove(tunnel_id)
-  state.dropped.remove(tunnel_id)
+  state.legacy_drops.remove(tunnel_id)
   state.deliveries.remove(tunnel_id)
   _ = state.alert_refusals.remove_range(:under(tunnel_id))
 }

@@ -98,7 +98,7 @@ type Happening =
   | disk_fails
   | disk_mends
   | new_report
-  | stale_report
+  | lower_report
   | heartbeat
   | restart
 
@@ -119,7 +119,7 @@ fn check_warnings(steps: [Step]) {
           end = north.a.with_header("idempotency-key", "the-key-of-report-number-{number}")
           if report(end, "rekeyed", 6).status() != 200 { has_turned_away = true }
         }
-        :stale_report => _ = report(north.a, "closed", 4)
+        :lower_report => _ = report(north.a, "closed", 4)
         :heartbeat => _ = heartbeat(north.b, "established", 5)
         :restart => {
           kill()

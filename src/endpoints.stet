@@ -86,7 +86,7 @@ fn revoke_key(admin: Staff<Text>, request: Request, id: Str, side: Side) -> Resp
 
 data ReportReply is Json { applied: Bool }
 
-// A stale report gets 200 too, since sending it again wouldn't help.
+// A report with a lower generation gets 200 too, since sending it again wouldn't help.
 fn post_report(key: SignedIn<Text>, request: Request, report: Report) -> Response {
   claim never uses saved_state.Store except [saved_state.Database.write]
   claim saved_state.Database.write.calls.size <= 1

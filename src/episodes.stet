@@ -9,7 +9,7 @@ import ./state { News, State, Tunnel }
 import ./unheard { has_been_heard, is_due_to_be_silent, is_left_alone, silent_since }
 import ./watch { Side, SilenceLimit, Watch }
 
-// Returns false if the report is stale, and then changes nothing.
+// Returns false if the report's generation is lower than the end's last, and then changes nothing.
 pub fn record_report(edit state: State, edit tx: Tx, id: Str, side: Side, report: Report) -> Bool {
   spec is_lower =
     last_report(old state, id, side) is some(last) and report.generation < last.generation
@@ -31,7 +31,7 @@ pub fn record_report(edit state: State, edit tx: Tx, id: Str, side: Side, report
   }
 
   tunnel = state.tunnels.get(id) else panic("a tunnel's keys are revoked as it's removed")
-  if tunnel.watch.is_stale(side, report) { return false }
+  if tunnel.watch.lowers_generation(side, report) { return false }
 
   clocks.restart(edit state, id, side, tunnel.watch.silence_limit, tx.now)
   change_watch(edit state, edit tx, id, tunnel, :agreed, (watch, now) => {
@@ -65,7 +65,9 @@ pub fn record_heartbeat(edit state: State, edit tx: Tx, id: Str, side: Side, bea
 
     // These two steps spare the prover a long search.
     prove has_been_heard(state, id, side, tx.now)
-    prove every end: Side { end == side or is_left_alone(old state, state, id, end, tx.now) }
+    prove every end: Side {
+      end == side or is_left_alone(old state, state, id, end, tx.now)
+    }
   }
 
   true

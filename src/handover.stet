@@ -1,7 +1,7 @@
 // What duty.come_on_duty has done to the tunnels that its loop has reached. It's a step in the
 // proof that coming on duty keeps the rules in owed.stet, and never runs.
 import ./owed {
-  Change, Kind, is_on_duty, is_operator, is_refused_for_all, episode_of, is_alerted, is_dropped,
+  Change, Kind, is_on_duty, is_operator, is_refused_for_all, episode_of, is_alerted, is_legacy_drop,
   is_listed, is_new, is_on_call,
 }
 import ./state { State }
@@ -14,7 +14,7 @@ pub spec fn is_complete(change: Change) -> Bool {
     and change.queues_only_what_is_owed()
     and change.queues_nothing_twice()
     and change.remembers_who_was_alerted()
-    and change.remembers_whose_copy_was_dropped()
+    and change.remembers_legacy_drops()
     and change.overlooks_no_failure()
     and adds_only_true_alerts(change)
 }
@@ -50,7 +50,7 @@ pub spec fn Handover.leaves_the_rest(self, is_reached: fn(Text) -> Bool) -> Bool
   every id: Text {
     if not (is_reached(id) and @is_overdue(id)) {
       identical(@after.alerted.row(id), @before.alerted.row(id))
-        and identical(@after.dropped.row(id), @before.dropped.row(id))
+        and identical(@after.legacy_drops.row(id), @before.legacy_drops.row(id))
     }
   }
 }
@@ -60,7 +60,7 @@ pub spec fn Handover.lists_recipients(self, is_reached: fn(Text) -> Bool) -> Boo
     is_handed = is_reached(id) and @hands_over(to, id)
     was_listed = if is_reached(id) { @was_listed(to, id) } else { is_listed(@before, to, id) }
     is_listed(@after, to, id) == (was_listed or is_handed)
-      and is_dropped(@after, to, id) == (is_dropped(@before, to, id) and not is_handed)
+      and is_legacy_drop(@after, to, id) == (is_legacy_drop(@before, to, id) and not is_handed)
       and @after.alert_refusals.row((id, to))
         == if is_handed { none } else { @before.alert_refusals.row((id, to)) }
   }
@@ -157,7 +157,7 @@ pub proof fn keeps_the_rules(done: Handover, operator_id: Text, after: State) {
   require done.covers(_ => true) and done.operator_id == operator_id
   require identical(after.tunnels, done.after.tunnels)
     and identical(after.alerted, done.after.alerted)
-    and identical(after.dropped, done.after.dropped)
+    and identical(after.legacy_drops, done.after.legacy_drops)
     and identical(after.alert_refusals, done.after.alert_refusals)
     and identical(after.outbox, done.after.outbox)
     and identical(after.deliveries, done.before.deliveries)
@@ -173,7 +173,7 @@ pub proof fn keeps_the_rules(done: Handover, operator_id: Text, after: State) {
   claim change.queues_only_what_is_owed()
   claim change.queues_nothing_twice()
   claim change.remembers_who_was_alerted()
-  claim change.remembers_whose_copy_was_dropped()
+  claim change.remembers_legacy_drops()
   claim adds_only_true_alerts(change)
   claim change.overlooks_no_failure()
 
@@ -254,7 +254,7 @@ spec fn Handover.was_listed(self, to: Text, id: Text) -> Bool {
 pub spec fn Handover.hands_over(self, to: Text, id: Text) -> Bool {
   to == @operator_id
     and @is_overdue(id)
-    and (not @was_listed(to, id) or is_dropped(@before, to, id))
+    and (not @was_listed(to, id) or is_legacy_drop(@before, to, id))
 }
 
 spec fn Handover.is_marked(self, id: Text) -> Bool {

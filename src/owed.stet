@@ -58,9 +58,9 @@ pub spec fn Change.catches_up_for_new_duty(self) -> Bool {
 }
 
 // Only an earlier release dropped an open episode's alert. That's remembered until it's replaced.
-pub spec fn Change.remembers_whose_copy_was_dropped(self) -> Bool {
+pub spec fn Change.remembers_legacy_drops(self) -> Bool {
   every operator: Text, tunnel: Text {
-    match (is_dropped(@before, operator, tunnel), is_dropped(@after, operator, tunnel)) {
+    match (is_legacy_drop(@before, operator, tunnel), is_legacy_drop(@after, operator, tunnel)) {
       (false, false) => true
       (false, true) => false
       (true, true) => not @hands_over(operator, tunnel)
@@ -110,7 +110,7 @@ spec fn is_looked_after(state: State, tunnel: Text) -> Bool {
   if not is_alerted(state, tunnel) {
     return state.deliveries.row(tunnel) is none
       and state.alerted.row(tunnel) is none
-      and state.dropped.row(tunnel) is none
+      and state.legacy_drops.row(tunnel) is none
       and every operator: Text { state.alert_refusals.row((tunnel, operator)) is none }
   }
 
@@ -155,14 +155,14 @@ pub proof fn no_resolution_lacks_its_alert(change: Change, operator: Text, tunne
 }
 
 // Nobody who has been sent an open episode's alert is sent another, unless they come on duty after
-// it was dropped. Whoever is sent one is remembered.
+// an earlier release dropped it. Whoever is sent one is remembered.
 pub proof fn no_operator_is_alerted_twice(change: Change, operator: Text, tunnel: Text, id: Text) {
   require change.queues_only_what_is_owed() and change.remembers_who_was_alerted()
   require change.queues(operator, tunnel, id, :alert)
     or change.queues(operator, tunnel, id, :passed_on)
     or change.queues(operator, tunnel, id, :handed_over)
   claim if is_alerted(change.before, tunnel) and is_listed(change.before, operator, tunnel) {
-    is_dropped(change.before, operator, tunnel) and change.comes_on_duty(operator)
+    is_legacy_drop(change.before, operator, tunnel) and change.comes_on_duty(operator)
   }
 
   claim if is_alerted(change.after, tunnel) { is_listed(change.after, operator, tunnel) }
@@ -178,7 +178,7 @@ pub proof fn nobody_comes_on_duty_untold(change: Change, operator: Text, tunnel:
 
   spec had_it = is_alerted(change.before, tunnel)
     and is_listed(change.before, operator, tunnel)
-    and not is_dropped(change.before, operator, tunnel)
+    and not is_legacy_drop(change.before, operator, tunnel)
   claim had_it or any kind: Kind, id: Text {
     kind is not :resolution and change.queues(operator, tunnel, id, kind)
   }
@@ -230,7 +230,7 @@ pub spec fn Change.hands_over(self, operator: Text, tunnel: Text) -> Bool {
   @comes_on_duty(operator)
     and @has_outlasted_grace(tunnel)
     and episode_of(@after, tunnel) is not none
-    and (not @has_had_earlier_copy(operator, tunnel) or is_dropped(@before, operator, tunnel))
+    and (not @has_had_earlier_copy(operator, tunnel) or is_legacy_drop(@before, operator, tunnel))
 }
 
 spec fn Change.comes_on_duty(self, operator: Text) -> Bool {
@@ -323,8 +323,8 @@ pub spec fn is_listed(state: State, operator: Text, tunnel: Text) -> Bool {
   state.alerted.row(tunnel) is some(listed) and listed.has(operator)
 }
 
-pub spec fn is_dropped(state: State, operator: Text, tunnel: Text) -> Bool {
-  state.dropped.row(tunnel) is some(dropped) and dropped.has(operator)
+pub spec fn is_legacy_drop(state: State, operator: Text, tunnel: Text) -> Bool {
+  state.legacy_drops.row(tunnel) is some(dropped) and dropped.has(operator)
 }
 
 pub spec fn is_alerted(state: State, tunnel: Text) -> Bool {

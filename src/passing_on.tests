@@ -191,10 +191,10 @@ type Happening =
   | outage
   | lose_power
 
-table Pause | length: Duration {
-  brief     | 2m
-  long      | 20m
-  past_drop | 70m
+table Pause    | length: Duration {
+  brief        | 2m
+  long         | 20m
+  over_an_hour | 70m
 }
 
 data Step { happening: Happening, pause: Pause }

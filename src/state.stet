@@ -85,12 +85,13 @@ pub type State {
   pub operators: store.Table<Text, Operator> = store.Table(),  // by member id
   // The operators who were alerted to each tunnel's open disagreement.
   pub alerted: store.Table<Text, List<Text>> = store.Table(),
-  // Those of them whose copy was dropped by an earlier release, and hasn't been replaced.
-  pub dropped: store.Table<Text, List<Text>> = store.Table(),
+  // Those of them whose copy an earlier release dropped. This one never adds to the table, and
+  // reads it only to replace such a copy as its operator comes on duty.
+  pub legacy_drops: store.Table<Text, List<Text>> = store.Table(),
   // By tunnel. An alert has no row until it has been accepted or has failed.
   pub deliveries: store.Table<Text, Delivery, store.InMemory, DeliveryIndexes> = store.Table(),
-  // By tunnel and operator, for each copy of such an alert. Unlike `refusals`, this counts its time
-  // behind a refused email, and outlasts a copy that's dropped.
+  // By tunnel and operator, for each copy of such an alert. Unlike `refusals`, this also counts the
+  // time that the copy spent waiting behind other refused emails.
   pub alert_refusals: store.Table<(Text, Text), Refusals> = store.Table(),
   // By operator, tunnel, and an id that keeps them in order.
   pub outbox: store.Table<(Text, Text, Text), Email> = store.Table(),
@@ -102,7 +103,7 @@ pub type State {
   pub trials: store.Table<Text, Text> = store.Table(),
 }
 
-pub State is store.Tables
+pub State is store.Tables { legacy_drops as "dropped" }
 
 // A number that rises with each change to what the operators' page shows.
 pub fn State.revision(self) -> Int { @revisions.get("board") else 0 }
@@ -131,7 +132,7 @@ pub State is saved_state.Stored {
       clocks: _,
       operators,
       alerted: _,
-      dropped: _,
+      legacy_drops: _,
       deliveries: _,
       alert_refusals: _,
       outbox,
@@ -223,7 +224,7 @@ pub State is saved_state.Stored {
       proved require change.queues_only_what_is_owed()
       proved require change.queues_nothing_twice()
       proved require change.remembers_who_was_alerted()
-      proved require change.remembers_whose_copy_was_dropped()
+      proved require change.remembers_legacy_drops()
       proved require change.keeps_operators_as_it_alerts()
       proved require change.catches_up_for_new_duty()
       proved require change.takes_back_just_the_stranded_alerts()

@@ -20,7 +20,8 @@ fn main() -> u8 {
       database.change(rules.no_caller(), (state, tx) => {
         for (operator_id, tunnel_id, _) in state.outbox.keys_in(:all) {
           outbox.remove_for(edit state, edit tx, operator_id)
-          state.dropped.put(tunnel_id, (state.dropped.get(tunnel_id) else []) + [operator_id])
+          dropped = state.legacy_drops.get(tunnel_id) else []
+          state.legacy_drops.put(tunnel_id, dropped + [operator_id])
         }
       })
 
@@ -31,7 +32,7 @@ fn main() -> u8 {
   this_release.main()
 }
 
-test "a copy that was dropped is replaced as its operator comes on duty, and only once" {
+test "a copy that an earlier release dropped is replaced as its operator comes on duty, and only once" {
   variables = scenes.settings_for(1m, mail_relay_address("smtp"))
   scenarios.run(main, settings: variables, () => {
     roster = only_ann_on_duty()

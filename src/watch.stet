@@ -97,7 +97,7 @@ pub fn Watch.take_back_alert(edit self) {
   if @episode is some(open) { @episode = Episode { ..open, is_alerted: false } }
 }
 
-pub fn Watch.is_stale(self, side: Side, report: Report) -> Bool {
+pub fn Watch.lowers_generation(self, side: Side, report: Report) -> Bool {
   @end(side) is some(last) and report.generation < last.generation
 }
 
@@ -133,7 +133,7 @@ pub fn Watch.apply(edit self, side: Side, report: Report, now: Moment) -> Bool {
 
   claim result == (old @episode is some(open) and open.is_alerted and @episode is none)
 
-  if @is_stale(side, report) { return false }
+  if @lowers_generation(side, report) { return false }
   if side is :a { @a = report } else { @b = report }
   @silent_since.set(side, none)
   settle(edit @episode, @a, @b, @silent_since, now)
