@@ -2,7 +2,7 @@
 // is on duty.
 import json
 import server/scenarios { TestClient, anonymous, checkpoint, set_disk_fault, wait }
-import ./fake_relay { FakeRelay, Quirk, Relay, with_relay }
+import ./fake_relay { FakeRelay, Quirk, Relay, accepted_for, with_relay }
 import ./scenes {
   Ends, broken_tunnel, established_tunnel, is_refused, news_for, only_ann_on_duty, report,
   with_server,
@@ -86,7 +86,7 @@ test "an alert that gets a 530 for every address reaches them all once the relay
     expect is_refused(admin, north) and admin.get("/board").contains("3 emails waiting")
     Relay.set_quirks([])
     wait(4m)
-    for name in ["ann", "bo", "admin"] { expect fake_relay.news_for(name) == ["ALERT"] }
+    for name in ["ann", "bo", "admin"] { expect accepted_for(name) == ["ALERT"] }
     expect not is_refused(admin, north)
   })
 }
@@ -100,12 +100,12 @@ test "copies that get no answer repeat, are passed on, and hold up their resolut
     expect Relay.tries_for("ann").size > 2
     for name in ["bo", "admin"] { expect Relay.tries_for(name).is_empty() }
     wait(7m)
-    for name in ["bo", "admin"] { expect fake_relay.news_for(name) == ["ALERT"] }
+    for name in ["bo", "admin"] { expect accepted_for(name) == ["ALERT"] }
 
     wait(4m)
     _ = report(north.b, "established", 1)
     wait(2m)
-    for name in ["bo", "admin"] { expect fake_relay.news_for(name) == ["ALERT", "RESOLVED"] }
+    for name in ["bo", "admin"] { expect accepted_for(name) == ["ALERT", "RESOLVED"] }
     copies = Relay.tries_for("ann")
     expect copies.all(it => it.header("Message-ID") == copies[0].header("Message-ID"))
     expect copies.all(it => it.header("Subject").starts_with("ALERT"))

@@ -28,7 +28,7 @@ fn set_duty(edit state: State, name: Str, is_on_duty: Bool) {
   state.operators.put(name, Operator { email: "{name}@example.com", is_on_duty })
 }
 
-fn news_for(state: State, name: Str) -> List<News> {
+fn queued_for(state: State, name: Str) -> List<News> {
   state.outbox.all().under(name).values().map(email => email.news)
 }
 
@@ -48,14 +48,14 @@ test "the resolution goes to whoever got the alert, though the shift has changed
   set_duty(edit state, "ann", false)
   set_duty(edit state, "bo", true)
   hear(edit state, :b, :established, 1, at: 70)
-  expect news_for(state, "ann") == [:alert, :agreed] and news_for(state, "bo") == []
+  expect queued_for(state, "ann") == [:alert, :agreed] and queued_for(state, "bo") == []
 }
 
 test "with nobody on duty, everyone is alerted" {
   var state = disagreeing()
   set_duty(edit state, "ann", false)
   run_timer(edit state, at: 60)
-  expect news_for(state, "ann") == [:alert] and news_for(state, "bo") == [:alert]
+  expect queued_for(state, "ann") == [:alert] and queued_for(state, "bo") == [:alert]
 }
 
 test "if all who were alerted have left, someone else gets the resolution" {
@@ -63,7 +63,7 @@ test "if all who were alerted have left, someone else gets the resolution" {
   run_timer(edit state, at: 60)
   state.operators.remove("ann")
   hear(edit state, :b, :established, 1, at: 70)
-  expect news_for(state, "bo") == [:agreed]
+  expect queued_for(state, "bo") == [:agreed]
 }
 
 test "an alert is raised again only if it was waiting for the last of its recipients" {
@@ -76,12 +76,12 @@ test "an alert is raised again only if it was waiting for the last of its recipi
 
   roster.withdraw(edit state, edit tx, "ann")
   run_timer(edit state, at: 62)
-  expect news_for(state, "cy") == [] and news_for(state, "bo").size <= 1
+  expect queued_for(state, "cy") == [] and queued_for(state, "bo").size <= 1
 
   roster.withdraw(edit state, edit tx, "bo")
   run_timer(edit state, at: 63)
   expected: List<News> = if was_sent { [] } else { [:alert] }
-  expect news_for(state, "cy") == expected
+  expect queued_for(state, "cy") == expected
 }
 
 fn refuse_for(edit state: State, name: Str, length: Duration) {
@@ -101,17 +101,17 @@ test "an alert fails as the last recipient whose copy wasn't being refused is re
   roster.withdraw(edit state, edit tx, "bo")
   expect state.is_alert_refused("t")
   alerts.pass_on(edit state, edit tx, "t")
-  expect news_for(state, "ann") == [:alert] and news_for(state, "cy") == [:passed_on]
+  expect queued_for(state, "ann") == [:alert] and queued_for(state, "cy") == [:passed_on]
 
   remove_tunnel(edit state, edit tx, "t")
-  expect news_for(state, "cy") == [:passed_on, :removed]
+  expect queued_for(state, "cy") == [:passed_on, :removed]
   expect state.deliveries.size() == 0 and state.alert_refusals.size() == 0
 }
 
 test "a report that beats a late timer still brings both emails" {
   var state = disagreeing()
   hear(edit state, :b, :established, 1, at: 60)
-  expect news_for(state, "ann") == [:alert, :agreed]
+  expect queued_for(state, "ann") == [:alert, :agreed]
   expect state.outbox.all().values().map(email => email.tunnel.watch.b is none) == [true, false]
 }
 
@@ -129,7 +129,7 @@ test "coming on duty ahead of a late timer brings what it would have had the tim
     ([:alert], [:alert])
   }
 
-  expect news_for(state, "ann") == for_ann and news_for(state, "bo") == for_bo
+  expect queued_for(state, "ann") == for_ann and queued_for(state, "bo") == for_bo
 }
 
 test "removing a tunnel is news only after the grace period" {
@@ -137,7 +137,7 @@ test "removing a tunnel is news only after the grace period" {
   expected: List<News> = if at < 60 { [] } else { [:alert, :removed] }
   var state = disagreeing(), tx = tx_at(at)
   remove_tunnel(edit state, edit tx, "t")
-  expect news_for(state, "ann") == expected and state.alerted.size() == 0
+  expect queued_for(state, "ann") == expected and state.alerted.size() == 0
 }
 
 // The ends have disagreed since second 0, and both clocks run out at 100.
@@ -160,7 +160,7 @@ test "a change that beats a late timer neither ends the disagreement nor escapes
   }
 
   expect state.tunnels.get("t")?.watch.silent_since.b == tx.now
-  expect news_for(state, "ann") == [:alert]
+  expect queued_for(state, "ann") == [:alert]
 }
 
 test "an alert that's handed over shows a silence that the timer hasn't saved yet" {
@@ -180,7 +180,7 @@ test "a heartbeat that beats a late timer doesn't end the disagreement while the
   })
 
   expect state.tunnels.get("t")?.watch.silent_since == watch.Times { b: tx.now }
-  expect news_for(state, "ann") == [:alert, :agreed, :alert]
+  expect queued_for(state, "ann") == [:alert, :agreed, :alert]
 }
 
 // ## A slow model, written from the spec

@@ -38,7 +38,7 @@ pub fn FakeRelay.tries_for(self, name: Str) -> List<Received> {
 }
 
 // The first word of the subject of each email that the relay has accepted for this operator.
-pub fn news_for(name: Str) -> List<Text> {
+pub fn accepted_for(name: Str) -> List<Text> {
   Relay.tries_for(name).filter(it => it.is_accepted).map(it => copy it.header("Subject").cut(':').0)
 }
 

@@ -1,11 +1,11 @@
 // What an operator is sent as they come on duty. Times are in seconds from north's disagreement.
 import tasks
 import server/scenarios {
-  Checkpoint, Reply, TestClient, checkpoint, kill, last_as_reply, power_loss, set_peer, start, wait,
+  Checkpoint, Reply, TestClient, checkpoint, kill, power_loss, set_peer, start, wait,
 }
 import ./scenes {
-  Ends, Person, add_operator, established_tunnel, log_in, news_for, refuse, report, set_limit,
-  with_grace_period,
+  Ends, Person, add_operator, distinct_emails_to, emails_to, established_tunnel, last_email_to,
+  log_in, news_for, news_in, refuse, report, set_limit, with_grace_period,
 }
 import ./wording
 
@@ -44,13 +44,11 @@ fn Shift.when(self, second: Int) -> Text { wording.when(@began + 1s * second) }
 
 fn Shift.news(self, name: Str) -> List<Text> { news_for(@mail, name) }
 
-fn Shift.last_email(self, name: Str) -> Reply {
-  last_as_reply(@mail.outgoing_calls("MAIL {name}@example.com"))
-}
+fn Shift.last_email(self, name: Str) -> Reply { last_email_to(@mail, name) }
 
 // The tunnel of each alert that this operator has been sent, in order of name.
 fn Shift.alerts(self, name: Str, has_new_line: Bool) -> List<Text> {
-  @mail.outgoing_calls("MAIL {name}@example.com")
+  emails_to(@mail, name)
     .filter(call => call.contains("ALERT") and call.contains(new_line) == has_new_line)
     .map(
       call => call.header("subject")
@@ -252,13 +250,6 @@ test "an earlier disagreement's dropped emails don't bring a second alert of thi
   })
 }
 
-// A repeat with the same Message-ID doesn't count.
-fn Shift.distinct_news(self, name: Str) -> List<Text> {
-  var calls = @mail.outgoing_calls("MAIL {name}@example.com")
-  calls.dedup_by(call => call.header("message-id"))
-  calls.map(call => copy call.header("subject").cut(':').0)
-}
-
 test "coming on duty twice at once, as the grace period ends, brings one alert" {
   with_disagreement(shift => {
     wait(shift.began + 100s - each(20ms, 5ms, 0s) - Clock.now())
@@ -294,6 +285,6 @@ test "whatever fails as an operator comes on duty, they get one alert and then i
     shift.bo.set_duty(true)  // The first may have been cut off.
     _ = report(shift.north.b, "closed", 7)
     wait(20m, jumps: 40)
-    expect shift.distinct_news("bo") == ["ALERT", "RESOLVED"]
+    expect news_in(distinct_emails_to(shift.mail, "bo")) == ["ALERT", "RESOLVED"]
   })
 }

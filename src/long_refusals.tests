@@ -1,7 +1,8 @@
 // Alerts that the relay refuses for hours. Times are in minutes from when north's is raised.
-import server/scenarios { checkpoint, kill, last_as_reply, power_loss, set_peer, start, wait }
+import server/scenarios { checkpoint, kill, power_loss, set_peer, start, wait }
 import ./scenes {
-  Roster, broken_tunnel, is_refused, news_for, only_ann_on_duty, refuse, report, with_server,
+  Roster, broken_tunnel, emails_to, is_refused, last_email_to, news_for, only_ann_on_duty, refuse,
+  report, with_server,
 }
 
 with scenarios
@@ -54,7 +55,7 @@ test "the copy for someone who came on duty outlasts two hours of refusals" {
     set_peer("smtp", :ok)
     wait(6m)
     expect news_for(since, "bo") == ["ALERT"]
-    expect last_as_reply(since.outgoing_calls("MAIL bo@example.com")).contains("you came on duty")
+    expect last_email_to(since, "bo").contains("you came on duty")
     expect news_for(since, "ann") == ["ALERT"] and news_for(since, "admin") == []
   })
 }
@@ -123,7 +124,7 @@ test "however an open disagreement's alert was refused, all who are on duty get 
     set_peer("smtp", :ok)
     wait(3m)
     for name in on_duty {
-      alerts = since.outgoing_calls("MAIL {name}@example.com")
+      alerts = emails_to(since, name)
         .count(call => call.contains("(Oslo): established on generation {generation}"))
       expect alerts == 1
     }

@@ -3,8 +3,8 @@
 import server/scenarios { Checkpoint, checkpoint, power_loss, set_peer, start, wait }
 import ./merge { Event }
 import ./scenes {
-  Person, add_operator, established_tunnel, heartbeat, log_in, refuse, report, set_limit,
-  with_server,
+  Person, add_operator, distinct_emails_to, established_tunnel, heartbeat, log_in, refuse, report,
+  set_limit, with_server,
 }
 import ./watch { Side }
 
@@ -192,12 +192,8 @@ fn Model.act(edit self, action: Action) {
   }
 }
 
-// A copy that's sent again has the same Message-ID, and doesn't count.
 fn subjects_sent(since: Checkpoint, who: Who, name: Name) -> List<Text> {
-  var calls = since.outgoing_calls("MAIL {who}@example.com")
-    .filter(call => call.header("subject").contains(name.name))
-  calls.dedup_by(call => call.header("message-id"))
-  calls.map(call => copy call.header("subject"))
+  distinct_emails_to(since, who.name, name.name).map(email => copy email.header("subject"))
 }
 
 // The model doesn't know when the relay is tried, so this looks at what Ann had been sent.

@@ -1,9 +1,8 @@
 import tasks
-import server/scenarios {
-  checkpoint, day, kill, last_as_reply, move_clock, power_loss, set_peer, start, wait,
-}
+import server/scenarios { checkpoint, day, kill, move_clock, power_loss, set_peer, start, wait }
 import ./scenes {
-  Ends, Person, add_operator, established_tunnel, log_in, news_for, report, with_server,
+  Ends, Person, add_operator, distinct_emails_to, established_tunnel, last_email_to, log_in,
+  news_for, news_in, report, with_server,
 }
 
 with scenarios
@@ -24,7 +23,7 @@ test "whoever is on duty gets one alert after the grace period, and one resoluti
     wait(59s)
     expect since.outgoing_calls("MAIL").is_empty()
     wait(3s)
-    alert = last_as_reply(since.outgoing_calls("MAIL ann@example.com"))
+    alert = last_email_to(since, "ann")
     expect alert.header("subject") == "ALERT: the ends of tunnel north disagree"
     expect alert.contains("End A (Oslo): closed at generation 5")
     expect alert.contains("End B (Bergen): established on generation 5")
@@ -110,7 +109,7 @@ test "an alert survives a sending limit that follows a long outage" {
   })
 }
 
-// The fake relay can't refuse just one email, so this looks at whether the line has moved.
+// `set_peer` can't refuse just one of Ann's emails, so this looks at whether the line has moved.
 test "however an email is refused, it holds up the tunnel's next one for about a day at most" {
   set_time_limit(5m)
   with_server(() => {
@@ -230,7 +229,6 @@ test "a removal that races with the ends' agreeing brings both emails or neither
   })
 }
 
-// SMTP can't rule out a second copy, but a copy has the same Message-ID, so mailboxes hide it.
 test "whatever fails, an episode brings one alert and then one resolution" {
   set_time_limit(5m)
   with_server(() => {
@@ -246,8 +244,6 @@ test "whatever fails, an episode brings one alert and then one resolution" {
 
     expect report(north.b, "closed", 5).status() == 200  // The first may have been cut off.
     wait(20m, jumps: 40)
-    var copies = since.outgoing_calls("MAIL ann@example.com")
-    copies.dedup_by(call => call.header("message-id"))
-    expect copies.map(call => call.header("subject").starts_with("ALERT")) == [true, false]
+    expect news_in(distinct_emails_to(since, "ann")) == ["ALERT", "RESOLVED"]
   })
 }

@@ -1,10 +1,10 @@
 // What happens when the relay refuses an alert.
 import server/scenarios {
-  Checkpoint, TestClient, checkpoint, kill, last_as_reply, power_loss, set_peer, start, wait,
+  Checkpoint, TestClient, checkpoint, kill, power_loss, set_peer, start, wait,
 }
 import ./scenes {
-  Ends, Person, add_operator, established_tunnel, is_refused, log_in, news_for, refuse, report,
-  with_server,
+  Ends, Person, add_operator, distinct_emails_to, established_tunnel, is_refused, last_email_to,
+  log_in, news_for, refuse, report, with_server,
 }
 
 with scenarios
@@ -55,7 +55,7 @@ test "an alert that's refused for 15 minutes goes to the others, and so does its
     wait(7m)
     expect not team.is_refused()
     for name in ["bo", "admin"] { expect news_for(since, name) == ["ALERT"] }
-    alert = last_as_reply(since.outgoing_calls("MAIL bo@example.com"))
+    alert = last_email_to(since, "bo")
     expect alert.header("subject") == "ALERT: the ends of tunnel north disagree"
     expect alert.contains("relay is refusing the first recipients' copies")
     wait(9m)
@@ -94,7 +94,7 @@ test "an alert is shown as refused until the relay accepts a copy" {
     wait(10m)
     expect not team.is_refused()
     for name in ["ann", "bo", "admin"] { expect news_for(since, name) == ["ALERT"] }
-    expect not last_as_reply(since.outgoing_calls("MAIL ann@example.com")).contains("refusing")
+    expect not last_email_to(since, "ann").contains("refusing")
   })
 }
 
@@ -149,8 +149,7 @@ test "nothing is passed on after the disagreement, and a copy behind a refused e
     wait(11m)
     for name in ["bo", "admin"] {
       expect news_for(since, name) == ["ALERT"]
-      expect last_as_reply(since.outgoing_calls("MAIL {name}@example.com"))
-        .contains("disagreed since 2027-03-01 09:40")
+      expect last_email_to(since, name).contains("disagreed since 2027-03-01 09:40")
     }
   })
 }
@@ -207,13 +206,11 @@ fn refuse_bad_addresses(mailboxes: [Mailbox; 4]) {
   }
 }
 
-// Each disagreement has a generation of its own. A repeat with the same Message-ID doesn't count.
+// Each disagreement has a generation of its own.
 fn copies_sent(since: Checkpoint, who: Who, news: Str, generation: Int) -> Int {
-  calls = since.outgoing_calls("MAIL {who}@example.com").filter(call => {
-    call.header("subject").starts_with(news) and call.contains("generation {generation}\nEnd B")
+  distinct_emails_to(since, who.name).count(email => {
+    email.header("subject").starts_with(news) and email.contains("generation {generation}\nEnd B")
   })
-
-  Set.of(calls.map(call => copy call.header("message-id"))).size
 }
 
 fn check_that_somebody_is_told(mailboxes: [Mailbox; 4], steps: [Step]) {

@@ -1,6 +1,6 @@
 // What happens when the relay goes wrong at one step of SMTP. The grace period is a minute.
 import server/scenarios { wait }
-import ./fake_relay { Answer, FakeRelay, Quirk, Relay, Stage, news_for, with_relay }
+import ./fake_relay { Answer, FakeRelay, Quirk, Relay, Stage, accepted_for, with_relay }
 import ./scenes {
   Roster, add_operator, broken_tunnel, is_refused, log_in, only_ann_on_duty, report,
 }
@@ -32,7 +32,9 @@ test "a 530 before the recipient's address, or a refused login, is an outage" {
 
     Relay.set_quirks([])
     wait(2m)
-    expect news_for("ann") == ["ALERT"] and news_for("bo") == [] and news_for("admin") == []
+    expect accepted_for("ann") == ["ALERT"]
+      and accepted_for("bo") == []
+      and accepted_for("admin") == []
   })
 }
 
@@ -43,11 +45,11 @@ fn check_that_bo_is_not_held_up(stage: Stage, answer: Answer, tunnels: Int) {
   Relay.set_quirks([Quirk { stage, answer, name: "ann" }])
   for number in 0..tunnels { _ = broken_tunnel(admin, "{number}") }
   wait(2m)
-  expect news_for("bo").size == tunnels
+  expect accepted_for("bo").size == tunnels
   wait(3m)
   _ = broken_tunnel(admin, "another")
   wait(1m + 10s)
-  expect news_for("bo").size == tunnels + 1
+  expect accepted_for("bo").size == tunnels + 1
 }
 
 // Ann alone is on duty, and the relay treats only her emails in this way.
@@ -56,13 +58,13 @@ fn check_that_it_is_passed_on(stage: Stage, answer: Answer, deadline: Duration) 
   Relay.set_quirks([Quirk { stage, answer, name: "ann" }])
   north = broken_tunnel(admin, "north")
   wait(1m + 14m)
-  for name in ["ann", "bo", "admin"] { expect news_for(name) == [] }
+  for name in ["ann", "bo", "admin"] { expect accepted_for(name) == [] }
   wait(deadline - 14m)
-  for name in ["bo", "admin"] { expect news_for(name) == ["ALERT"] }
+  for name in ["bo", "admin"] { expect accepted_for(name) == ["ALERT"] }
   wait(5m)
   _ = report(north.b, "established", 1)
   wait(10s)
-  for name in ["bo", "admin"] { expect news_for(name) == ["ALERT", "RESOLVED"] }
+  for name in ["bo", "admin"] { expect accepted_for(name) == ["ALERT", "RESOLVED"] }
 }
 
 test "a 530 for Ann's address holds up none of Bo's 100 alerts" {
@@ -97,7 +99,7 @@ test "once the relay has the address, every code from 400 to 599 is a refusal" {
     Relay.set_quirks(codes.map(code => Quirk { stage, answer: :code(code), name: "op{code}" }))
     _ = broken_tunnel(admin, "north")
     for _ in 0..2 { wait(9m) }  // One long wait would move the clock in jumps, and skip tries.
-    expect news_for("admin") == ["ALERT"]
+    expect accepted_for("admin") == ["ALERT"]
   })
 }
 
@@ -140,9 +142,9 @@ test "a hundred alerts for a bad address are passed on as soon as one is" {
     Relay.set_quirks([Quirk { stage, answer, name: "ann" }])
     for number in 0..100 { _ = broken_tunnel(admin, "{number}") }
     wait(1m + 14m)
-    expect news_for("bo") == []
+    expect accepted_for("bo") == []
     wait(deadline - 14m)
-    expect news_for("bo").size == 100
+    expect accepted_for("bo").size == 100
   })
 }
 
@@ -154,9 +156,9 @@ test "an alert that's raised while the relay is hanging still has its own 15 min
     wait(6m)
     _ = broken_tunnel(admin, "later")
     wait(1m + 14m)
-    expect news_for("bo").size == 10
+    expect accepted_for("bo").size == 10
     wait(7m)
-    expect news_for("bo").size == 11
+    expect accepted_for("bo").size == 11
   })
 }
 
@@ -170,7 +172,7 @@ test "a dozen addresses that hang hold up nobody else" {
     for number in 1..=8 {
       _ = broken_tunnel(admin, "{number}")
       wait(1m + 10s)
-      expect news_for("ann").size == number
+      expect accepted_for("ann").size == number
     }
   })
 }

@@ -1,8 +1,8 @@
 // Helpers for the tests that run the real server on a simulated network, disk and clock.
 import json
 import server/scenarios {
-  Behavior, Checkpoint, Reply, TestClient, anonymous, as_user, mail_relay_address,
-  set_peer_behavior,
+  Behavior, Checkpoint, OutgoingCall, Reply, TestClient, anonymous, as_user, last_as_reply,
+  mail_relay_address, set_peer_behavior,
 }
 import ./main
 
@@ -108,8 +108,31 @@ pub fn refuse(name: Str, code: Int) {
   set_peer_behavior("smtp", behavior, optional: true)
 }
 
-// The first word of the subject of each email that this operator has been sent.
-pub fn news_for(since: Checkpoint, name: Str) -> List<Text> {
+// ## What an operator has been sent
+
+pub fn emails_to(since: Checkpoint, name: Str) -> List<OutgoingCall> {
   since.outgoing_calls("MAIL {name}@example.com")
-    .map(call => copy call.header("subject").cut(':').0)
+}
+
+pub fn last_email_to(since: Checkpoint, name: Str) -> Reply {
+  last_as_reply(emails_to(since, name))
+}
+
+// The first word of each email's subject.
+pub fn news_in(emails: [OutgoingCall]) -> List<Text> {
+  emails.map(email => copy email.header("subject").cut(':').0)
+}
+
+pub fn news_for(since: Checkpoint, name: Str) -> List<Text> { news_in(emails_to(since, name)) }
+
+// Their emails about one tunnel, without repeats. SMTP can't rule out a second copy, but that has
+// the same Message-ID, so mailboxes hide it. It counts if it comes after the tunnel's next email.
+pub fn distinct_emails_to(
+  since: Checkpoint,
+  name: Str,
+  tunnel: Str = "north",
+) -> List<OutgoingCall> {
+  var emails = emails_to(since, name).filter(email => email.header("subject").contains(tunnel))
+  emails.dedup_by(email => email.header("message-id"))
+  emails
 }

@@ -2,12 +2,11 @@
 import tasks
 import time
 import server/scenarios {
-  Checkpoint, TestClient, checkpoint, day, kill, last_as_reply, power_loss, set_disk_fault, start,
-  wait,
+  Checkpoint, TestClient, checkpoint, day, kill, power_loss, set_disk_fault, start, wait,
 }
 import ./scenes {
-  Ends, add_operator, add_tunnel, established_tunnel, heartbeat, log_in, news_for, report,
-  set_limit, with_grace_period,
+  Ends, add_operator, add_tunnel, established_tunnel, heartbeat, last_email_to, log_in, news_for,
+  report, set_limit, with_grace_period,
 }
 import ./watch { Side }
 import ./wording
@@ -64,7 +63,7 @@ fn Scene.are_both_silent_since(self, second: Int) -> Bool {
 
 fn Scene.news(self) -> List<Text> { news_for(@mail, "ann") }
 
-fn Scene.last_email(self) -> scenarios.Reply { last_as_reply(@mail.outgoing_calls("MAIL")) }
+fn Scene.last_email(self) -> scenarios.Reply { last_email_to(@mail, "ann") }
 
 test "an end that stops beating goes silent, which brings an alert unless it's back in time" {
   with_limit(scene => {

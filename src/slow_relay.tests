@@ -1,6 +1,6 @@
 // A relay that takes every email, but slowly. The grace period is a minute.
 import server/scenarios { wait }
-import ./fake_relay { FakeRelay, Quirk, Relay, Stage, news_for, with_relay }
+import ./fake_relay { FakeRelay, Quirk, Relay, Stage, accepted_for, with_relay }
 import ./scenes { Roster, broken_tunnel, is_refused, only_ann_on_duty, report }
 
 with scenarios, Relay = FakeRelay {}
@@ -19,13 +19,13 @@ fn check_that_ann_gets_each_email_once(quirks: List<Quirk>, minutes: Int) {
     expect not is_refused(admin, north)
   }
 
-  expect news_for("ann") == ["ALERT"]
+  expect accepted_for("ann") == ["ALERT"]
   wait(25m, jumps: 25)
   expect not is_refused(admin, north)
   _ = report(north.b, "established", 1)
   for _ in 0..minutes { wait(1m) }
-  expect news_for("ann") == ["ALERT", "RESOLVED"]
-  expect news_for("bo") == [] and news_for("admin") == []
+  expect accepted_for("ann") == ["ALERT", "RESOLVED"]
+  expect accepted_for("bo") == [] and accepted_for("admin") == []
 }
 
 test "a slow relay is given the alert once, and that's no refusal" {
@@ -76,6 +76,6 @@ test "an operator who is removed during a slow try isn't sent that email" {
     wait(1m + 5m)
     expect admin.delete("/operators/{ann.id}").status() == 204
     wait(10m)
-    expect news_for("ann") == [] and news_for("bo") == ["ALERT"]
+    expect accepted_for("ann") == [] and accepted_for("bo") == ["ALERT"]
   })
 }

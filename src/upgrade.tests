@@ -2,12 +2,12 @@
 import settings
 import server/rules
 import server/saved_state
-import server/scenarios {
-  checkpoint, last_as_reply, mail_relay_address, power_loss, set_peer, start, wait,
-}
+import server/scenarios { checkpoint, mail_relay_address, power_loss, set_peer, start, wait }
 import ./main as this_release
 import ./outbox
-import ./scenes { broken_tunnel, is_refused, news_for, only_ann_on_duty, refuse, report }
+import ./scenes {
+  broken_tunnel, is_refused, last_email_to, news_for, only_ann_on_duty, refuse, report,
+}
 import ./state { database }
 import ./watch { Grace }
 
@@ -51,7 +51,7 @@ test "a copy that an earlier release dropped is replaced as its operator comes o
     }
 
     expect news_for(since, "ann") == ["ALERT"] and not is_refused(roster.admin, north)
-    expect last_as_reply(since.outgoing_calls("MAIL ann@example.com")).contains("you came on duty")
+    expect last_email_to(since, "ann").contains("you came on duty")
     _ = report(north.b, "established", 1)
     wait(1s)
     expect news_for(since, "ann") == ["ALERT", "RESOLVED"]
