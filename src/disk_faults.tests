@@ -4,9 +4,7 @@ import server/scenarios {
   DiskFault, TestClient, anonymous, checkpoint, kill, main_host, program_is_running, set_disk_fault,
   start, stored_rows, wait,
 }
-import ./scenes {
-  broken_tunnel, established_tunnel, heartbeat, log_in, only_ann_on_duty, report, with_server,
-}
+import ./scenes { Scene, broken_tunnel, established_tunnel, heartbeat, log_in, report, with_server }
 
 with scenarios
 
@@ -29,9 +27,8 @@ fn is_warning(viewer: TestClient) -> Bool {
 
 test "the page and /healthz warn from when a report can't be saved until there's room" {
   with_server(() => {
-    roster = only_ann_on_duty()
-    (ann, north) = (roster.ann.client, established_tunnel(roster.admin, "north"))
-    for end in [north.a, north.b] { _ = report(end, "established", 7) }
+    scene = Scene.established(generation: 7)
+    (ann, north) = (scene.ann.client, scene.north)
     live = ann.stream("/board/events")
     expect live.read_for(2s).size == 1 and not is_warning(ann)
 

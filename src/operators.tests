@@ -1,8 +1,8 @@
 import tasks
 import server/scenarios { anonymous, checkpoint, kill, set_peer, start, wait }
 import ./scenes {
-  Person, add_operator, add_tunnel, established_tunnel, key_for, log_in, news_for, refuse, report,
-  with_server,
+  Person, add_operator, add_tunnel, established_tunnel, find_operator, key_for, log_in, news_for,
+  refuse, report, with_server,
 }
 
 with scenarios
@@ -80,18 +80,6 @@ fn start_with_admin(name: Str) {
 fn add_admin_named(name: Str) -> Person {
   start_with_admin(name)
   find_operator(name)
-}
-
-fn find_operator(name: Str) -> Person {
-  client = log_in(name)
-  list = client.get("/operators")
-  for at in 0..list.int_at("operators.size") {
-    if list.text_at("operators.{at}.email") == "{name}@example.com" {
-      return Person { id: list.text_at("operators.{at}.id"), client }
-    }
-  }
-
-  panic("whoever can log in is an operator")
 }
 
 fn Person.remove(self, other: Person) -> Int { @client.delete("/operators/{other.id}").status() }

@@ -1,23 +1,12 @@
 import tasks
 import server/scenarios { checkpoint, day, kill, move_clock, power_loss, set_peer, start, wait }
-import ./scenes {
-  Ends, Person, add_operator, distinct_emails_to, established_tunnel, last_email_to, log_in,
-  news_for, news_in, report, with_server,
-}
+import ./scenes { Scene, distinct_emails_to, last_email_to, news_for, news_in, report, with_server }
 
 with scenarios
 
-// Ann is on duty, and the tunnel's ends agree.
-fn set_up() -> (Person, Ends) {
-  admin = log_in("admin")
-  ann = add_operator(admin, "ann")
-  ann.set_duty(true)
-  (ann, established_tunnel(admin, "north"))
-}
-
 test "whoever is on duty gets one alert after the grace period, and one resolution" {
   with_server(() => {
-    (_, north) = set_up()
+    north = Scene.established().north
     since = checkpoint()
     _ = report(north.a, "closed", 5)
     wait(59s)
@@ -41,7 +30,7 @@ test "whoever is on duty gets one alert after the grace period, and one resoluti
 
 test "a slow rekey and a short disagreement send nothing" {
   with_server(() => {
-    (_, north) = set_up()
+    north = Scene.established().north
     since = checkpoint()
     for event in ["rekeyed", "draining", "established"] {
       for end in [north.a, north.b] {
@@ -60,7 +49,7 @@ test "a slow rekey and a short disagreement send nothing" {
 
 test "emails outlast a long outage and a power failure, and arrive in order" {
   with_server(() => {
-    (_, north) = set_up()
+    north = Scene.established().north
     since = checkpoint()
     set_peer("smtp", :down)
     for event in ["closed", "established", "closed", "established", "closed"] {
@@ -79,7 +68,7 @@ test "emails outlast a long outage and a power failure, and arrive in order" {
 
 test "once its disagreement has ended, an email refused for an hour holds up no other" {
   with_server(() => {
-    (_, north) = set_up()
+    north = Scene.established().north
     refused_for = each(30m, 2h)
     set_peer("smtp", :status(550))
     _ = report(north.a, "closed", 5)
@@ -96,7 +85,7 @@ test "once its disagreement has ended, an email refused for an hour holds up no 
 
 test "an alert survives a sending limit that follows a long outage" {
   with_server(() => {
-    (_, north) = set_up()
+    north = Scene.established().north
     set_peer("smtp", :down)
     _ = report(north.a, "closed", 5)
     wait(2h)
@@ -113,7 +102,7 @@ test "an alert survives a sending limit that follows a long outage" {
 test "however an email is refused, it holds up the tunnel's next one for about a day at most" {
   set_time_limit(5m)
   with_server(() => {
-    (ann, north) = set_up()
+    Scene { ann, north, .. } = Scene.established()
     code = each(451, 550, 554)
     set_peer("smtp", :status(code))
     _ = report(north.a, "closed", 5)
@@ -144,7 +133,7 @@ type Troubles = List<Trouble> where it.size <= 4
 test "well under an hour of refusals loses no email, whatever comes between" (troubles: Troubles) {
   set_time_limit(5m)
   with_server(() => {
-    (_, north) = set_up()
+    north = Scene.established().north
     set_peer("smtp", :down)
     _ = report(north.a, "closed", 5)
     wait(2m)
@@ -181,12 +170,11 @@ test "well under an hour of refusals loses no email, whatever comes between" (tr
 
 test "a removed operator isn't sent what was waiting for them" {
   with_server(() => {
-    (ann, north) = set_up()
+    Scene { admin, ann, north, .. } = Scene.established()
     since = checkpoint()
     set_peer("smtp", :down)
     _ = report(north.a, "closed", 5)
     wait(2m)
-    admin = log_in("admin")
     expect admin.delete("/operators/{ann.id}").status() == 204
     set_peer("smtp", :ok)
     expect admin.delete("/tunnels/{north.id}").status() == 204
@@ -197,12 +185,12 @@ test "a removed operator isn't sent what was waiting for them" {
 
 test "an alert that was waiting only for a removed operator goes to someone else" {
   with_server(() => {
-    (ann, north) = set_up()
+    Scene { admin, ann, north, .. } = Scene.established()
     since = checkpoint()
     set_peer("smtp", :down)
     _ = report(north.a, "closed", 5)
     wait(2m)
-    expect log_in("admin").delete("/operators/{ann.id}").status() == 204
+    expect admin.delete("/operators/{ann.id}").status() == 204
     set_peer("smtp", :ok)
     wait(5m)
     expect news_for(since, "admin") == ["ALERT"]
@@ -211,8 +199,7 @@ test "an alert that was waiting only for a removed operator goes to someone else
 
 test "a removal that races with the ends' agreeing brings both emails or neither" {
   with_server(() => {
-    (ann, north) = set_up()
-    admin = log_in("admin")
+    Scene { admin, ann, north, .. } = Scene.established()
     since = checkpoint()
     set_peer("smtp", :down)
     _ = report(north.a, "closed", 5)
@@ -232,7 +219,7 @@ test "a removal that races with the ends' agreeing brings both emails or neither
 test "whatever fails, an episode brings one alert and then one resolution" {
   set_time_limit(5m)
   with_server(() => {
-    (_, north) = set_up()
+    north = Scene.established().north
     since = checkpoint()
     _ = report(north.a, "closed", 5)
     wait(59s)

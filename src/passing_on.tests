@@ -1,37 +1,23 @@
 // What happens when the relay refuses an alert.
-import server/scenarios {
-  Checkpoint, TestClient, checkpoint, kill, power_loss, set_peer, start, wait,
-}
+import server/scenarios { Checkpoint, checkpoint, kill, power_loss, set_peer, start, wait }
 import ./scenes {
-  Ends, Person, add_operator, distinct_emails_to, established_tunnel, is_refused, last_email_to,
-  log_in, news_for, refuse, report, with_server,
+  Scene, add_operator, distinct_emails_to, established_tunnel, is_refused, last_email_to, log_in,
+  news_for, refuse, report, with_server,
 }
 
 with scenarios
 
-data Team { admin: TestClient, ann: Person, bo: Person, north: Ends }
-
-// Only Ann is on duty, and the tunnel's ends agree.
-fn set_up() -> Team {
-  admin = log_in("admin")
-  (ann, bo) = (add_operator(admin, "ann"), add_operator(admin, "bo"))
-  ann.set_duty(true)
-  Team { admin, ann, bo, north: established_tunnel(admin, "north") }
-}
-
 // Returns at minute 0, which is when the alert is raised.
-fn Team.disagree(self) -> Checkpoint {
+fn Scene.disagree(self) -> Checkpoint {
   since = checkpoint()
   _ = report(@north.a, "closed", 5)
   wait(1m)
   since
 }
 
-fn Team.agree(self) { _ = report(@north.a, "established", 5) }
+fn Scene.agree(self) { _ = report(@north.a, "established", 5) }
 
-fn Team.is_refused(self) -> Bool { is_refused(@admin, @north) }
-
-fn Team.wait_unrefused(self, minutes: Int) {
+fn Scene.wait_unrefused(self, minutes: Int) {
   for _ in 0..minutes {
     wait(1m)
     expect not @is_refused()
@@ -41,9 +27,9 @@ fn Team.wait_unrefused(self, minutes: Int) {
 test "an alert that's refused for 15 minutes goes to the others, and so does its resolution" {
   set_time_limit(5m)
   with_server(() => {
-    team = set_up()
+    scene = Scene.established()
     refuse("ann", each(550, 450, 554))
-    since = team.disagree()
+    since = scene.disagree()
     wait(10m)
     if each(false, true) {
       kill()
@@ -51,15 +37,15 @@ test "an alert that's refused for 15 minutes goes to the others, and so does its
     }
 
     wait(4m)
-    expect since.outgoing_calls("MAIL").is_empty() and not team.is_refused()
+    expect since.outgoing_calls("MAIL").is_empty() and not scene.is_refused()
     wait(7m)
-    expect not team.is_refused()
+    expect not scene.is_refused()
     for name in ["bo", "admin"] { expect news_for(since, name) == ["ALERT"] }
     alert = last_email_to(since, "bo")
     expect alert.header("subject") == "ALERT: the ends of tunnel north disagree"
     expect alert.contains("relay is refusing the first recipients' copies")
     wait(9m)
-    team.agree()
+    scene.agree()
     wait(1m)
     for name in ["bo", "admin"] { expect news_for(since, name) == ["ALERT", "RESOLVED"] }
   })
@@ -67,32 +53,32 @@ test "an alert that's refused for 15 minutes goes to the others, and so does its
 
 test "an alert that one recipient has had never fails, even if they're then removed" {
   with_server(() => {
-    team = set_up()
-    team.bo.set_duty(true)
+    scene = Scene.established()
+    scene.bo.set_duty(true)
     refuse("ann", 550)
-    since = team.disagree()
+    since = scene.disagree()
     wait(2s)
     expect news_for(since, "bo") == ["ALERT"]
     if each(false, true) {
-      expect team.admin.delete("/operators/{team.bo.id}").status() == 204
+      expect scene.admin.delete("/operators/{scene.bo.id}").status() == 204
     }
 
-    team.wait_unrefused(minutes: 120)
+    scene.wait_unrefused(minutes: 120)
     expect news_for(since, "admin") == []
   })
 }
 
 test "an alert is shown as refused until the relay accepts a copy" {
   with_server(() => {
-    team = set_up()
+    scene = Scene.established()
     set_peer("smtp", :status(451))
-    since = team.disagree()
+    since = scene.disagree()
     wait(25m)
-    expect team.is_refused() and team.admin.get("/board").contains("3 emails waiting")
+    expect scene.is_refused() and scene.admin.get("/board").contains("3 emails waiting")
     wait(15m)
     set_peer("smtp", :ok)
     wait(10m)
-    expect not team.is_refused()
+    expect not scene.is_refused()
     for name in ["ann", "bo", "admin"] { expect news_for(since, name) == ["ALERT"] }
     expect not last_email_to(since, "ann").contains("refusing")
   })
@@ -100,12 +86,12 @@ test "an alert is shown as refused until the relay accepts a copy" {
 
 test "an outage isn't a refusal" {
   with_server(() => {
-    team = set_up()
+    scene = Scene.established()
     set_peer("smtp", :down)
-    since = team.disagree()
-    team.wait_unrefused(minutes: 120)
+    since = scene.disagree()
+    scene.wait_unrefused(minutes: 120)
     set_peer("smtp", :ok)
-    team.wait_unrefused(minutes: 20)
+    scene.wait_unrefused(minutes: 20)
     expect news_for(since, "ann") == ["ALERT"] and since.outgoing_calls("MAIL").size == 1
   })
 }
@@ -137,13 +123,13 @@ test "an alert with nobody to go to is shown as refused, and goes to the next op
 
 test "nothing is passed on after the disagreement, and a copy behind a refused email is refused" {
   with_server(() => {
-    team = set_up()
+    scene = Scene.established()
     refuse("ann", 554)
-    since = team.disagree()
+    since = scene.disagree()
     wait(5m)
-    team.agree()
+    scene.agree()
     wait(34m)
-    _ = team.disagree()
+    _ = scene.disagree()
     wait(14m)  // The refusals before minute 40 weren't of this alert.
     expect since.outgoing_calls("MAIL").is_empty()
     wait(11m)
@@ -156,12 +142,12 @@ test "nothing is passed on after the disagreement, and a copy behind a refused e
 
 test "the time behind a refused email still counts once that email is dropped" {
   with_server(() => {
-    team = set_up()
+    scene = Scene.established()
     refuse("ann", 550)
-    _ = team.disagree()
-    team.agree()
+    _ = scene.disagree()
+    scene.agree()
     wait(49m)
-    since = team.disagree()
+    since = scene.disagree()
     wait(17m)
     expect since.was_logged("dropped an email") and news_for(since, "bo") == ["ALERT"]
   })
@@ -215,37 +201,37 @@ fn copies_sent(since: Checkpoint, who: Who, news: Str, generation: Int) -> Int {
 
 fn check_that_somebody_is_told(mailboxes: [Mailbox; 4], steps: [Step]) {
   with_server(() => {
-    team = set_up()
+    scene = Scene.established()
     refuse_bad_addresses(mailboxes)
-    since = team.disagree()
+    since = scene.disagree()
     var operators: List<Who> = [:admin, :ann, :bo], generation = 5
     for step in steps {
       match step.happening {
         :nothing => {}
-        :ann_goes_off_duty => if operators.has(:ann) { team.ann.set_duty(false) }
-        :bo_goes_on_duty => if operators.has(:bo) { team.bo.set_duty(true) }
+        :ann_goes_off_duty => if operators.has(:ann) { scene.ann.set_duty(false) }
+        :bo_goes_on_duty => if operators.has(:bo) { scene.bo.set_duty(true) }
         :ann_comes_back => if operators.has(:ann) {
-          for on_duty in [false, true] { team.ann.set_duty(on_duty) }
+          for on_duty in [false, true] { scene.ann.set_duty(on_duty) }
         }
         :ann_leaves | :bo_leaves => {
           (who, id) = if step.happening is :ann_leaves {
-            (Who.ann, team.ann.id)
+            (Who.ann, scene.ann.id)
           } else {
-            (Who.bo, team.bo.id)
+            (Who.bo, scene.bo.id)
           }
 
-          _ = team.admin.delete("/operators/{id}")
+          _ = scene.admin.delete("/operators/{id}")
           operators.retain(it => it != who)
         }
         :cy_joins => if not operators.has(:cy) {
-          _ = add_operator(team.admin, "cy")
+          _ = add_operator(scene.admin, "cy")
           operators.push(:cy)
         }
         :disagree_anew => {
-          _ = report(team.north.a, "established", generation)
+          _ = report(scene.north.a, "established", generation)
           generation += 1
-          _ = report(team.north.b, "established", generation)
-          _ = report(team.north.a, "closed", generation)
+          _ = report(scene.north.b, "established", generation)
+          _ = report(scene.north.a, "closed", generation)
         }
         :outage => set_peer("smtp", :down, optional: true)
         :lose_power => {
@@ -263,7 +249,7 @@ fn check_that_somebody_is_told(mailboxes: [Mailbox; 4], steps: [Step]) {
     is_told = Who.all.any(who => copies_sent(since, who, "ALERT", generation) > 0)
     expect is_told or reachable.is_empty()
 
-    _ = report(team.north.a, "established", generation)
+    _ = report(scene.north.a, "established", generation)
     wait(2m)
     for who in reachable {
       for episode in 5..=generation {
@@ -285,13 +271,13 @@ test "if anyone can be reached, somebody is told, and nobody twice or without th
 test "whatever fails as an alert is passed on, the others get it once, and then its resolution" {
   set_time_limit(5m)
   with_server(() => {
-    team = set_up()
+    scene = Scene.established()
     refuse("ann", 550)
-    since = team.disagree()
+    since = scene.disagree()
     wait(14m + 50s, jumps: 15)
     simulate(() => wait(80s))
     wait(10m, jumps: 20)
-    team.agree()
+    scene.agree()
     wait(2m)
     for who in [Who.bo, Who.admin] {
       for news in ["ALERT", "RESOLVED"] { expect copies_sent(since, who, news, 5) == 1 }

@@ -1,9 +1,7 @@
 // What happens when the relay goes wrong at one step of SMTP. The grace period is a minute.
 import server/scenarios { wait }
 import ./fake_relay { Answer, FakeRelay, Quirk, Relay, Stage, accepted_for, with_relay }
-import ./scenes {
-  Roster, add_operator, broken_tunnel, is_refused, log_in, only_ann_on_duty, report,
-}
+import ./scenes { Scene, add_operator, broken_tunnel, log_in, report }
 
 with scenarios, Relay = FakeRelay {}
 
@@ -18,16 +16,15 @@ test "a 530 before the recipient's address, or a refused login, is an outage" {
   )
 
   with_relay(pipelines: each(false, true), () => {
-    admin = only_ann_on_duty().admin
+    scene = Scene.broken()
 
     // A relay that wants a login says so again for each command that was sent with the first.
     later = [Stage.recipient, Stage.data].map(it => Quirk { stage: it, answer: :code(530) })
     Relay.set_quirks(later + [Quirk { stage, answer: :code(code) }])
-    north = broken_tunnel(admin, "north")
     wait(1m)
     for _ in 0..6 {
       wait(5m)
-      expect not is_refused(admin, north)
+      expect not scene.is_refused()
     }
 
     Relay.set_quirks([])
@@ -40,7 +37,7 @@ test "a 530 before the recipient's address, or a refused login, is an outage" {
 
 // Ann and Bo are on duty, and the relay treats only her emails in this way.
 fn check_that_bo_is_not_held_up(stage: Stage, answer: Answer, tunnels: Int) {
-  Roster { admin, bo, .. } = only_ann_on_duty()
+  Scene { admin, bo, .. } = Scene.established()
   bo.set_duty(true)
   Relay.set_quirks([Quirk { stage, answer, name: "ann" }])
   for number in 0..tunnels { _ = broken_tunnel(admin, "{number}") }
@@ -54,15 +51,14 @@ fn check_that_bo_is_not_held_up(stage: Stage, answer: Answer, tunnels: Int) {
 
 // Ann alone is on duty, and the relay treats only her emails in this way.
 fn check_that_it_is_passed_on(stage: Stage, answer: Answer, deadline: Duration) {
-  admin = only_ann_on_duty().admin
+  scene = Scene.broken()
   Relay.set_quirks([Quirk { stage, answer, name: "ann" }])
-  north = broken_tunnel(admin, "north")
   wait(1m + 14m)
   for name in ["ann", "bo", "admin"] { expect accepted_for(name) == [] }
   wait(deadline - 14m)
   for name in ["bo", "admin"] { expect accepted_for(name) == ["ALERT"] }
   wait(5m)
-  _ = report(north.b, "established", 1)
+  _ = report(scene.north.b, "established", 1)
   wait(10s)
   for name in ["bo", "admin"] { expect accepted_for(name) == ["ALERT", "RESOLVED"] }
 }
@@ -138,7 +134,7 @@ test "a hundred alerts for a bad address are passed on as soon as one is" {
     (Stage.final_dot, Answer.hang, 45m),
   )
   with_relay(() => {
-    admin = only_ann_on_duty().admin
+    admin = Scene.established().admin
     Relay.set_quirks([Quirk { stage, answer, name: "ann" }])
     for number in 0..100 { _ = broken_tunnel(admin, "{number}") }
     wait(1m + 14m)
@@ -150,7 +146,7 @@ test "a hundred alerts for a bad address are passed on as soon as one is" {
 
 test "an alert that's raised while the relay is hanging still has its own 15 minutes" {
   with_relay(() => {
-    admin = only_ann_on_duty().admin
+    admin = Scene.established().admin
     Relay.set_quirks([Quirk { stage: :recipient, answer: :hang, name: "ann" }])
     for number in 0..10 { _ = broken_tunnel(admin, "{number}") }
     wait(6m)
@@ -165,7 +161,7 @@ test "an alert that's raised while the relay is hanging still has its own 15 min
 test "a dozen addresses that hang hold up nobody else" {
   stage = each(personal_stages)
   with_relay(() => {
-    admin = only_ann_on_duty().admin
+    admin = Scene.established().admin
     names = List.filled_by(12, number => "op{number}")
     for name in names { add_operator(admin, name).set_duty(true) }
     Relay.set_quirks(names.map(name => Quirk { stage, answer: :hang, name }))

@@ -1,8 +1,8 @@
 // Helpers for the tests that run the real server on a simulated network, disk and clock.
 import json
 import server/scenarios {
-  Behavior, Checkpoint, OutgoingCall, Reply, TestClient, anonymous, as_user, last_as_reply,
-  mail_relay_address, set_peer_behavior,
+  Behavior, Checkpoint, OutgoingCall, Reply, TestClient, anonymous, as_user, checkpoint,
+  last_as_reply, mail_relay_address, set_peer_behavior, wait,
 }
 import ./main
 
@@ -36,18 +36,22 @@ pub fn add_operator(admin: TestClient, name: Str) -> Person {
   Person { id, client: log_in(name) }
 }
 
+// Logs in an operator who has already been added.
+pub fn find_operator(name: Str) -> Person {
+  client = log_in(name)
+  list = client.get("/operators")
+  for at in 0..list.int_at("operators.size") {
+    if list.text_at("operators.{at}.email") == "{name}@example.com" {
+      return Person { id: list.text_at("operators.{at}.id"), client }
+    }
+  }
+
+  panic("whoever can log in is an operator")
+}
+
 pub fn Person.set_duty(self, on_duty: Bool) {
   body = json.object().put("on_duty", on_duty).finish()
   expect @client.put("/operators/{@id}/duty", body).status() == 200
-}
-
-pub data Roster { admin: TestClient, ann: Person, bo: Person }
-
-pub fn only_ann_on_duty() -> Roster {
-  admin = log_in("admin")
-  (ann, bo) = (add_operator(admin, "ann"), add_operator(admin, "bo"))
-  ann.set_duty(true)
-  Roster { admin, ann, bo }
 }
 
 // Adds a tunnel from Oslo to Bergen, and returns its id.
@@ -72,20 +76,27 @@ pub fn heartbeat(end: TestClient, event: Str, generation: Int) -> Reply {
 
 pub data Ends { id: Text, a: TestClient, b: TestClient }
 
-// Adds a tunnel whose ends are both established on generation 5.
-pub fn established_tunnel(admin: TestClient, name: Str) -> Ends {
+// Adds a tunnel whose ends have keys, and haven't reported.
+fn keyed_tunnel(admin: TestClient, name: Str) -> Ends {
   id = add_tunnel(admin, name)
-  (a, b) = (key_for(admin, id, "a"), key_for(admin, id, "b"))
-  for end in [a, b] { expect report(end, "established", 5).status() == 200 }
-  Ends { id, a, b }
+  Ends { id, a: key_for(admin, id, "a"), b: key_for(admin, id, "b") }
+}
+
+// Adds a tunnel whose ends are both established.
+pub fn established_tunnel(admin: TestClient, name: Str, generation: Int = 5) -> Ends {
+  ends = keyed_tunnel(admin, name)
+  for end in [ends.a, ends.b] {
+    expect report(end, "established", generation).status() == 200
+  }
+
+  ends
 }
 
 // Adds a tunnel whose end a is established on generation 1, and whose end b hasn't reported.
 pub fn broken_tunnel(admin: TestClient, name: Str) -> Ends {
-  id = add_tunnel(admin, name)
-  (a, b) = (key_for(admin, id, "a"), key_for(admin, id, "b"))
-  expect report(a, "established", 1).status() == 200
-  Ends { id, a, b }
+  ends = keyed_tunnel(admin, name)
+  expect report(ends.a, "established", 1).status() == 200
+  ends
 }
 
 // The page and both routes have to say the same.
@@ -136,3 +147,42 @@ pub fn distinct_emails_to(
   emails.dedup_by(email => email.header("message-id"))
   emails
 }
+
+// ## The usual start
+
+// Ann is on duty, Bo and the admin aren't, and there's one tunnel. The methods count time from
+// `began`, and emails from `mail`.
+pub data Scene {
+  admin: TestClient,
+  ann: Person,
+  bo: Person,
+  north: Ends,
+  began: Moment,
+  mail: Checkpoint,
+}
+
+fn Scene.with_tunnel(add_north: fn(TestClient) -> Ends) -> Scene {
+  admin = log_in("admin")
+  (ann, bo) = (add_operator(admin, "ann"), add_operator(admin, "bo"))
+  ann.set_duty(true)
+  north = add_north(admin)
+  Scene { admin, ann, bo, north, began: Clock.now(), mail: checkpoint() }
+}
+
+// North's ends agree.
+pub fn Scene.established(generation: Int = 5) -> Scene {
+  Scene.with_tunnel(admin => established_tunnel(admin, "north", generation))
+}
+
+// North has just begun to disagree, as `broken_tunnel` has it.
+pub fn Scene.broken() -> Scene { Scene.with_tunnel(admin => broken_tunnel(admin, "north")) }
+
+pub fn Scene.from_now(self) -> Scene { Scene { ..self, began: Clock.now(), mail: checkpoint() } }
+
+pub fn Scene.until(self, second: Int) { wait(max(@began + 1s * second - Clock.now(), 0s)) }
+
+pub fn Scene.news(self, name: Str) -> List<Text> { news_for(@mail, name) }
+
+pub fn Scene.last_email(self, name: Str) -> Reply { last_email_to(@mail, name) }
+
+pub fn Scene.is_refused(self) -> Bool { is_refused(@admin, @north) }

@@ -2,29 +2,22 @@
 import tasks
 import time
 import server/scenarios {
-  Checkpoint, TestClient, checkpoint, day, kill, power_loss, set_disk_fault, start, wait,
+  TestClient, checkpoint, day, kill, power_loss, set_disk_fault, start, wait,
 }
 import ./scenes {
-  Ends, add_operator, add_tunnel, established_tunnel, heartbeat, last_email_to, log_in, news_for,
-  report, set_limit, with_grace_period,
+  Scene, add_tunnel, established_tunnel, heartbeat, log_in, report, set_limit, with_grace_period,
 }
 import ./watch { Side }
 import ./wording
 
 with scenarios
 
-data Scene { admin: TestClient, north: Ends, began: Moment, mail: Checkpoint }
-
-// The grace period is 100, Ann alone is on duty, both ends are established on 7, and the limit
-// is 60.
+// The grace period is 100, both ends are established on 7, and the limit is 60.
 fn with_limit(run: fn(Scene)) {
   with_grace_period(100s, () => {
-    admin = log_in("admin")
-    add_operator(admin, "ann").set_duty(true)
-    north = established_tunnel(admin, "north")
-    for end in [north.a, north.b] { _ = report(end, "established", 7) }
-    expect set_limit(admin, north.id, 60).status() == 200
-    run(Scene { admin, north, began: Clock.now(), mail: checkpoint() })
+    scene = Scene.established(generation: 7)
+    expect set_limit(scene.admin, scene.north.id, 60).status() == 200
+    run(scene.from_now())
   })
 }
 
@@ -36,15 +29,15 @@ fn Scene.beat(self, side: Side, event: Str = "established", generation: Int = 7)
   expect heartbeat(@end(side), event, generation).json_at("current") == "true"
 }
 
-// Waits until that second. Those that are `beating` send a heartbeat at each multiple of 20.
-fn Scene.until(self, second: Int, beating: [Side] = []) {
+// Waits until that second, while these ends send a heartbeat at each multiple of 20.
+fn Scene.beat_until(self, second: Int, beating: [Side]) {
   for at in (Clock.now() - @began).seconds() + 1..=second {
-    if at % 20 != 0 or beating.is_empty() { continue }
-    wait(@began + 1s * at - Clock.now())
+    if at % 20 != 0 { continue }
+    @until(at)
     for side in beating { @beat(side) }
   }
 
-  wait(max(@began + 1s * second - Clock.now(), 0s))
+  @until(second)
 }
 
 fn Scene.time_at(self, path: Str) -> Moment {
@@ -61,42 +54,39 @@ fn Scene.are_both_silent_since(self, second: Int) -> Bool {
   Side.all.all(side => @second_at("{side}.silent_since") == second)
 }
 
-fn Scene.news(self) -> List<Text> { news_for(@mail, "ann") }
-
-fn Scene.last_email(self) -> scenarios.Reply { last_email_to(@mail, "ann") }
-
 test "an end that stops beating goes silent, which brings an alert unless it's back in time" {
   with_limit(scene => {
-    scene.until(20, beating: [:a, :b])
-    scene.until(79, beating: [:a])
+    scene.beat_until(20, [:a, :b])
+    scene.beat_until(79, [:a])
     expect scene.is_null("disagreement")
-    scene.until(81, beating: [:a])
+    scene.beat_until(81, [:a])
     expect scene.second_at("b.silent_since") == 80 and scene.is_null("a.silent_since")
     expect scene.time_at("disagreement.since") == scene.time_at("b.silent_since")
     since = wording.when(scene.time_at("b.silent_since"))
     status = "established on generation 7, silent since {since}"
     expect scene.admin.get("/board").contains("<b>Bergen</b> {status}</td>")
 
-    scene.until(170, beating: [:a])
+    scene.beat_until(170, [:a])
     if each(true, false) {
       scene.beat(:b)
-      scene.until(400, beating: [:a, :b])
-      expect scene.news() == [] and scene.is_null("disagreement")
+      scene.beat_until(400, [:a, :b])
+      expect scene.news("ann") == [] and scene.is_null("disagreement")
       return
     }
 
-    scene.until(179, beating: [:a])
-    expect scene.news() == []
-    scene.until(181, beating: [:a])
-    expect scene.news() == ["ALERT"]
-    expect scene.last_email()
+    scene.beat_until(179, [:a])
+    expect scene.news("ann") == []
+    scene.beat_until(181, [:a])
+    expect scene.news("ann") == ["ALERT"]
+    expect scene.last_email("ann")
       .contains("(Oslo): established on generation 7\nEnd B (Bergen): {status}")
 
-    scene.until(200, beating: [:a])
+    scene.beat_until(200, [:a])
     scene.beat(:b)
-    scene.until(400, beating: [:a, :b])
-    expect scene.news() == ["ALERT", "RESOLVED"] and scene.is_null("b.silent_since")
-    expect not scene.last_email().contains("admin") and not scene.last_email().contains("silent")
+    scene.beat_until(400, [:a, :b])
+    expect scene.news("ann") == ["ALERT", "RESOLVED"] and scene.is_null("b.silent_since")
+    expect not scene.last_email("ann").contains("admin")
+      and not scene.last_email("ann").contains("silent")
   })
 }
 
@@ -119,16 +109,16 @@ test "only a different limit starts the clocks again, and only taking it off end
     expect scene.are_both_silent_since(60)
     _ = set_limit(scene.admin, scene.north.id, 600)
     scene.until(159)
-    expect scene.are_both_silent_since(60) and scene.news() == []
+    expect scene.are_both_silent_since(60) and scene.news("ann") == []
     scene.until(161)
-    expect scene.news() == ["ALERT"]
+    expect scene.news("ann") == ["ALERT"]
 
     scene.until(200)
     reply = scene.admin.delete("/tunnels/{scene.north.id}/silence_limit")
     expect reply.json_at("a.silent_since") == "null" and reply.json_at("disagreement") == "null"
     scene.until(2_000)
-    expect scene.news() == ["ALERT", "RESOLVED"] and scene.is_null("disagreement")
-    email = scene.last_email()
+    expect scene.news("ann") == ["ALERT", "RESOLVED"] and scene.is_null("disagreement")
+    email = scene.last_email("ann")
     expect email.header("subject") == "RESOLVED: the ends of tunnel north agree again"
     expect email.contains("an admin's change ended it")
   })
@@ -148,23 +138,23 @@ test "a shorter limit counts from when it's set" {
 test "a disagreement lasts until neither end is silent and the reports agree" {
   with_limit(scene => {
     scene.until(159)
-    expect scene.are_both_silent_since(60) and scene.news() == []
+    expect scene.are_both_silent_since(60) and scene.news("ann") == []
     scene.until(170)
-    expect scene.news() == ["ALERT"]
+    expect scene.news("ann") == ["ALERT"]
     scene.beat(:a)
     scene.until(180)
     _ = report(scene.north.b, "closed", 7)
     scene.until(190)
     expect scene.is_null("a.silent_since") and scene.is_null("b.silent_since")
-    expect scene.second_at("disagreement.since") == 60 and scene.news() == ["ALERT"]
+    expect scene.second_at("disagreement.since") == 60 and scene.news("ann") == ["ALERT"]
 
     _ = report(scene.north.a, "closed", 7)
     scene.until(239)
-    expect scene.news() == ["ALERT", "RESOLVED"] and scene.is_null("disagreement")
+    expect scene.news("ann") == ["ALERT", "RESOLVED"] and scene.is_null("disagreement")
     scene.until(341)
     expect scene.second_at("b.silent_since") == 240 and scene.second_at("a.silent_since") == 250
     expect scene.second_at("disagreement.since") == 240
-    expect scene.news() == ["ALERT", "RESOLVED", "ALERT"]
+    expect scene.news("ann") == ["ALERT", "RESOLVED", "ALERT"]
   })
 }
 
@@ -173,14 +163,14 @@ test "neither a heartbeat that isn't current nor a retried report is heard" {
     first = scene.north.a.with_header("idempotency-key", "first")
     _ = report(first, "established", 7)
     for second in [20, 40] {
-      scene.until(second, beating: [:b])
+      scene.beat_until(second, [:b])
       for (event, generation) in [("established", 8), ("established", 6), ("closed", 7)] {
         expect heartbeat(scene.north.a, event, generation).json_at("current") == "false"
       }
     }
 
     expect report(first, "established", 7).status() == 200
-    scene.until(61, beating: [:b])
+    scene.beat_until(61, [:b])
     expect scene.second_at("a.silent_since") == 60 and scene.is_null("b.silent_since")
     expect scene.admin.get("/tunnels/{scene.north.id}").json_at("a.report")
       == `{"event":"established","generation":7}`
@@ -213,9 +203,9 @@ test "the server's downtime isn't silence, and a restart doesn't end one" {
     start([])
     expect scene.are_both_silent_since(1_060)
     scene.until(1_159)
-    expect scene.news() == []
+    expect scene.news("ann") == []
     scene.until(1_161)
-    expect scene.news() == ["ALERT"]
+    expect scene.news("ann") == ["ALERT"]
     scene.until(5_000)
     expect scene.are_both_silent_since(1_060) and scene.mail.outgoing_calls("MAIL").size == 1
   })
@@ -226,8 +216,9 @@ test "an end that has never reported goes silent too, and a removed tunnel's doe
     _ = set_limit(scene.admin, add_tunnel(scene.admin, "south"), 60)
     expect scene.admin.delete("/tunnels/{scene.north.id}").status() == 204
     scene.until(161)
-    expect scene.news() == ["ALERT"] and not scene.mail.was_logged("panic")
-    expect scene.last_email().contains("End A (Oslo): has not reported, silent since 2027-03-01")
+    expect scene.news("ann") == ["ALERT"] and not scene.mail.was_logged("panic")
+    expect scene.last_email("ann")
+      .contains("End A (Oslo): has not reported, silent since 2027-03-01")
   })
 }
 
@@ -235,7 +226,7 @@ test "a heartbeat refreshes the page only if it ends a silence" {
   with_limit(scene => {
     live = scene.admin.stream("/board/events")
     expect live.read_for(1s).size == 1
-    scene.until(58, beating: [:a])
+    scene.beat_until(58, [:a])
     expect live.read_for(1s).is_empty()
     expect live.read_for(2s).size == 1
 
@@ -257,17 +248,17 @@ test "while the disk is full, a silence still shows, and an end that beats isn't
       set_disk_fault(:full)
     }
 
-    scene.until(400, beating: [:a])
+    scene.beat_until(400, [:a])
     expect scene.second_at("b.silent_since") == 60 and scene.is_null("a.silent_since")
     expect scene.admin.get("/tunnels").json_at("tunnels.0.disagreement") != "null"
     for path in ["/", "/board"] { expect scene.admin.get(path).body.count("silent since") == 1 }
 
     set_disk_fault(:ok)
-    scene.until(499, beating: [:a])
-    expect scene.news() == []
-    scene.until(600, beating: [:a])
+    scene.beat_until(499, [:a])
+    expect scene.news("ann") == []
+    scene.beat_until(600, [:a])
     expect scene.second_at("disagreement.since") == 60 and scene.is_null("a.silent_since")
-    expect scene.news() == ["ALERT"]
+    expect scene.news("ann") == ["ALERT"]
   })
 }
 
@@ -279,7 +270,7 @@ test "a jump of the server's clock brings no email for ends that go on beating" 
       for side in Side.all { scene.beat(side) }
     }
 
-    expect scene.is_null("disagreement") and scene.news() == []
+    expect scene.is_null("disagreement") and scene.news("ann") == []
   })
 }
 
@@ -290,9 +281,9 @@ test "heartbeats that race with the timer and an admin leave just the other end 
       if i == 0 { _ = scene.reset(:b) } else { scene.beat(:a) }
     }))
 
-    scene.until(400, beating: [:a])
+    scene.beat_until(400, [:a])
     expect scene.is_null("a.silent_since") and scene.second_at("b.silent_since") == 60
-    expect scene.news() == ["ALERT"]
+    expect scene.news("ann") == ["ALERT"]
   })
 }
 
@@ -304,7 +295,7 @@ test "whatever fails as the ends go silent, there's one alert and one resolution
     wait(10m, jumps: 20)
     for side in Side.all { scene.beat(side) }
     wait(30s)
-    expect scene.news() == ["ALERT", "RESOLVED"]
+    expect scene.news("ann") == ["ALERT", "RESOLVED"]
   })
 }
 
@@ -320,7 +311,7 @@ test "ends that reboot and count from 1 go silent, and are heard again once they
   with_limit(scene => {
     for second in 10..=170 by 20 {
       scene.until(second)
-      expect scene.news().size == if second < 160 { 0 } else { 1 }
+      expect scene.news("ann").size == if second < 160 { 0 } else { 1 }
       for side in Side.all {
         expect heartbeat(scene.end(side), "established", 1).json_at("current") == "false"
         expect report(scene.end(side), "established", 1).json_at("applied") == "false"
@@ -330,13 +321,14 @@ test "ends that reboot and count from 1 go silent, and are heard again once they
     scene.until(175)
     for side in Side.all { _ = scene.reset(side) }
     scene.until(190)
-    expect scene.are_both_silent_since(60) and scene.news() == ["ALERT"]
+    expect scene.are_both_silent_since(60) and scene.news("ann") == ["ALERT"]
     for side in Side.all {
       expect report(scene.end(side), "established", 1).json_at("applied") == "true"
     }
 
     scene.until(200)
-    expect scene.news() == ["ALERT", "RESOLVED"] and not scene.last_email().contains("admin")
+    expect scene.news("ann") == ["ALERT", "RESOLVED"]
+      and not scene.last_email("ann").contains("admin")
   })
 }
 
@@ -350,7 +342,7 @@ test "a reset opens a disagreement, which the end's next report ends" {
     scene.until(20)
     _ = report(scene.north.a, "established", 7)
     scene.until(400)
-    expect scene.is_null("disagreement") and scene.news() == []
+    expect scene.is_null("disagreement") and scene.news("ann") == []
   })
 }
 
@@ -375,10 +367,10 @@ test "a reset that ends a disagreement is news only after the grace period" {
     expect scene.reset(:b).json_at("disagreement") == "null"
     scene.until(300)
     if second < 100 {
-      expect scene.news() == []
+      expect scene.news("ann") == []
     } else {
-      expect scene.news() == ["ALERT", "RESOLVED"]
-      email = scene.last_email()
+      expect scene.news("ann") == ["ALERT", "RESOLVED"]
+      email = scene.last_email("ann")
       expect email.header("subject") == "RESOLVED: the ends of tunnel north agree again"
       expect email.contains("an admin's change ended it")
     }

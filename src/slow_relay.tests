@@ -1,7 +1,7 @@
 // A relay that takes every email, but slowly. The grace period is a minute.
 import server/scenarios { wait }
 import ./fake_relay { FakeRelay, Quirk, Relay, Stage, accepted_for, with_relay }
-import ./scenes { Roster, broken_tunnel, is_refused, only_ann_on_duty, report }
+import ./scenes { Scene, report }
 
 with scenarios, Relay = FakeRelay {}
 
@@ -10,19 +10,18 @@ fn delays(stages: [Stage], delay: Duration) -> List<Quirk> {
 }
 
 fn check_that_ann_gets_each_email_once(quirks: List<Quirk>, minutes: Int) {
-  admin = only_ann_on_duty().admin
+  scene = Scene.broken()
   Relay.set_quirks(quirks)
-  north = broken_tunnel(admin, "north")
   wait(1m)
   for _ in 0..minutes {
     wait(1m)
-    expect not is_refused(admin, north)
+    expect not scene.is_refused()
   }
 
   expect accepted_for("ann") == ["ALERT"]
   wait(25m, jumps: 25)
-  expect not is_refused(admin, north)
-  _ = report(north.b, "established", 1)
+  expect not scene.is_refused()
+  _ = report(scene.north.b, "established", 1)
   for _ in 0..minutes { wait(1m) }
   expect accepted_for("ann") == ["ALERT", "RESOLVED"]
   expect accepted_for("bo") == [] and accepted_for("admin") == []
@@ -70,9 +69,8 @@ test "so does the slowest such relay" {
 
 test "an operator who is removed during a slow try isn't sent that email" {
   with_relay(() => {
-    Roster { admin, ann, .. } = only_ann_on_duty()
+    Scene { admin, ann, .. } = Scene.broken()
     Relay.set_quirks(delays(Stage.all, 1m))
-    _ = broken_tunnel(admin, "north")
     wait(1m + 5m)
     expect admin.delete("/operators/{ann.id}").status() == 204
     wait(10m)

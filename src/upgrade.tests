@@ -2,12 +2,10 @@
 import settings
 import server/rules
 import server/saved_state
-import server/scenarios { checkpoint, mail_relay_address, power_loss, set_peer, start, wait }
+import server/scenarios { mail_relay_address, power_loss, set_peer, start, wait }
 import ./main as this_release
 import ./outbox
-import ./scenes {
-  broken_tunnel, is_refused, last_email_to, news_for, only_ann_on_duty, refuse, report,
-}
+import ./scenes { Scene, refuse, report }
 import ./state { database }
 import ./watch { Grace }
 
@@ -35,25 +33,24 @@ fn main() -> u8 {
 test "a copy that an earlier release dropped is replaced as its operator comes on duty, and only once" {
   variables = scenes.settings_for(1m, mail_relay_address("smtp"))
   scenarios.run(main, settings: variables, () => {
-    roster = only_ann_on_duty()
+    scene = Scene.broken()
     for name in each(["ann"], ["ann", "bo", "admin"]) { refuse(name, 550) }
-    (north, since) = (broken_tunnel(roster.admin, "north"), checkpoint())
     wait(90m, jumps: 90)
     power_loss()
     start([])
     set_peer("smtp", :ok)
-    roster.ann.set_duty(true)
+    scene.ann.set_duty(true)
     wait(2m)
-    expect news_for(since, "ann") == []
+    expect scene.news("ann") == []
     for on_duty in [false, true, false, true] {
-      roster.ann.set_duty(on_duty)
+      scene.ann.set_duty(on_duty)
       wait(1s)
     }
 
-    expect news_for(since, "ann") == ["ALERT"] and not is_refused(roster.admin, north)
-    expect last_email_to(since, "ann").contains("you came on duty")
-    _ = report(north.b, "established", 1)
+    expect scene.news("ann") == ["ALERT"] and not scene.is_refused()
+    expect scene.last_email("ann").contains("you came on duty")
+    _ = report(scene.north.b, "established", 1)
     wait(1s)
-    expect news_for(since, "ann") == ["ALERT", "RESOLVED"]
+    expect scene.news("ann") == ["ALERT", "RESOLVED"]
   })
 }
