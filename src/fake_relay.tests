@@ -1,4 +1,5 @@
-// A mail relay for scenes. Unlike the library's, it can go wrong at any one step of SMTP.
+// A mail relay for scenes. Unlike the library's, which `set_peer` controls, it can go wrong at any
+// one step of SMTP.
 import net
 import streams
 import tasks

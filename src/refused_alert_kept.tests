@@ -1,4 +1,5 @@
-// Alerts that the relay refuses for hours. Times are in minutes from when north's is raised.
+// An open disagreement's alert is kept, however long it's refused. Times are in minutes from when
+// north's is raised.
 import server/scenarios { kill, power_loss, set_peer, start, wait }
 import ./scenes { Scene, emails_to, refuse, report, with_server }
 

@@ -1,4 +1,5 @@
-// What happens when the relay goes wrong at one step of SMTP. The grace period is a minute.
+// Which faults at each step of SMTP are refusals, and which are outages. The grace period is a
+// minute.
 import server/scenarios { wait }
 import ./fake_relay { Answer, FakeRelay, Quirk, Relay, Stage, accepted_for, with_relay }
 import ./scenes { Scene, add_operator, broken_tunnel, log_in, report }

@@ -1,4 +1,4 @@
-// What happens when the relay refuses an alert.
+// When a refused alert fails, and is passed on to the other operators.
 import server/scenarios { Checkpoint, checkpoint, kill, power_loss, set_peer, start, wait }
 import ./scenes {
   Scene, add_operator, distinct_emails_to, established_tunnel, is_refused, last_email_to, log_in,
