@@ -5,6 +5,7 @@ import server/saved_state { Tx }
 import ./alerts
 import ./clocks
 import ./merge { Report }
+import ./owed { Change, episode_of, is_new }
 import ./state { News, State, Tunnel }
 import ./unheard { has_been_heard, is_due_to_be_silent, is_left_alone, silent_since }
 import ./watch { Side, SilenceLimit, Watch }
@@ -13,6 +14,12 @@ import ./watch { Side, SilenceLimit, Watch }
 pub fn record_report(edit state: State, edit tx: Tx, id: Str, side: Side, report: Report) -> Bool {
   spec is_lower =
     last_report(old state, id, side) is some(last) and report.generation < last.generation
+
+  // The store's rules ask this of every change, but the route's proof needs it said here.
+  claim Change { before: old state, after: state, now: tx.now }.queues_all_that_is_owed()
+  claim Change { before: old state, after: state, now: tx.now }.queues_only_what_is_owed()
+  claim Change { before: old state, after: state, now: tx.now }.queues_nothing_twice()
+
   claim result == not is_lower
   claim if is_lower {
     identical(state, old state)
@@ -128,6 +135,8 @@ pub fn remove_tunnel(edit state: State, edit tx: Tx, id: Str) {
   state.clocks.remove(id)
 }
 
+// ## What those changes share
+
 // Makes the change and saves the tunnel. If `change` returns true, it has ended an alerted episode,
 // whose recipients are sent the `resolution`.
 inline fn change_watch(
@@ -138,15 +147,71 @@ inline fn change_watch(
   resolution: News,
   change: fn(edit Watch, Moment) -> Bool,
 ) {
-  // The timers may be late, as they are just after a restart, so first do what's due.
-  alerts.raise_if_due(edit state, edit tx, id, edit tunnel)
-  clocks.note_silence(edit state, id, edit tunnel.watch, tx.now)
+  // The timers may be late, as they are just after a restart, so the watch first catches up.
+  var watch = copy tunnel.watch
+  _ = watch.raise_alert_if_due(tx.now)
+  clocks.note_silence(edit state, id, edit watch, tx.now)
 
-  if change(edit tunnel.watch, tx.now) {
-    alerts.resolve(edit state, edit tx, id, resolution, tunnel)
+  resolves = change(edit watch, tx.now)
+  save(edit state, edit tx, id, tunnel, watch, if resolves { resolution } else { none })
+}
+
+// Saves the tunnel with its new watch. It first queues any alert that was overdue, which shows the
+// ends as they were, and then any resolution. This takes no closure, so that its claims are proved
+// once for every kind of change.
+fn save(
+  edit state: State,
+  edit tx: Tx,
+  id: Str,
+  take tunnel: Tunnel,
+  take watch: Watch,
+  resolution: News?,
+) {
+  proved require episode_of(state, id) == tunnel.watch.episode
+  proved require resolution is none | some(:agreed | :ended_by_admin)
+
+  // An overdue episode is either alerted or resolved, and no other is.
+  proved require if tunnel.watch.episode is some(was)
+      and (was.is_alerted or was.grace_ends <= tx.now) {
+    if resolution is none { watch.is_alerted() } else { watch.episode is none }
+  } else {
+    resolution is none and not watch.is_alerted()
   }
 
+  claim Change { before: old state, after: state, now: tx.now }.queues_all_that_is_owed()
+  claim Change { before: old state, after: state, now: tx.now }.queues_only_what_is_owed()
+  claim Change { before: old state, after: state, now: tx.now }.queues_nothing_twice()
+
+  alerts.raise_if_due(edit state, edit tx, id, edit tunnel)
+  spec raised = state
+  tunnel.watch = watch
+  if resolution is some(news) { alerts.resolve(edit state, edit tx, id, news, tunnel) }
   state.tunnels.put(id, tunnel)
+
+  spec change = Change { before: old state, after: state, now: tx.now }
+  prove every to: Text, at: Text, email: Text {
+    change.queues(to, at, email, :alert) == is_new(old state, raised, to, at, email)
+  }
+
+  prove every to: Text, at: Text, email: Text {
+    change.queues(to, at, email, :resolution) == is_new(raised, state, to, at, email)
+  }
+
+  prove every to: Text, at: Text, email: Text {
+    not change.queues(to, at, email, :passed_on) and not change.queues(to, at, email, :handed_over)
+  }
+
+  prove every to: Text, at: Text {
+    not change.owes(to, at, :passed_on) and not change.owes(to, at, :handed_over)
+  }
+
+  prove every to: Text, at: Text {
+    change.owes(to, at, :alert) == (any email: Text { is_new(old state, raised, to, at, email) })
+  }
+
+  prove every to: Text, at: Text {
+    change.owes(to, at, :resolution) == (any email: Text { is_new(raised, state, to, at, email) })
+  }
 }
 
 // ## Terms

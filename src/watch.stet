@@ -11,7 +11,7 @@ pub Side is Json
 // An unbroken stretch of disagreement, however the reports or the silences change during it.
 pub data Episode { since: Moment, grace_ends: Moment, is_alerted: Bool = false }
 
-// The setting GRACE_PERIOD, which main gives to `settle` and to the store's rules.
+// The setting GRACE_PERIOD, which main gives to `new_episode` and to the store's rules.
 pub data Grace { period: Duration }
 
 // How many seconds an end may go unheard.
@@ -102,7 +102,7 @@ pub fn Watch.lowers_generation(self, side: Side, report: Report) -> Bool {
 }
 
 // ## Changes to the ends
-// Each ends by calling `settle`. Those that can end an episode return its answer.
+// Those that can end an episode finish by calling `settle`, and return its answer.
 
 pub fn Watch.apply(edit self, side: Side, report: Report, now: Moment) -> Bool {
   // An alert that's due has to be raised first, or its episode could end unnoticed.
@@ -148,13 +148,16 @@ pub fn Watch.forget_report(edit self, side: Side, now: Moment) -> Bool {
 // An end is silent from the time that its clock ran out.
 pub fn Watch.note_silence(edit self, runs_out: Times, now: Moment) {
   if @silence_limit is none { return }
+  var silent_since = @silent_since
   for side in Side.all {
-    if runs_out.has_come(side, now) and @silent_since.at(side) is none {
-      @silent_since.set(side, runs_out.at(side))
+    if runs_out.has_come(side, now) and not @is_silent(side) {
+      silent_since.set(side, runs_out.at(side))
     }
   }
 
-  _ = settle(edit @episode, @a, @b, @silent_since, now)
+  since = silent_since.earliest() else return
+  @silent_since = silent_since
+  if @episode is none { @episode = new_episode(since, now) }
 }
 
 pub fn Watch.end_silence(edit self, side: Side, now: Moment) -> Bool {
@@ -178,14 +181,18 @@ fn settle(
   silent_since: Times,
   now: Moment,
 ) -> Bool {
-  if ends_agree(a, b) and silent_since == Times {} { return episode.take()?.is_alerted == true }
-
-  // If a silence is noticed late, the grace period still starts only now, or a pause of the server
-  // could bring an alert for every tunnel.
-  if episode is none {
-    grace_ends = now + settings.Given<Grace>.get().period
-    episode = Episode { since: silent_since.earliest() else now, grace_ends }
+  if ends_agree(a, b) and silent_since == Times {} {
+    was_alerted = episode is some(open) and open.is_alerted
+    episode = none
+    return was_alerted
   }
 
+  if episode is none { episode = new_episode(since: now, now) }
   false
+}
+
+// If a silence is noticed late, the grace period still starts only now, or a pause of the server
+// could bring an alert for every tunnel.
+fn new_episode(since: Moment, now: Moment) -> Episode {
+  Episode { since, grace_ends: now + settings.Given<Grace>.get().period }
 }
