@@ -40,7 +40,7 @@ These are the ones that neither SPEC.md nor README.md gives.
 - A refusal that takes over a minute, as when the relay hangs, counts from the start of that try, and for every alert that's waiting for that operator.
 - Only the recipients who are still operators count toward passing an alert on. It's then sent to an operator who's added later too, for as long as the relay has accepted no copy. Nothing is passed on once the disagreement has ended.
 - The row says "Alert refused" even if there's nobody to pass the alert to.
-- An email that the relay has turned away for a day without calling its address or text bad, as with a 451 or a 554, is dropped only if a newer one about the same tunnel is waiting behind it. Each drop logs an error.
+- An email that the relay has turned away for a day without calling its address or text bad, as with a 451, a 530, a 554 or a hang-up, is dropped only if a newer one about the same tunnel is waiting behind it. Each drop logs an error.
 
 ### A disk that can't be written
 - A full disk brings the warning only once a report is turned away, or at a start. Until then an alert that falls due waits for room, with its row still saying "Due".
