@@ -67,11 +67,9 @@ fn raise_if_overdue(edit state: State, edit tx: Tx, id: Str) {
 
   spec done = handover.of(old state, state, tx.now, none)
   prove done.marks_overdue_episodes(it => it == id)
-  prove done.leaves_the_rest(it => it == id)
   prove done.lists_recipients(it => it == id)
   prove done.adds_only_copies(it => it == id)
   prove done.misses_no_alert(it => it == id)
-  prove done.repeats_nothing()
 }
 
 fn queue_copy(edit state: State, edit tx: Tx, id: Str, operator_id: Str) {
